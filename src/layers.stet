@@ -27,6 +27,26 @@ pub fn Change.erases(self) -> Bool { self is not :folder(_) }
 
 pub fn Layer.entry(self, path: PathId) -> Entry? { (try @changes.get(path)).entry() }
 
+// The inodes that this layer ships.
+pub fn Layer.nodes(self) -> Set<NodeId> {
+  claim every node: NodeId {
+    result.has(node) == any path: PathId { @entry(path) is some(entry) and entry.node == node }
+  }
+
+  var nodes = Set<NodeId>()
+  for _, change in @changes {
+    invariant every node: NodeId {
+      nodes.has(node) == any path: PathId {
+        not _rest.has(path) and @entry(path) is some(entry) and entry.node == node
+      }
+    }
+
+    if change.entry() is some(entry) { nodes.add(entry.node) }
+  }
+
+  nodes
+}
+
 pub fn Layer.erases_at(self, path: PathId) -> Bool {
   @changes.get(path) is some(change) and change.erases()
 }

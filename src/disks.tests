@@ -1,0 +1,26 @@
+// Helps tests to lay out layers on a fake disk.
+import file_details
+import io
+import ./scan
+import ./stack { Stack }
+
+// Makes a file of `size` bytes, and the folders that it's in.
+pub fn put(path: Str, size: Size = 0, fill: u8 = 'x') {
+  here = io.Folder.open_to_edit(".")
+  here.make_folders(path.cut_last('/').0)
+  here.save(path, List.filled(size, fill))
+}
+
+pub fn hard_link(from: Str, to: Str) {
+  here = io.Folder.open_to_edit(".")
+  here.make_folders(to.cut_last('/').0)
+  file_details.make_hard_link_in(here, from, to)
+}
+
+// Opens the layers that `names` lists, with spaces between them.
+pub fn open_layers(names: Str) -> List<io.Folder> {
+  here = io.Folder.open_to_read(".")
+  names.words().map(name => here.subfolder(name))
+}
+
+pub fn read_layers(names: Str) -> Stack { scan.read_stack(open_layers(names)) }

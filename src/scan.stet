@@ -1,0 +1,117 @@
+// Reads layers from the disk.
+import file_details
+import file_trees { WalkEntry }
+import io
+import system { FileKind }
+import unix { Metadata }
+import ./layers { Entry, Layer, NodeId }
+import ./markers
+import ./path_table { PathId, root }
+import ./stack { ByteCount, Node, Stack }
+
+// A layer that could be read, but can't be surveyed.
+pub data Refused { path: Text, reason: Text }
+
+type Scanner {
+  stack: Stack = Stack {},
+  linked: Map<(Int, Int), NodeId> = Map(),  // the files with several names, by device and inode
+  bytes: ByteCount = 0,                     // the size of the layers so far
+}
+
+// What has been found so far in one layer.
+type Listing {
+  position: Size,
+  folders: List<PathId> = [],  // from the top down to where the walk is
+  layer: Layer = Layer {},
+  erased: List<PathId> = [],  // what the markers hide
+}
+
+// Reads the layers in `folders`, from the bottom up.
+pub fn read_stack(folders: [io.Folder]) -> Stack {
+  var scanner = Scanner {}
+  for folder in folders { scanner.add_layer(folder) }
+  take scanner.stack
+}
+
+fn Scanner.add_layer(edit self, top: io.Folder) {
+  var listing = Listing { position: @stack.layers.size }
+  listing.add(root, @node_for(file_details.metadata_of(top)), :folder)
+  file_trees.walk_in(top, found => {
+    @visit(edit listing, found) catch failure {
+      // The walk's own errors don't say which layer they're about.
+      path = system.decode_file_name(found.relative_path)
+      match failure {
+        io.Error(e) => fail top.error(path, e.reason)
+        markers.Refusal(refusal) => fail Refused {
+          path: top.name_of(path),
+          reason: refusal.message,
+        }
+      }
+    }
+
+    :enter
+  })
+
+  layer = listing.finish()
+  @count_bytes(layer, top.name)
+  @stack.layers.push(layer)
+}
+
+fn Scanner.visit(edit self, edit listing: Listing, found: WalkEntry) {
+  match found.event {
+    :found(kind) => @add_found(edit listing, found, kind)
+    :leaving(..) => {}
+    :failed(reason) => fail file_trees.error_at(found, reason)
+  }
+}
+
+fn Scanner.add_found(edit self, edit listing: Listing, found: WalkEntry, kind: FileKind) {
+  metadata = file_trees.metadata_of(found) else fail file_trees.error_at(found, :changed)
+  if (metadata.kind is :folder) != (kind is :folder) { fail file_trees.error_at(found, :changed) }
+
+  listing.folders.truncate(found.depth)
+  folder = listing.folders[found.depth - 1]
+  name = system.decode_file_name(found.name)
+  match markers.marker(name, metadata) {
+    some(:removes(hidden)) => listing.erased.push(@stack.paths.child(folder, hidden))
+    some(:makes_opaque) => listing.erased.push(folder)
+    none => listing.add(@stack.paths.child(folder, name), @node_for(metadata), kind)
+  }
+}
+
+fn Scanner.node_for(edit self, metadata: Metadata) -> NodeId {
+  fresh = @stack.nodes.size
+  if metadata.links > 1 and metadata.kind is not :folder {
+    node = @linked.get_or_insert((metadata.device, metadata.inode), fresh)
+    if node != fresh { return node }
+  }
+
+  @stack.nodes.push(Node { size: if metadata.kind is :file { metadata.size } else { 0 } })
+  fresh
+}
+
+// Sparse files can claim any size. Once the whole stack's is known to fit, so does any part of it.
+fn Scanner.count_bytes(edit self, layer: Layer, name: Str) {
+  for node in layer.nodes() {
+    @bytes = @bytes.checked_add(@stack.size_of(node))
+      else fail Refused { path: name, reason: "the layers add up to 8 EiB or more" }
+  }
+}
+
+// Adds an entry. The walk goes into a folder as soon as it has found it.
+fn Listing.add(edit self, path: PathId, node: NodeId, kind: FileKind) {
+  entry = Entry { layer: @position, node }
+  @layer.changes[path] = if kind is :folder { :folder(entry) } else { :leaf(entry) }
+  if kind is :folder { @folders.push(path) }
+}
+
+// Applies the markers. They only hide lower layers, so the layer's own entries stay.
+fn Listing.finish(take self) -> Layer {
+  var layer = take @layer
+  for path in @erased {
+    edit change = layer.changes.get_or_insert(path, :removal)
+    if change is :folder(entry) { change = :opaque_folder(entry) }
+  }
+
+  layer
+}
