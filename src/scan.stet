@@ -2,10 +2,10 @@
 import file_details
 import file_trees { WalkEntry }
 import io
-import system { FileKind }
-import unix { Metadata }
+import system { FileKind, FsError, OpenFile }
+import unix { FileInfo, Metadata }
 import ./layers { Entry, Layer, NodeId }
-import ./markers
+import ./markers { Attribute }
 import ./path_table { PathId, root }
 import ./stack { ByteCount, Node, Stack }
 
@@ -35,7 +35,8 @@ pub fn read_stack(folders: [io.Folder]) -> Stack {
 
 fn Scanner.add_layer(edit self, top: io.Folder) {
   var listing = Listing { position: @stack.layers.size }
-  listing.add(root, @node_for(file_details.metadata_of(top)), :folder)
+  attributes = overlay_attributes(top.handle) catch reason { fail top.error("", reason) }
+  listing.add(root, @node_for(file_details.metadata_of(top)), :folder, attributes)
   file_trees.walk_in(top, found => {
     @visit(edit listing, found) catch failure {
       // The walk's own errors don't say which layer they're about.
@@ -72,11 +73,41 @@ fn Scanner.add_found(edit self, edit listing: Listing, found: WalkEntry, kind: F
   listing.folders.truncate(found.depth)
   folder = listing.folders[found.depth - 1]
   name = system.decode_file_name(found.name)
-  match markers.marker(name, metadata) {
+  attributes = attributes_of(found, metadata.kind)
+  match markers.marker(name, metadata, attributes) {
     some(:removes(hidden)) => listing.erased.push(@stack.paths.child(folder, hidden))
     some(:makes_opaque) => listing.erased.push(folder)
-    none => listing.add(@stack.paths.child(folder, name), @node_for(metadata), kind)
+    none => listing.add(@stack.paths.child(folder, name), @node_for(metadata), kind, attributes)
   }
+}
+
+fn attributes_of(found: WalkEntry, kind: FileKind) -> List<Attribute> {
+  if kind is not :file | :folder { return [] }
+
+  // A file's size is known even if it's private. A private folder fails when the walk enters it.
+  opened = file_trees.open_entry(found) catch io.Error { reason: :denied, .. } { return [] }
+  file = opened else fail file_trees.error_at(found, :changed)
+  overlay_attributes(file.handle) catch reason { fail file_trees.error_at(found, reason) }
+}
+
+fn overlay_attributes(handle: OpenFile) -> List<Attribute> {
+  names = match FileInfo.read_attributes(handle) {
+    :ok(names) => names
+    :failed(:unsupported) => return []
+    :failed(reason) => fail reason
+  }
+
+  var attributes = List<Attribute>()
+  for bytes in names {
+    name = bytes.utf8() else continue
+    key = markers.attribute_key(name) else continue
+    match FileInfo.get_attribute(handle, name) {
+      :ok(value) => attributes.push(Attribute { key, value })
+      :failed(reason) => fail reason
+    }
+  }
+
+  attributes
 }
 
 fn Scanner.node_for(edit self, metadata: Metadata) -> NodeId {
@@ -99,10 +130,19 @@ fn Scanner.count_bytes(edit self, layer: Layer, name: Str) {
 }
 
 // Adds an entry. The walk goes into a folder as soon as it has found it.
-fn Listing.add(edit self, path: PathId, node: NodeId, kind: FileKind) {
+fn Listing.add(edit self, path: PathId, node: NodeId, kind: FileKind, attributes: [Attribute]) {
   entry = Entry { layer: @position, node }
-  @layer.changes[path] = if kind is :folder { :folder(entry) } else { :leaf(entry) }
-  if kind is :folder { @folders.push(path) }
+  if kind is :folder {
+    @layer.changes[path] = if markers.is_opaque(attributes) {
+      :opaque_folder(entry)
+    } else {
+      :folder(entry)
+    }
+
+    @folders.push(path)
+  } else {
+    @layer.changes[path] = :leaf(entry)
+  }
 }
 
 // Applies the markers. They only hide lower layers, so the layer's own entries stay.
