@@ -1,0 +1,191 @@
+// Works out what neighboring layers would hold if they were combined.
+import ./layers { Change, Entry, Layer, flatten, is_erased, seen, seen_through }
+import ./path_table { PathId, PathTable }
+
+// Whether `ends` cuts the lowest `count` layers into groups. Each item is where one group ends and
+// the next starts, so [2, 3] puts the two lowest layers together and leaves the third alone.
+pub spec fn is_grouping(ends: [Size], count: Int) -> Bool {
+  (ends.last() else 0) == count
+    and every at in 0..ends.size { start_of(ends, at) < ends[at] <= count }
+}
+
+pub spec fn start_of(ends: [Size], at: Int) -> Int { ends.get(at - 1) else 0 }
+
+// Returns the stack that has one layer for each group. A layer that's alone stays as it is.
+pub fn restack(paths: PathTable, layers: [Layer], ends: [Size]) -> List<Layer> {
+  proved require is_grouping(ends, layers.size)
+  claim result.size == ends.size
+
+  // The final tree is identical: each path has the same inode from the same layer, or nothing.
+  claim every path: PathId {
+    seen(paths, result, path, none) == seen(paths, layers, path, none)
+  }
+
+  var restacked = List<Layer>(), start: Size = 0
+  for at, end in ends {
+    invariant restacked.size == at and start == start_of(ends, at) and start <= layers.size
+    invariant every path: PathId {
+      seen(paths, restacked, path, none) == seen(paths, layers[..start], path, none)
+    }
+
+    layer = if end == start + 1 { layers[start] } else { combine(paths, layers[..end], start) }
+    spec before = restacked
+    restacked.push(layer)
+    prove restacked[..restacked.size - 1] == before
+    start = end
+  }
+
+  restacked
+}
+
+// Combines the layers from `start` up into one, to go on top of the rest.
+fn combine(paths: PathTable, layers: [Layer], start: Size) -> Layer {
+  require start <= layers.size
+  claim every path: PathId {
+    seen_through(paths, result, path, seen(paths, layers[..start], path, none))
+      == seen(paths, layers, path, none)
+  }
+
+  prove every path: PathId {
+    seen(paths, layers, path, none)
+      == seen(paths, layers[start..], path, seen(paths, layers[..start], path, none))
+  } by {
+    seen_in_two_parts(paths, layers, start, path)
+  }
+
+  drop_idle_markers(paths, flatten(paths, layers[start..]), flatten(paths, layers[..start]))
+}
+
+// Returns `layer` without the markers that hide nothing in the tree `below`.
+fn drop_idle_markers(paths: PathTable, layer: Layer, below: Layer) -> Layer {
+  claim every path: PathId {
+    seen_through(paths, result, path, below.entry(path))
+      == seen_through(paths, layer, path, below.entry(path))
+  }
+
+  needed = needed_erasers(paths, layer, below)
+  var kept = Layer {}
+  for path, change in layer.changes {
+    invariant every at: PathId {
+      kept.changes.get(at) == if _rest.has(at) { none } else { kept_at(layer, needed, at) }
+    }
+
+    if keep(change, needed.has(path)) is some(left) { kept.changes[path] = left }
+  }
+
+  prove every path: PathId {
+    if is_erased(paths, kept, path) { is_erased(paths, layer, path) }
+  } by {
+    fewer_erasers(paths, kept, layer, path)
+  }
+
+  prove every path: PathId {
+    if is_exposed(layer, below, path) and is_erased(paths, layer, path) {
+      is_erased(paths, kept, path)
+    }
+  } by {
+    if eraser(paths, layer, path) is some(at) { erases_within(paths, kept, at, path) }
+  }
+
+  kept
+}
+
+spec fn kept_at(layer: Layer, needed: Set<PathId>, path: PathId) -> Change? {
+  keep(try layer.changes.get(path), needed.has(path))
+}
+
+fn keep(change: Change, is_marker_needed: Bool) -> Change? {
+  if is_marker_needed { return change }
+  match change {
+    :removal => none
+    :opaque_folder(entry) => :folder(entry)
+    :leaf(_) | :folder(_) => change
+  }
+}
+
+// Whether the tree `below` has something at `path` that no entry of `layer` replaces.
+fn is_exposed(layer: Layer, below: Layer, path: PathId) -> Bool {
+  below.entry(path) is not none and layer.entry(path) is none
+}
+
+// Returns the paths of the changes that keep some of `below` from showing through.
+fn needed_erasers(paths: PathTable, layer: Layer, below: Layer) -> Set<PathId> {
+  claim every path: PathId {
+    if is_exposed(layer, below, path) and eraser(paths, layer, path) is some(at) { result.has(at) }
+  }
+
+  var needed = Set<PathId>()
+  for path, _ in below.changes {
+    invariant every done: PathId {
+      if not _rest.has(done)
+          and is_exposed(layer, below, done)
+          and eraser(paths, layer, done) is some(at) {
+        needed.has(at)
+      }
+    }
+
+    if is_exposed(layer, below, path) and eraser(paths, layer, path) is some(at) { needed.add(at) }
+  }
+
+  needed
+}
+
+// Of the changes that erase `path`, returns where the best one to keep is. That's a file, which
+// needs no marker, or else the outermost marker, which does the work of those inside it.
+fn eraser(paths: PathTable, layer: Layer, path: PathId) -> PathId? {
+  claim (result is not none) == is_erased(paths, layer, path)
+  claim if result is some(at) { layer.erases_at(at) and is_within(paths, path, at) }
+
+  var found: PathId? = none, at = path
+  loop {
+    invariant is_erased(paths, layer, path) == (found is not none or is_erased(paths, layer, at))
+    invariant every outer: PathId {
+      if is_within(paths, at, outer) { is_within(paths, path, outer) }
+    }
+
+    invariant if found is some(outer) { layer.erases_at(outer) and is_within(paths, path, outer) }
+
+    prove is_within(paths, at, at)
+    if layer.changes.get(at) is some(:leaf(_)) { return at }
+    if layer.erases_at(at) { found = at }
+    at = paths.parent(at) else return found
+  }
+}
+
+spec fn is_within(paths: PathTable, path: PathId, outer: PathId) -> Bool {
+  decreases path
+
+  path == outer or (paths.parent(path) is some(folder) and is_within(paths, folder, outer))
+}
+
+proof fn erases_within(paths: PathTable, layer: Layer, outer: PathId, path: PathId) {
+  claim if layer.erases_at(outer) and is_within(paths, path, outer) {
+    is_erased(paths, layer, path)
+  }
+
+  decreases path
+
+  if paths.parent(path) is some(folder) { erases_within(paths, layer, outer, folder) }
+}
+
+proof fn fewer_erasers(paths: PathTable, fewer: Layer, more: Layer, path: PathId) {
+  require every at: PathId {
+    if fewer.erases_at(at) { more.erases_at(at) }
+  }
+
+  claim if is_erased(paths, fewer, path) { is_erased(paths, more, path) }
+  decreases path
+
+  if paths.parent(path) is some(folder) { fewer_erasers(paths, fewer, more, folder) }
+}
+
+proof fn seen_in_two_parts(paths: PathTable, layers: [Layer], start: Size, path: PathId) {
+  require start <= layers.size
+  claim seen(paths, layers, path, none)
+    == seen(paths, layers[start..], path, seen(paths, layers[..start], path, none))
+  decreases layers.size
+
+  if start < layers.size {
+    seen_in_two_parts(paths, layers[..layers.size - 1], start, path)
+  }
+}
