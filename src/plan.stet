@@ -1,0 +1,136 @@
+// Chooses which neighboring layers to combine.
+import ./combine { is_grouping, start_of }
+import ./stack { ByteCount }
+
+pub type Hundredths = Decimal(2)
+pub type Percent = Hundredths where 0 <= it <= 100
+
+// A chance is counted in 10^18ths, which is exact for four layers and off by far less than a byte
+// for more. Floats would turn ties into savings.
+const certain = 1_000_000_000_000_000_000
+const percent_units = 10_000
+
+// What some layers cost. `expected` is their bytes times the chance that an update needs them.
+pub data Cost { expected: i128 = 0, bytes: ByteCount = 0 }
+
+pub fn Cost.plus(self, other: Cost) -> Cost {
+  Cost { expected: @expected + other.expected, bytes: @bytes + other.bytes }
+}
+
+// To the nearest byte.
+pub fn Cost.expected_bytes(self) -> ByteCount { Int((@expected + certain / 2) / certain) }
+
+// Prices each run of layers, whose size is at `sizes[top][low]`. A combined layer has to be
+// downloaded whenever any of its parts is rebuilt.
+pub fn price(sizes: [List<ByteCount>], rebuilt: [Percent]) -> List<List<Cost>> {
+  require sizes.size == rebuilt.size
+
+  List.filled_by(sizes.size, top => {
+    var costs = List.filled(top + 1, Cost {}), unchanged: i128 = certain
+    for low in reverse 0..=top {
+      unchanged = unchanged * (percent_units - rebuilt[low].units) / percent_units
+      bytes = sizes[top][low]
+      costs[low] = Cost { expected: (certain - unchanged) * bytes, bytes }
+    }
+
+    costs
+  })
+}
+
+// A way to group the lowest layers, as in `is_grouping`.
+pub data Plan { ends: List<Size> = [], cost: Cost = Cost {} }
+
+spec fn group_download(costs: [List<Cost>], start: Int, end: Int) -> Int {
+  costs.get(end - 1)?.get(start)?.expected else 0
+}
+
+// The expected download of the groups in `ends`.
+pub spec fn download(costs: [List<Cost>], ends: [Size]) -> Int {
+  end = ends.last() else return 0
+  download(costs, ends[..ends.size - 1]) + group_download(costs, start_of(ends, ends.size - 1), end)
+}
+
+// Returns the plan with the least expected download. A tie goes to the smaller package, and then
+// to the plan that combines less.
+pub fn cheapest(costs: [List<Cost>]) -> Plan {
+  claim is_grouping(result.ends, costs.size)
+  claim result.cost.expected == download(costs, result.ends)
+
+  // No other way of combining neighbors has a smaller expected download.
+  claim every other: [Size] {
+    if is_grouping(other, costs.size) { result.cost.expected <= download(costs, other) }
+  }
+
+  var best: List<Plan> = [Plan {}]  // for the lowest 0, 1, 2 … layers
+  for end in 1..costs.size + 1 {
+    invariant best.size == end and are_plans(costs, best) and are_unbeaten(costs, best)
+
+    best.push(extend_best(costs, best))
+  }
+
+  prove every other: [Size] {
+    if is_grouping(other, costs.size) { best[costs.size].cost.expected <= download(costs, other) }
+  } by {
+    no_grouping_is_cheaper(costs, best, other, costs.size)
+  }
+
+  best[costs.size]
+}
+
+// Given the best plan for each smaller count of layers, returns the best for `best.size` layers.
+fn extend_best(costs: [List<Cost>], best: [Plan]) -> Plan {
+  proved require best.size > 0 and are_plans(costs, best)
+  claim is_grouping(result.ends, best.size) and result.cost.expected == download(costs, result.ends)
+  claim every start, plan in best {
+    result.cost.expected <= plan.cost.expected + group_download(costs, start, best.size)
+  }
+
+  last_group = costs[best.size - 1]
+  var chosen = 0
+  for start in 1..best.size {
+    invariant 0 <= chosen < start
+    invariant every other in 0..start {
+      best[chosen].cost.expected + group_download(costs, chosen, best.size)
+        <= best[other].cost.expected + group_download(costs, other, best.size)
+    }
+
+    if rank(best[start], last_group[start]) < rank(best[chosen], last_group[chosen]) {
+      chosen = start
+    }
+  }
+
+  var ends = best[chosen].ends
+  ends.push(best.size)
+  prove ends[..ends.size - 1] == best[chosen].ends
+  Plan { ends, cost: best[chosen].cost.plus(last_group[chosen]) }
+}
+
+fn rank(lower: Plan, last_group: Cost) -> (i128, Int, Int) {
+  cost = lower.cost.plus(last_group)
+  (cost.expected, cost.bytes, -lower.ends.size)
+}
+
+spec fn are_plans(costs: [List<Cost>], plans: [Plan]) -> Bool {
+  every count, plan in plans {
+    is_grouping(plan.ends, count) and plan.cost.expected == download(costs, plan.ends)
+  }
+}
+
+// Whether no plan is beaten by a shorter one with one more group on top.
+spec fn are_unbeaten(costs: [List<Cost>], plans: [Plan]) -> Bool {
+  every end in 0..plans.size {
+    every start in 0..end {
+      plans[end].cost.expected <= plans[start].cost.expected + group_download(costs, start, end)
+    }
+  }
+}
+
+proof fn no_grouping_is_cheaper(costs: [List<Cost>], best: [Plan], ends: [Size], count: Size) {
+  require count < best.size and are_plans(costs, best) and are_unbeaten(costs, best)
+  claim if is_grouping(ends, count) { best[count].cost.expected <= download(costs, ends) }
+  decreases ends.size
+
+  if ends.size > 0 and is_grouping(ends, count) {
+    no_grouping_is_cheaper(costs, best, ends[..ends.size - 1], start_of(ends, ends.size - 1))
+  }
+}

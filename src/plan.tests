@@ -1,0 +1,31 @@
+// Two layers of 1,000 bytes each, which come to `together` if they're combined.
+fn plan_for(together: ByteCount, rebuilt: [Percent]) -> (List<Size>, Int) {
+  plan = cheapest(price([[1000], [together, 1000]], rebuilt))
+  (plan.ends, plan.cost.expected_bytes())
+}
+
+test "layers are combined when what's shed outweighs the extra rebuilds" {
+  expect plan_for(1000, [50, 50]) == ([2], 750)
+  expect plan_for(1400, [50, 50]) == ([1, 2], 1000)
+}
+
+test "a stable layer isn't tied to a busy one to shed a little" {
+  expect plan_for(1500, [0.25, 100]) == ([1, 2], 1003)
+}
+
+test "layers stay apart if combining them gains nothing" {
+  expect plan_for(2000, [100, 100]) == ([1, 2], 2000)
+  expect plan_for(2000, [0, 0]) == ([1, 2], 0)
+}
+
+test "a tie goes to the smaller package" { expect plan_for(1500, [0, 0]) == ([2], 0) }
+
+test "the largest stack that can be read doesn't overflow" {
+  most = Int.max_value()
+  expect cheapest(price([[most - 1], [most, 1]], [100, 100])).cost.expected_bytes() == most
+}
+
+test "a run is downloaded unless none of its layers is rebuilt" {
+  sizes = List.filled_by(3, top => List<ByteCount>.filled(top + 1, 1000))
+  expect price(sizes, [10, 20, 50])[2].map(cost => Int(cost.expected_bytes())) == [640, 600, 500]
+}
