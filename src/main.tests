@@ -27,6 +27,55 @@ test "each layer's bytes are divided into visible and buried" with scenarios {
   })
 }
 
+fn with_build_and_cleanup(scene: fn()) {
+  kilobyte = "x".repeat(1000)
+  files: List<(Str, [u8])> = [
+    ("base/engine", kilobyte),
+    ("base/demo", ""),
+    ("base/maps/desert", ""),
+    ("build/objects/a", kilobyte),
+    ("build/server", "0123456789"),
+    ("build/.wh.maps", ""),
+    ("clean/.wh.objects", ""),
+    ("clean/.wh.demo", ""),
+    ("clean/maps/arctic", ""),
+  ]
+  with_files(files, scene)
+}
+
+test "the proposal names the layers, the saving and the markers to keep" with scenarios {
+  with_build_and_cleanup(() => {
+    expect run_command("base build clean --rebuilt 1,50,50").stdout.ends_with("""
+      Combine layers 2 to 3
+        Expected bytes per update    505  ->   8
+        Bytes in full              1,010  ->  10
+        Keep a marker that removes /demo
+        Keep a marker that makes /maps opaque
+
+      With that done
+        Expected bytes per update    515  ->     18
+        Bytes in full              2,010  ->  1,010
+
+      """)
+  })
+}
+
+test "a cleanup that's always rebuilt isn't worth tying to a build that never is" with scenarios {
+  with_build_and_cleanup(() => {
+    expect run_command("base build clean --rebuilt 1.5,0,100").stdout
+      .ends_with("No layers are worth combining. An update is expected to download 15 bytes.\n")
+  })
+}
+
+test "--rebuilt needs one valid percentage for each layer" with scenarios {
+  with_build_and_cleanup(() => {
+    for rates in ["1", "1,2,3", "1,", "1,100.01", "1,-1", "1,0.001", "1,often"] {
+      result = run_command("base build --rebuilt {rates}")
+      expect result.exit_code == 2 and result.stdout == "" and result.stderr.contains("--rebuilt")
+    }
+  })
+}
+
 test "a layer that's missing, or isn't a folder, is an error" with scenarios {
   with_files([("base/a", "1")], () => {
     expect run_command("base gone") == refused("gone: no such file or folder")

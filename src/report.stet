@@ -1,5 +1,7 @@
 // Everything that the survey has to say, and its text for people.
+import printf
 import unicode
+import ./proposal { Combination, Download, Proposal }
 import ./stack { ByteCount, Stack }
 import ./tally
 
@@ -12,7 +14,7 @@ pub data LayerRow {
   buried: ByteCount,
 }
 
-pub data Report { layers: List<LayerRow> }
+pub data Report { layers: List<LayerRow>, proposal: Proposal? }
 
 pub fn layer_rows(stack: Stack, folders: [Text]) -> List<LayerRow> {
   tallies = tally.tally_layers(stack)
@@ -25,7 +27,15 @@ pub fn layer_rows(stack: Stack, folders: [Text]) -> List<LayerRow> {
   })
 }
 
-pub fn Report.text(self) -> Text { layer_table(@layers) }
+pub fn Report.text(self) -> Text {
+  advice = if @proposal is some(proposed) {
+    proposal_text(proposed)
+  } else {
+    "To see which layers are worth combining, give --rebuilt.\n"
+  }
+
+  "{layer_table(@layers)}\n{advice}"
+}
 
 fn layer_table(layers: [LayerRow]) -> Text {
   var rows: List<List<Text>> = [["Layer", "Bytes", "Visible", "Buried", "Folder"]]
@@ -47,3 +57,38 @@ fn layer_table(layers: [LayerRow]) -> Text {
   ])
   unicode.format_table(rows, [:right, :right, :right, :right])
 }
+
+fn proposal_text(proposed: Proposal) -> Text {
+  if proposed.combinations.is_empty() {
+    return "No layers are worth combining. An update is expected to download {proposed.before.expected_bytes.with_commas()} bytes.\n"
+  }
+
+  var text = ""
+  for combination in proposed.combinations { text += "{combination_text(combination)}\n" }
+  text + "With that done\n" + indented(saving_table(proposed.before, proposed.after))
+}
+
+fn combination_text(combination: Combination) -> Text {
+  markers = combination.removals.map(path => "Keep a marker that removes {printable(path)}\n")
+    + combination.opaque_folders.map(path => "Keep a marker that makes {printable(path)} opaque\n")
+  saving = saving_table(combination.before, combination.after)
+  "Combine layers {combination.first} to {combination.last}\n" + indented(saving + markers.join(""))
+}
+
+fn saving_table(before: Download, after: Download) -> Text {
+  rows: List<List<Text>> = [
+    [
+      "Expected bytes per update",
+      before.expected_bytes.with_commas(),
+      "->",
+      after.expected_bytes.with_commas(),
+    ],
+    ["Bytes in full", before.bytes.with_commas(), "->", after.bytes.with_commas()],
+  ]
+  unicode.format_table(rows, [:left, :right, :left, :right])
+}
+
+// Paths are shown from the top of the final tree. A name can hold escapes for the terminal.
+fn printable(path: Str) -> Text { "/{printf.replace_control_chars(path)}" }
+
+fn indented(text: Str) -> Text { text.lines().map(line => "  {line}\n").join("") }

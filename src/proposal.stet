@@ -1,0 +1,79 @@
+// Turns the cheapest plan into a description of the layers to make.
+import ./combine
+import ./fates { Fate }
+import ./layers { Layer }
+import ./plan { Cost, Percent }
+import ./stack { ByteCount, Stack }
+
+pub data Download { bytes: ByteCount, expected_bytes: ByteCount }
+
+// One new layer, in place of those from `first` to `last`, which are numbered from 1.
+pub data Combination {
+  first: Int,
+  last: Int,
+  before: Download,
+  after: Download,
+  removals: List<Text> = [],        // the paths that need a removal marker
+  opaque_folders: List<Text> = [],  // the folders that need an opaque marker
+}
+
+pub data Proposal { before: Download, after: Download, combinations: List<Combination> }
+
+// `rebuilt` says how often each layer is rebuilt.
+pub fn propose(stack: Stack, followed: [Fate], rebuilt: [Percent]) -> Proposal {
+  costs = plan.price(fates.combined_sizes(stack, followed), rebuilt)
+  best = plan.cheapest(costs)
+  restacked = combine.restack(stack.paths, stack.layers, best.ends)
+
+  var combinations = List<Combination>(), start = 0
+  for at, end in best.ends {
+    cost = costs[end - 1][start]
+    if size_of_layer(stack, restacked[at]) != cost.bytes {
+      panic("a layer was priced at the wrong size")
+    }
+
+    if end > start + 1 {
+      var combination = Combination {
+        first: start + 1,
+        last: end,
+        before: apart(costs, start, end),
+        after: download(cost),
+      }
+
+      combination.list_contents(stack, restacked[at])
+      combinations.push(combination)
+    }
+
+    start = end
+  }
+
+  Proposal { before: apart(costs, 0, costs.size), after: download(best.cost), combinations }
+}
+
+fn size_of_layer(stack: Stack, layer: Layer) -> ByteCount {
+  layer.nodes().keys().sum(node => stack.size_of(node))
+}
+
+fn download(cost: Cost) -> Download {
+  Download { bytes: cost.bytes, expected_bytes: cost.expected_bytes() }
+}
+
+// What the layers in `start..end` take if none of them is combined.
+fn apart(costs: [List<Cost>], start: Int, end: Int) -> Download {
+  var total = Cost {}
+  for layer in start..end { total = total.plus(costs[layer][layer]) }
+  download(total)
+}
+
+fn Combination.list_contents(edit self, stack: Stack, layer: Layer) {
+  for path, change in layer.changes {
+    match change {
+      :removal => @removals.push(stack.paths.spell(path))
+      :opaque_folder(_) => @opaque_folders.push(stack.paths.spell(path))
+      :leaf(_) | :folder(_) => {}
+    }
+  }
+
+  @removals.sort()
+  @opaque_folders.sort()
+}
