@@ -7,7 +7,8 @@ import ./stack { ByteCount, Stack }
 pub data Fate {
   path: PathId,
   entry: Entry,
-  hidden_by: Size?,  // the first layer that replaces or removes this name
+  hidden_by: Size?,               // the first layer that replaces or removes this name
+  erased_folder: PathId? = none,  // the outermost folder around it that a higher layer erases
 }
 
 // For each path, the nearest of the layers above the one that's being followed.
@@ -36,7 +37,11 @@ pub fn follow(stack: Stack) -> List<Fate> {
 fn Above.fate(self, paths: PathTable, path: PathId, entry: Entry) -> Fate {
   var fate = Fate { path, entry, hidden_by: @changed_by[path] }, at = path
   while paths.parent(at) is some(folder) {
-    if @erased_by[folder] is some(layer) { fate.hidden_by = min(layer, fate.hidden_by else layer) }
+    if @erased_by[folder] is some(layer) {
+      fate.hidden_by = min(layer, fate.hidden_by else layer)
+      fate.erased_folder = folder
+    }
+
     at = folder
   }
 

@@ -1,25 +1,46 @@
 // The command line: reads the layers, and prints the report.
 import cli
 import io
+import settings { SizeBase }
 import system
 import ./fates
+import ./findings
 import ./plan { Hundredths, Percent }
 import ./proposal
 import ./report { Report }
 import ./scan
+import ./stack { ByteCount }
 
 // Surveys a stack of folder layers, given from the bottom up, for data that one layer ships and
 // another hides.
 data Options {
   layers: Layers,
   rebuilt: Rates?,  // for each layer, the percentage of updates that rebuild it, as in 2,12.5,100
+  // list a hidden folder from this size up, as in 500K or 2G
+  large: Amount = Amount { bytes: 1 << 20 },
+  top: Top = 10,  // how many findings to list of each kind
 }
   where rebuilt is none or rebuilt?.percents.size == layers.size,
     "--rebuilt needs one percentage for each layer"
 
 type Layers = List<cli.File> where it.size > 0
 
-Options is cli.Cli { layers as "LAYER", rebuilt as "--rebuilt PERCENTS" }
+Options is cli.Cli {
+  layers as "LAYER", rebuilt as "--rebuilt PERCENTS", large as "--large SIZE"
+}
+
+type Top = Size where it >= 1
+
+data Amount { bytes: ByteCount }
+
+Amount is Shown, FromText {
+  misfit = "must be a size, such as 4096, 500K or 2G"
+
+  fn text(self) -> Text { "{@bytes}" }
+  fn read(text: Str) -> Amount? {
+    Amount { bytes: try ByteCount.of(try SizeBase.binary.parse_size(text)) }
+  }
+}
 
 data Rates { percents: List<Percent> }
 
@@ -39,8 +60,11 @@ fn survey(options: Options) -> Report {
   folders = options.layers.map(layer => io.Folder.open_to_read(layer.path()))
   stack = scan.read_stack(folders)
   followed = fates.follow(stack)
+  buried = findings.find_buried(stack, followed, options.large.bytes)
   Report {
     layers: report.layer_rows(stack, folders.map(folder => folder.name)),
+    hidden_folders: buried.folders,
+    buried_files: buried.files,
     proposal: options.rebuilt.map(rates => proposal.propose(stack, followed, rates.percents)),
   }
 }
@@ -59,7 +83,7 @@ fn main() -> u8 {
     }
   }
 
-  io.with_stdout(print => print(found.text())) catch e {
+  io.with_stdout(print => print(found.text(options.top))) catch e {
     return report_error(3, "the output is incomplete: {e.text()}")
   }
 

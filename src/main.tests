@@ -76,6 +76,32 @@ test "--rebuilt needs one valid percentage for each layer" with scenarios {
   })
 }
 
+test "the largest findings are listed, with names made safe for a terminal" with scenarios {
+  files: List<(Str, [u8])> = [("a/tmp/\u{1b}[2J", "123"), ("a/tmp/b", "12"), ("b/.wh.tmp", "")]
+  with_files(files, () => {
+    expect run_command("a b --large 5 --top 1").stdout == """
+      Layer  Bytes  Visible  Buried  Folder
+          1      5        0       5  a
+          2      0        0       0  b
+        All      5        0       5
+
+      Large folders added only to be hidden
+        Bytes  Layer  Hidden by  Path
+            5      1          2  /tmp
+
+      Buried files
+        Bytes  Layer  Hidden by  Path
+            3      1          2  /tmp/\u{fffd}[2J
+        and 1 more
+
+      To see which layers are worth combining, give --rebuilt.
+
+      """
+    expect not run_command("a b --large 1K").stdout.contains("Large folders")
+    expect run_command("a b --large big").exit_code == 2
+  })
+}
+
 test "a layer that's missing, or isn't a folder, is an error" with scenarios {
   with_files([("base/a", "1")], () => {
     expect run_command("base gone") == refused("gone: no such file or folder")

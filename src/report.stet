@@ -1,6 +1,7 @@
 // Everything that the survey has to say, and its text for people.
 import printf
 import unicode
+import ./findings { Buried }
 import ./proposal { Combination, Download, Proposal }
 import ./stack { ByteCount, Stack }
 import ./tally
@@ -14,7 +15,12 @@ pub data LayerRow {
   buried: ByteCount,
 }
 
-pub data Report { layers: List<LayerRow>, proposal: Proposal? }
+pub data Report {
+  layers: List<LayerRow>,
+  hidden_folders: List<Buried>,
+  buried_files: List<Buried>,
+  proposal: Proposal?,
+}
 
 pub fn layer_rows(stack: Stack, folders: [Text]) -> List<LayerRow> {
   tallies = tally.tally_layers(stack)
@@ -27,14 +33,21 @@ pub fn layer_rows(stack: Stack, folders: [Text]) -> List<LayerRow> {
   })
 }
 
-pub fn Report.text(self) -> Text {
+// Each list of findings shows at most `top` of them.
+pub fn Report.text(self, top: Size) -> Text {
   advice = if @proposal is some(proposed) {
     proposal_text(proposed)
   } else {
     "To see which layers are worth combining, give --rebuilt.\n"
   }
 
-  "{layer_table(@layers)}\n{advice}"
+  sections: List<Text> = [
+    layer_table(@layers),
+    buried_list("Large folders added only to be hidden", @hidden_folders, top),
+    buried_list("Buried files", @buried_files, top),
+    advice,
+  ]
+  sections.filter(section => not section.is_empty()).join("\n")
 }
 
 fn layer_table(layers: [LayerRow]) -> Text {
@@ -56,6 +69,22 @@ fn layer_table(layers: [LayerRow]) -> Text {
     layers.sum(row => row.buried).with_commas(),
   ])
   unicode.format_table(rows, [:right, :right, :right, :right])
+}
+
+fn buried_list(title: Str, items: [Buried], top: Size) -> Text {
+  if items.is_empty() { return "" }
+
+  var rows: List<List<Text>> = [["Bytes", "Layer", "Hidden by", "Path"]]
+  for item in items.first_items(top) {
+    rows.push([item.bytes.with_commas(), "{item.layer}", "{item.hidden_by}", printable(item.path)])
+  }
+
+  listed = unicode.format_table(rows, [:right, :right, :right])
+  "{title}\n" + indented(listed + count_of_rest(items.size, top))
+}
+
+fn count_of_rest(count: Size, top: Size) -> Text {
+  if count > top { "and {(count - top).with_commas()} more\n" } else { "" }
 }
 
 fn proposal_text(proposed: Proposal) -> Text {

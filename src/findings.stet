@@ -1,0 +1,104 @@
+// Finds where the buried bytes are: in which files, and in which folders that were hidden whole.
+import ./fates { Fate }
+import ./layers { NodeId, flatten }
+import ./path_table { PathId }
+import ./stack { ByteCount, Stack }
+import ./tally
+
+// A file or a folder that `layer` ships, and that's all hidden once `hidden_by` is applied. Layers
+// are numbered from 1.
+pub data Buried { path: Text, bytes: ByteCount, layer: Int, hidden_by: Int }
+
+// Both lists have the largest first.
+pub data Findings { files: List<Buried>, folders: List<Buried> }
+
+// A path in one layer.
+type Place = (Size, PathId)
+
+// The buried data of one file or folder, so far.
+type Pile { nodes: Set<NodeId> = Set(), hidden_by: Size = 0 }
+
+// A folder is listed if it buries at least `large` bytes.
+pub fn find_buried(stack: Stack, followed: [Fate], large: ByteCount) -> Findings {
+  visible = tally.visible_nodes(stack)
+  buried = followed.filter(fate => not visible.has(fate.entry.node))
+  Findings {
+    files: largest_first(buried_files(stack, buried)),
+    folders: largest_first(hidden_folders(stack, buried).filter(folder => folder.bytes >= large)),
+  }
+}
+
+fn largest_first(take list: List<Buried>) -> List<Buried> {
+  list.sort_by(item => (-item.bytes, item.layer, item.path[..]))
+  list
+}
+
+fn hider(fate: Fate) -> Size {
+  fate.hidden_by else panic("buried data has a name that's visible")
+}
+
+// A file with several names is listed once, by the one that was hidden last.
+fn buried_files(stack: Stack, buried: [Fate]) -> List<Buried> {
+  var last_names = Map<(Size, NodeId), Fate>()
+  for fate in buried {
+    edit last = last_names.get_or_insert((fate.entry.layer, fate.entry.node), fate)
+    if hider(fate) > hider(last) { last = fate }
+  }
+
+  last_names.map((_, fate) => Buried {
+    path: stack.paths.spell(fate.path),
+    bytes: stack.size_of(fate.entry.node),
+    layer: fate.entry.layer + 1,
+    hidden_by: hider(fate) + 1,
+  })
+}
+
+fn hidden_folders(stack: Stack, buried: [Fate]) -> List<Buried> {
+  emptied = emptied_folders(stack, buried)
+  var piles = Map<Place, Pile>()
+  for fate in buried {
+    layer = fate.entry.layer
+    holder = stack.paths.parent(removed_part(fate))
+    folder = (if holder is some(path) and emptied.has((layer, path)) {
+      holder
+    } else {
+      fate.erased_folder
+    }) else continue
+
+    edit pile = piles.get_or_insert((layer, folder), Pile {})
+    pile.nodes.add(fate.entry.node)
+    pile.hidden_by = max(pile.hidden_by, hider(fate))
+  }
+
+  piles.map(((layer, folder), pile) => Buried {
+    path: stack.paths.spell(folder),
+    bytes: pile.nodes.keys().sum(node => stack.size_of(node)),
+    layer: layer + 1,
+    hidden_by: pile.hidden_by + 1,
+  })
+}
+
+// The largest thing around a file that was hidden at one stroke, which may be just the file.
+fn removed_part(fate: Fate) -> PathId { fate.erased_folder else fate.path }
+
+// The folders that lost several parts one by one and ended up empty, as after `rm -r cache/*`.
+fn emptied_folders(stack: Stack, buried: [Fate]) -> Set<Place> {
+  var is_occupied = List.filled(stack.paths.size(), false)
+  for path, change in flatten(stack.paths, stack.layers).changes {
+    if change.entry() is not none and stack.paths.parent(path) is some(folder) {
+      is_occupied[folder] = true
+    }
+  }
+
+  var first_parts = Map<Place, PathId>(), emptied = Set<Place>()
+  for fate in buried {
+    part = removed_part(fate)
+    folder = stack.paths.parent(part) else continue
+    place = (fate.entry.layer, folder)
+    if not is_occupied[folder] and first_parts.get_or_insert(place, part) != part {
+      emptied.add(place)
+    }
+  }
+
+  emptied
+}
