@@ -5,10 +5,10 @@ import ./scan
 import ./stack { Stack }
 
 // Makes a file of `size` bytes, and the folders that it's in.
-pub fn put(path: Str, size: Size = 0, fill: u8 = 'x') {
+pub fn put(path: Str, size: Size = 0) {
   here = io.Folder.open_to_edit(".")
   here.make_folders(path.cut_last('/').0)
-  here.save(path, List.filled(size, fill))
+  here.save(path, List.filled(size, u8('x')))
 }
 
 pub fn hard_link(from: Str, to: Str) {

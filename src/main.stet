@@ -7,6 +7,7 @@ import ./fates
 import ./findings
 import ./plan { Hundredths, Percent }
 import ./proposal
+import ./repeats
 import ./report { Report }
 import ./scan
 import ./stack { ByteCount }
@@ -61,8 +62,11 @@ fn survey(options: Options) -> Report {
   stack = scan.read_stack(folders)
   followed = fates.follow(stack)
   buried = findings.find_buried(stack, followed, options.large.bytes)
+  repeated = repeats.find_repeats(stack, followed, folders)
   Report {
     layers: report.layer_rows(stack, folders.map(folder => folder.name)),
+    repeated_files: repeated.found,
+    not_compared: repeated.unreadable.map(e => e.unquoted()),
     hidden_folders: buried.folders,
     buried_files: buried.files,
     proposal: options.rebuilt.map(rates => proposal.propose(stack, followed, rates.percents)),
@@ -87,5 +91,6 @@ fn main() -> u8 {
     return report_error(3, "the output is incomplete: {e.text()}")
   }
 
-  0
+  for reason in found.not_compared { _ = report_error(1, "not checked for a repeat: {reason}") }
+  if found.not_compared.is_empty() { 0 } else { 1 }
 }

@@ -1,5 +1,6 @@
 // These tests run the real main on a simulated machine.
-import server/scenarios { CommandResult, run_command, start_command }
+import file_details
+import server/scenarios { CommandResult, main_host, run_command, start_command }
 
 fn with_files(files: [(Str, [u8])], scene: fn()) {
   scenarios.run(main, autostart: false, files: files, scene)
@@ -99,6 +100,26 @@ test "the largest findings are listed, with names made safe for a terminal" with
       """
     expect not run_command("a b --large 1K").stdout.contains("Large folders")
     expect run_command("a b --large big").exit_code == 2
+  })
+}
+
+test "a repeat that can't be checked gives a warning and exit code 1, after the report"
+    with scenarios {
+  with_files([("a/key", "12"), ("b/key", "12")], () => {
+    expect run_command("a b").stdout.contains("""
+      Whole files repeated (2 bytes)
+        Bytes  Layer  Again in  Change               Path
+            2      1         2  same mode and owner  /key
+      """)
+    main_host().edit_disk(disk => {
+      with Fs, Disk, FileInfo, FileControl = edit disk {
+        file_details.chmod("b/key", 0) catch e { panic("{e}") }
+      }
+    })
+
+    result = run_command("a b")
+    expect result.exit_code == 1 and not result.stdout.contains("repeated")
+    expect result.stderr == "buried: not checked for a repeat: b/key: access is denied\n"
   })
 }
 

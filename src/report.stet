@@ -3,6 +3,7 @@ import printf
 import unicode
 import ./findings { Buried }
 import ./proposal { Combination, Download, Proposal }
+import ./repeats { Repeat }
 import ./stack { ByteCount, Stack }
 import ./tally
 
@@ -17,6 +18,8 @@ pub data LayerRow {
 
 pub data Report {
   layers: List<LayerRow>,
+  repeated_files: List<Repeat>,
+  not_compared: List<Text>,  // why some files couldn't be checked for repeats
   hidden_folders: List<Buried>,
   buried_files: List<Buried>,
   proposal: Proposal?,
@@ -43,6 +46,7 @@ pub fn Report.text(self, top: Size) -> Text {
 
   sections: List<Text> = [
     layer_table(@layers),
+    repeat_list(@repeated_files, top),
     buried_list("Large folders added only to be hidden", @hidden_folders, top),
     buried_list("Buried files", @buried_files, top),
     advice,
@@ -69,6 +73,36 @@ fn layer_table(layers: [LayerRow]) -> Text {
     layers.sum(row => row.buried).with_commas(),
   ])
   unicode.format_table(rows, [:right, :right, :right, :right])
+}
+
+fn repeat_list(repeats: [Repeat], top: Size) -> Text {
+  if repeats.is_empty() { return "" }
+
+  var rows: List<List<Text>> = [["Bytes", "Layer", "Again in", "Change", "Path"]]
+  for repeat in repeats.first_items(top) {
+    rows.push([
+      repeat.bytes.with_commas(),
+      "{repeat.first.layer}",
+      "{repeat.again.layer}",
+      what_changed(repeat),
+      printable(repeat.path),
+    ])
+  }
+
+  total = repeats.sum(repeat => repeat.bytes).with_commas()
+  listed = unicode.format_table(rows, [:right, :right, :right])
+  "Whole files repeated ({total} bytes)\n" + indented(listed + count_of_rest(repeats.size, top))
+}
+
+fn what_changed(repeat: Repeat) -> Text {
+  Repeat { first, again, .. } = repeat
+  var changes = List<Text>()
+  if first.mode != again.mode { changes.push("mode {first.mode} -> {again.mode}") }
+  if first.user != again.user or first.group != again.group {
+    changes.push("owner {first.user}:{first.group} -> {again.user}:{again.group}")
+  }
+
+  if changes.is_empty() { "same mode and owner" } else { changes.join(", ") }
 }
 
 fn buried_list(title: Str, items: [Buried], top: Size) -> Text {

@@ -117,7 +117,13 @@ fn Scanner.node_for(edit self, metadata: Metadata) -> NodeId {
     if node != fresh { return node }
   }
 
-  @stack.nodes.push(Node { size: if metadata.kind is :file { metadata.size } else { 0 } })
+  @stack.nodes.push(Node {
+    size: if metadata.kind is :file { metadata.size } else { 0 },
+    mode: metadata.mode,
+    user: metadata.user,
+    group: metadata.group,
+  })
+
   fresh
 }
 

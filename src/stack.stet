@@ -5,7 +5,7 @@ import ./path_table { PathTable }
 pub type ByteCount = Int where it >= 0
 
 // One inode. Only a regular file has a size.
-pub data Node { size: ByteCount }
+pub data Node { size: ByteCount, mode: Int, user: Int, group: Int }
 
 pub data Stack {
   paths: PathTable = PathTable(),

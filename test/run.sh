@@ -25,6 +25,12 @@ printf 123 > base/kept
 expect_exit 0 "$PROGRAM" base patch
 expect_text out '1      8        3       5  base'
 
+cp base/kept patch/kept
+chmod 644 base/kept
+chmod 755 patch/kept
+expect_exit 0 "$PROGRAM" base patch
+expect_text out 'mode 0644 -> 0755  /kept'
+
 expect_exit 2 "$PROGRAM" missing
 expect_text err 'no such file or folder'
 

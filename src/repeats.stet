@@ -1,0 +1,79 @@
+// Finds whole files that a layer ships again with the same bytes, as for a change of mode.
+import io
+import ./fates { Fate }
+import ./layers { Entry, NodeId }
+import ./stack { ByteCount, Node, Stack }
+
+const chunk_size = 1 << 18
+
+// One layer's copy of a file. Layers are numbered from 1, and the mode is in octal.
+pub data Version { layer: Int, mode: Text, user: Int, group: Int }
+
+pub data Repeat { path: Text, bytes: ByteCount, first: Version, again: Version }
+
+pub data Repeats {
+  found: List<Repeat> = [],         // the largest first
+  unreadable: List<io.Error> = [],  // why some files couldn't be compared
+}
+
+// Compares each file with the nearest one below it that has the same path. `folders` are the
+// stack's layers.
+pub fn find_repeats(stack: Stack, followed: [Fate], folders: [io.Folder]) -> Repeats {
+  var repeats = Repeats {}, latest = List<Entry?>.filled(stack.paths.size(), none)
+  var compared = Set<(NodeId, Entry)>(), listed = Set<Entry>()
+  for _, fate in reverse followed {
+    upper = fate.entry
+    lower = replace(edit latest[fate.path], upper) else continue
+    bytes = stack.size_of(upper.node)
+    if stack.size_of(lower.node) != bytes { continue }
+
+    // A file with several names is only shipped once.
+    if listed.has(upper) or compared.has((lower.node, upper)) { continue }
+    compared.add((lower.node, upper))
+
+    path = stack.paths.spell(fate.path)
+    is_same = have_same_bytes(
+      folders[lower.layer].open(path),
+      folders[upper.layer].open(path),
+      bytes,
+    ) catch e {
+      repeats.unreadable.push(e)
+      continue
+    }
+
+    if is_same {
+      listed.add(upper)
+      repeats.found.push(Repeat {
+        path,
+        bytes,
+        first: version(stack, lower),
+        again: version(stack, upper),
+      })
+    }
+  }
+
+  repeats.found.sort_by(repeat => (-repeat.bytes, repeat.again.layer, repeat.path[..]))
+  repeats
+}
+
+fn version(stack: Stack, entry: Entry) -> Version {
+  Node { mode, user, group, .. } = stack.nodes[entry.node]
+  Version { layer: entry.layer + 1, mode: mode.to_radix(8, 4), user, group }
+}
+
+// Fails if either file no longer has the `size` that the scan found.
+fn have_same_bytes(first: io.File, second: io.File, size: ByteCount) -> Bool {
+  if first.size() != size { fail first.error(:changed) }
+  if second.size() != size { fail second.error(:changed) }
+
+  for at in 0..size by chunk_size {
+    count = min(chunk_size, size - at)
+    if chunk(first, at, count) != chunk(second, at, count) { return false }
+  }
+
+  true
+}
+
+fn chunk(file: io.File, at: Int, count: Int) -> List<u8> {
+  file.read_exact(at, count) else fail file.error(:changed)
+}

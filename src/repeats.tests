@@ -1,0 +1,64 @@
+import file_details
+import system { FakeDisk }
+import ./disks { hard_link, open_layers, put, read_layers }
+
+with Fs, Disk, FileInfo, FileControl = FakeDisk.new()
+
+fn repeats_in(names: Str) -> Repeats {
+  stack = read_layers(names)
+  find_repeats(stack, fates.follow(stack), open_layers(names))
+}
+
+fn owned_by_root(layer: Int, mode: Str) -> Version { Version { layer, mode, user: 0, group: 0 } }
+
+test "a file that's shipped again for a new mode is a repeat" {
+  for file in ["a/bin/server", "b/readme", "c/bin/server"] { put(file, 100) }
+  file_details.chmod("c/bin/server", 0o4755)
+  expect repeats_in("a b c").found == [
+    Repeat {
+      path: "bin/server",
+      bytes: 100,
+      first: owned_by_root(1, "0644"),
+      again: owned_by_root(3, "4755"),
+    },
+  ]
+}
+
+test "one different byte, in any chunk, means that it's no repeat" {
+  size = 2 * chunk_size + 1
+  for file in ["a/server", "b/server"] { put(file, size) }
+  expect repeats_in("a b").found.size == 1
+  io.open_to_write("b/server").write_at(each(0, chunk_size - 1, chunk_size, size - 1), "y")
+  expect repeats_in("a b").found.is_empty()
+}
+
+test "a file that only starts with the same bytes is no repeat" {
+  put("a/server", 100)
+  put("b/server", each(99, 101))
+  expect repeats_in("a b").found.is_empty()
+}
+
+test "a repeat with two names is listed once" {
+  for layer in ["a", "b"] {
+    put("{layer}/server", 100)
+    hard_link("{layer}/server", "{layer}/server2")
+  }
+
+  expect repeats_in("a b").found.size == 1
+}
+
+test "a file that can't be read is reported, and the others are still compared" {
+  for file in ["a/private", "a/server", "b/private", "b/server"] { put(file, 100) }
+  file_details.chmod("b/private", 0)
+  repeats = repeats_in("a b")
+  expect repeats.found.map(repeat => repeat.path) == ["server"]
+  expect repeats.unreadable == [io.Error { path: "b/private", reason: :denied }]
+}
+
+test "a file that has grown since the scan isn't compared" {
+  for file in ["a/server", "b/server"] { put(file, 100) }
+  stack = read_layers("a b")
+  put(each("a/server", "b/server"), 101)
+  repeats = find_repeats(stack, fates.follow(stack), open_layers("a b"))
+  expect repeats.found.is_empty() and repeats.unreadable[0].reason == :changed
+}
