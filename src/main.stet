@@ -20,6 +20,7 @@ data Options {
   // list a hidden folder from this size up, as in 500K or 2G
   large: Amount = Amount { bytes: 1 << 20 },
   top: Top = 10,  // how many findings to list of each kind
+  json: Bool,     // print JSON, with every finding and all that each combined layer holds
 }
   where rebuilt is none or rebuilt?.percents.size == layers.size,
     "--rebuilt needs one percentage for each layer"
@@ -87,7 +88,8 @@ fn main() -> u8 {
     }
   }
 
-  io.with_stdout(print => print(found.text(options.top))) catch e {
+  output = if options.json { found.json() } else { found.text(options.top) }
+  io.with_stdout(print => print(output)) catch e {
     return report_error(3, "the output is incomplete: {e.text()}")
   }
 

@@ -68,6 +68,16 @@ test "a cleanup that's always rebuilt isn't worth tying to a build that never is
   })
 }
 
+test "JSON says where each entry of a combined layer comes from" with scenarios {
+  with_build_and_cleanup(() => {
+    expect run_command("base build clean --rebuilt 1,50,50 --json").stdout.ends_with(
+      `"removals":["demo"],"opaque_folders":["maps"],"entries":[{"path":"","layer":3},`
+        + `{"path":"maps","layer":3},{"path":"maps/arctic","layer":3},{"path":"server","layer":2}]}]}}`
+        + "\n"
+    )
+  })
+}
+
 test "--rebuilt needs one valid percentage for each layer" with scenarios {
   with_build_and_cleanup(() => {
     for rates in ["1", "1,2,3", "1,", "1,100.01", "1,-1", "1,0.001", "1,often"] {

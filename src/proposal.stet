@@ -7,14 +7,18 @@ import ./stack { ByteCount, Stack }
 
 pub data Download { bytes: ByteCount, expected_bytes: ByteCount }
 
+// A file, folder or link of a combined layer, and the old layer to take it from.
+pub data Source { path: Text, layer: Int }
+
 // One new layer, in place of those from `first` to `last`, which are numbered from 1.
 pub data Combination {
   first: Int,
   last: Int,
   before: Download,
   after: Download,
-  removals: List<Text> = [],        // the paths that need a removal marker
+  removals: List<Text> = [],  // the paths that need a removal marker
   opaque_folders: List<Text> = [],  // the folders that need an opaque marker
+  entries: List<Source> = [],  // all that it holds besides, with each folder before its contents
 }
 
 pub data Proposal { before: Download, after: Download, combinations: List<Combination> }
@@ -67,13 +71,15 @@ fn apart(costs: [List<Cost>], start: Int, end: Int) -> Download {
 
 fn Combination.list_contents(edit self, stack: Stack, layer: Layer) {
   for path, change in layer.changes {
-    match change {
-      :removal => @removals.push(stack.paths.spell(path))
-      :opaque_folder(_) => @opaque_folders.push(stack.paths.spell(path))
-      :leaf(_) | :folder(_) => {}
+    name = stack.paths.spell(path)
+    if change is :removal { @removals.push(name) }
+    if change is :opaque_folder(_) { @opaque_folders.push(name) }
+    if change.entry() is some(entry) {
+      @entries.push(Source { path: name, layer: entry.layer + 1 })
     }
   }
 
+  @entries.sort_by(entry => entry.path[..])
   @removals.sort()
   @opaque_folders.sort()
 }

@@ -1,4 +1,5 @@
-// Everything that the survey has to say, and its text for people.
+// Everything that the survey has to say, as text for people or as JSON.
+import json { Json }
 import printf
 import unicode
 import ./findings { Buried }
@@ -25,6 +26,8 @@ pub data Report {
   proposal: Proposal?,
 }
 
+Report is Json
+
 pub fn layer_rows(stack: Stack, folders: [Text]) -> List<LayerRow> {
   tallies = tally.tally_layers(stack)
   List.filled_by(tallies.size, at => LayerRow {
@@ -35,6 +38,8 @@ pub fn layer_rows(stack: Stack, folders: [Text]) -> List<LayerRow> {
     buried: tallies[at].buried,
   })
 }
+
+pub fn Report.json(self) -> Text { json.encode(self) + "\n" }
 
 // Each list of findings shows at most `top` of them.
 pub fn Report.text(self, top: Size) -> Text {
