@@ -1,0 +1,76 @@
+#!/usr/bin/env python3
+"""Runs the program on large, deep and strange layers, on a real disk."""
+import json
+import os
+import subprocess
+
+
+def put(path, size=0, folder=None):
+    file = os.open(path, os.O_CREAT | os.O_WRONLY, dir_fd=folder)
+    os.ftruncate(file, size)
+    os.close(file)
+
+
+def survey(*arguments):
+    return json.loads(subprocess.check_output([os.environ["PROGRAM"], "--json", *arguments]))
+
+
+def totals(report):
+    return tuple(sum(row[column] for row in report["layers"]) for column in ["visible", "buried"])
+
+
+def as_many_layers_as_overlayfs_allows():
+    layers = [f"many/{number}" for number in range(500)]
+    for number, layer in enumerate(layers):
+        os.makedirs(f"{layer}/build{number}")
+        for file in range(100):
+            put(f"{layer}/build{number}/{file}", 1000)
+        if number % 2 == 1:
+            put(f"{layer}/.wh.build{number - 1}")
+    report = survey(*layers, "--rebuilt", ",".join(["10"] * 500), "--large", "100000")
+    assert totals(report) == (25_000_000, 25_000_000)
+    assert len(report["hidden_folders"]) == 250
+    groups = [(group["first"], group["last"]) for group in report["proposal"]["combinations"]]
+    assert groups == [(first, first + 1) for first in range(1, 500, 2)]
+
+
+def a_path_that_is_too_long_to_open_by_name():
+    for layer in ["deep1", "deep2"]:
+        os.mkdir(layer)
+        folder = os.open(layer, os.O_RDONLY)
+        for _ in range(300):
+            os.mkdir("d" * 50, dir_fd=folder)
+            inner = os.open("d" * 50, os.O_RDONLY, dir_fd=folder)
+            os.close(folder)
+            folder = inner
+        put("file", 7, folder)
+        os.close(folder)
+    report = survey("deep1", "deep2")
+    assert totals(report) == (7, 7) and len(report["repeated_files"]) == 1
+
+
+def names_that_are_not_text():
+    for layer in [b"odd1", b"odd2"]:
+        os.mkdir(layer)
+        put(layer + b"/\xfd\n", 5)
+    put(b"odd1/\xfe", 10)
+    put(b"odd1/\xff", 200)
+    put(b"odd2/.wh.\xff")
+    report = survey("odd1", "odd2")
+    assert totals(report) == (15, 205) and len(report["repeated_files"]) == 1
+
+
+def pipes_links_and_sparse_files():
+    os.mkdir("special")
+    os.mkfifo("special/pipe")  # Opening it would hang.
+    os.symlink("/", "special/everything")
+    os.symlink("loop", "special/loop")
+    put("special/sparse", 1 << 40)
+    os.symlink("special", "latest")
+    assert totals(survey("latest")) == (1 << 40, 0)
+
+
+as_many_layers_as_overlayfs_allows()
+a_path_that_is_too_long_to_open_by_name()
+names_that_are_not_text()
+pipes_links_and_sparse_files()
