@@ -19,8 +19,8 @@ data Options {
   rebuilt: Rates?,  // for each layer, the percentage of updates that rebuild it, as in 2,12.5,100
   // list a hidden folder from this size up, as in 500K or 2G
   large: Amount = Amount { bytes: 1 << 20 },
-  top: Top = 10,  // how many findings to list of each kind
-  json: Bool,     // print JSON, with every finding and all that each combined layer holds
+  top: Size = 10,  // how many findings to list of each kind
+  json: Bool,      // print JSON, with every finding and all that each combined layer holds
 }
   where rebuilt is none or rebuilt?.percents.size == layers.size,
     "--rebuilt needs one percentage for each layer"
@@ -30,8 +30,6 @@ type Layers = List<cli.File> where it.size > 0
 Options is cli.Cli {
   layers as "LAYER", rebuilt as "--rebuilt PERCENTS", large as "--large SIZE"
 }
-
-type Top = Size where it >= 1
 
 data Amount { bytes: ByteCount }
 
@@ -80,6 +78,9 @@ fn report_error(exit_code: u8, message: Str) -> u8 {
 }
 
 fn main() -> u8 {
+  // The survey changes nothing on the disk.
+  claim never uses files except [files.read]
+
   options = cli.read<Options>("buried") catch e { return cli.report(e) }
   found = survey(options) catch failure {
     return match failure {
