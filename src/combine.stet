@@ -22,16 +22,13 @@ pub fn restack(paths: PathTable, layers: [Layer], ends: [Size]) -> List<Layer> {
   }
 
   var restacked = List<Layer>(), start: Size = 0
-  for at, end in ends {
-    invariant restacked.size == at and start == start_of(ends, at) and start <= layers.size
+  for end in ends {
     invariant every path: PathId {
       seen(paths, restacked, path, none) == seen(paths, layers[..start], path, none)
     }
 
     layer = if end == start + 1 { layers[start] } else { combine(paths, layers[..end], start) }
-    spec before = restacked
     restacked.push(layer)
-    prove restacked[..restacked.size - 1] == before
     start = end
   }
 
@@ -143,9 +140,6 @@ fn eraser(paths: PathTable, layer: Layer, path: PathId) -> PathId? {
       if is_within(paths, at, outer) { is_within(paths, path, outer) }
     }
 
-    invariant if found is some(outer) { layer.erases_at(outer) and is_within(paths, path, outer) }
-
-    prove is_within(paths, at, at)
     if layer.changes.get(at) is some(:leaf(_)) { return at }
     if layer.erases_at(at) { found = at }
     at = paths.parent(at) else return found

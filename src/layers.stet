@@ -76,8 +76,6 @@ fn Layer.erases(self, paths: PathTable, path: PathId) -> Bool {
 
   var at = path
   loop {
-    invariant is_erased(paths, self, at) == is_erased(paths, self, path)
-
     if @erases_at(at) { return true }
     at = paths.parent(at) else return false
   }

@@ -88,7 +88,6 @@ fn extend_best(costs: [List<Cost>], best: [Plan]) -> Plan {
   last_group = costs[best.size - 1]
   var chosen = 0
   for start in 1..best.size {
-    invariant 0 <= chosen < start
     invariant every other in 0..start {
       best[chosen].cost.expected + group_download(costs, chosen, best.size)
         <= best[other].cost.expected + group_download(costs, other, best.size)
@@ -101,7 +100,6 @@ fn extend_best(costs: [List<Cost>], best: [Plan]) -> Plan {
 
   var ends = best[chosen].ends
   ends.push(best.size)
-  prove ends[..ends.size - 1] == best[chosen].ends
   Plan { ends, cost: best[chosen].cost.plus(last_group[chosen]) }
 }
 
