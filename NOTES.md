@@ -10,6 +10,7 @@ SPEC.md is a short brief. These are the choices that the owner may want made dif
   above it, the survey overstates the cost of combining, and may propose too little.
 - **What about a hard link from one layer into another?** Each layer is downloaded by itself, so
   each counts the file. But while any of its names is visible, no layer calls it buried.
+- **Do first installs count?** The plan only weighs updates. The full size is shown, and breaks ties.
 - **Should it write the combined layers?** SPEC.md speaks of a survey and a proposal, so it doesn't.
 
 ## What must always hold
@@ -21,3 +22,25 @@ SPEC.md is a short brief. These are the choices that the owner may want made dif
 5. A file is only called repeated if both copies have the same bytes.
 6. The survey changes nothing, and follows no symbolic link inside a layer.
 7. If a layer can't be listed in full, there's an error, and never a report with wrong totals.
+
+## Other rules
+- A layer's bytes are the lengths of its regular files, uncompressed and with holes included.
+  Folders, symbolic links, devices and markers count as nothing.
+- A marker only hides lower layers, so an entry beside it in the same layer stays.
+- A symbolic link to a folder is an entry like any other, and a higher layer's folder replaces it.
+  A layer that's named on the command line may itself be a link.
+- A layer is refused if it has a `.wh.` name that isn't an empty file or names nothing (including
+  aufs's `.wh..wh.` bookkeeping), or overlayfs's `redirect` or `metacopy`, which show lower data
+  under an upper entry. So is a stack of 8 EiB or more.
+- Layers are expected to stay as they are during a survey. A change that's noticed is an error, but
+  not every change is noticed.
+- A repeat is a file with the same bytes as the nearest lower file at its path, empty ones aside.
+  It's listed whether its mode, its owner or neither changed, and even if the first isn't buried.
+- A folder counts as hidden if a higher layer removes it, replaces it or makes it opaque, or removes
+  several things from it and leaves it empty. Only the outermost is listed, with its buried bytes.
+- Of plans with the same expected download, the smaller package wins, and then the one with more
+  layers. So layers are never combined for no gain.
+- A combined layer drops the markers that hide nothing in the lower layers as they are today. So
+  survey again after those change. A layer that isn't combined is left exactly as it is.
+- In JSON, a name's byte `b` that isn't valid UTF-8 is written as the character U+10FE00 + `b`. In
+  text, such bytes and control characters are shown as U+FFFD.
