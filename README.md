@@ -83,6 +83,6 @@ every run against the size that it was priced at.
 
 The rest is only tested: reading the disk (including markers, and which names are hard links),
 pricing each run of layers, breaking ties, leaving out needless markers, the lists of findings, and
-printing the report. test/model.py compares the built program with a slow model on 600 random
+printing the report. test/model.py compares the built program with a slow model on 1,000 random
 stacks, where it builds the proposed layers from the JSON and unpacks them. overlayfs's markers are
 tested on real files, but not against a mounted overlay.

@@ -12,44 +12,97 @@ import shutil
 import stat
 import subprocess
 from collections import Counter
+from dataclasses import dataclass
 from fractions import Fraction
 
 OPAQUE = ".wh..wh..opq"
 NAMES = ["a", "a.b", "c"]  # so few that layers often collide
 
 
-def fill_at_random(rng, folder, depth, files):
+@dataclass
+class Tree:
+    inode: int  # 0 for a folder, which can't be linked into a combined layer
+    mode: int
+    owner: tuple
+    size: int
+    children: dict
+
+
+def add_marker(rng, folder, name, kind):
+    """Hides `name`, or with None all that lower layers have in the folder."""
+    path = f"{folder}/{name}"
+    if kind == "image":
+        open(f"{folder}/.wh.{name}" if name else f"{folder}/{OPAQUE}", "w").close()
+    elif name is None:
+        os.setxattr(folder, "user.overlay.opaque", rng.choice([b"y", b"y", b"x"]))
+    elif os.path.lexists(path):
+        return
+    elif rng.random() < 0.5:
+        os.mknod(path, stat.S_IFCHR, os.makedev(0, 0))
+    else:  # Only an empty file is a marker.
+        with open(path, "w") as file:
+            file.write(rng.choice(["", "", "", "x"]))
+        os.setxattr(path, "user.overlay.whiteout", b"")
+
+
+def give_owner(rng, path):
+    if "owners" not in lacking:
+        os.chown(path, rng.choice([0, 0, 7]), rng.choice([0, 0, 9]))
+
+
+def fill_at_random(rng, folder, depth, files, kinds):
     os.mkdir(folder, rng.choice([0o755, 0o700]))
-    markers = [OPAQUE] * (rng.random() < 0.1) + [".wh." + n for n in NAMES if rng.random() < 0.2]
-    for marker in markers:
-        open(f"{folder}/{marker}", "w").close()
-    for name in NAMES:
+    give_owner(rng, folder)
+    is_cleanup = rng.random() < 0.15  # as after `rm -r *`
+    for name in [] if is_cleanup else NAMES:
         path, choice = f"{folder}/{name}", rng.random()
         if choice < 0.35 and depth < 3:
-            fill_at_random(rng, path, depth + 1, files)
+            fill_at_random(rng, path, depth + 1, files, kinds)
         elif choice < 0.6:
             with open(path, "w") as file:
                 file.write(rng.choice("xy") * rng.choice([0, 10, 10, 11, 1000]))
-            os.chmod(path, rng.choice([0o644, 0o755]))
+            give_owner(rng, path)
+            os.chmod(path, rng.choice([0o644, 0o755, 0o4755]))
             files.append(path)
         elif choice < 0.7 and files:
             os.link(rng.choice(files[-6:]), path)
         elif choice < 0.75:
             os.symlink("../" + rng.choice(NAMES), path)
+        elif choice < 0.77:
+            os.mkfifo(path)
+    hidden = [None] * (rng.random() < 0.1) + [n for n in NAMES if is_cleanup or rng.random() < 0.2]
+    for name in hidden:
+        add_marker(rng, folder, name, rng.choice(kinds))
+
+
+def attribute(path, key):
+    name = f"user.overlay.{key}"
+    return os.getxattr(path, name) if name in os.listxattr(path) else None
+
+
+def is_whiteout(path):
+    info = os.lstat(path)
+    if stat.S_ISREG(info.st_mode):
+        return info.st_size == 0 and attribute(path, "whiteout") is not None
+    return stat.S_ISCHR(info.st_mode) and info.st_rdev == 0
 
 
 def unpack_over(lower, path):
-    """Returns the tree at `path`: its inode, mode and size, and its children if it's a folder."""
+    """Returns the tree that's seen once `path` is laid over the tree `lower`."""
     info = os.lstat(path)
+    owner = (info.st_uid, info.st_gid)
     if not stat.S_ISDIR(info.st_mode):
-        return (info.st_ino, info.st_mode, info.st_size * stat.S_ISREG(info.st_mode), {})
+        return Tree(info.st_ino, info.st_mode, owner, info.st_size * stat.S_ISREG(info.st_mode), {})
     names = os.listdir(path)
-    below = lower[3] if lower and OPAQUE not in names else {}
+    is_opaque = OPAQUE in names or attribute(path, "opaque") == b"y"
+    below = lower.children if lower and not is_opaque else {}
     children = {name: tree for name, tree in below.items() if ".wh." + name not in names}
     for name in names:
-        if not name.startswith(".wh."):
+        if is_whiteout(f"{path}/{name}"):
+            children.pop(name, None)
+        elif not name.startswith(".wh."):
             children[name] = unpack_over(children.get(name), f"{path}/{name}")
-    return (None, info.st_mode, 0, children)
+    return Tree(0, info.st_mode, owner, 0, children)
 
 
 def unpack(layers):
@@ -60,15 +113,15 @@ def unpack(layers):
 
 
 def files_in(tree, path=""):
-    """Yields the path, inode and size of each file that has any bytes."""
-    if tree[2]:
-        yield path, tree[0], tree[2]
-    for name, child in tree[3].items():
+    """Yields the path and the tree of each file that has any bytes."""
+    if tree.size:
+        yield path, tree
+    for name, child in tree.children.items():
         yield from files_in(child, os.path.join(path, name))
 
 
 def sizes_in(layers):
-    return {inode: size for _, inode, size in files_in(unpack(layers))}
+    return {file.inode: file.size for _, file in files_in(unpack(layers))}
 
 
 def expected_download(layers, rates):
@@ -96,18 +149,26 @@ def check_buried(layers, report):
 
 
 def check_repeats(layers, report):
-    latest, expected = {}, set()
+    latest, expected = {}, {}  # A file with several names may be listed by any of them.
     for number, layer in enumerate(layers, 1):
-        for path, inode, _ in files_in(unpack([layer])):
-            with open(f"{layer}/{path}") as file:
-                contents = file.read()
-            if latest.get(path) == contents:
-                expected.add((number, inode))
-            latest[path] = contents
-    found = [(repeat["again"]["layer"], repeat["path"]) for repeat in report["repeated_files"]]
-    inodes = [(number, os.lstat(f"{layers[number - 1]}/{path}").st_ino) for number, path in found]
-    assert sorted(inodes) == sorted(expected)
-    seen["repeats"] += len(found)
+        for path, file in files_in(unpack([layer])):
+            with open(f"{layer}/{path}") as opened:
+                contents = opened.read()
+            mode, (user, group) = f"{stat.S_IMODE(file.mode):04o}", file.owner
+            version = {"layer": number, "mode": mode, "user": user, "group": group}
+            if path in latest and latest[path][0] == contents:
+                first = latest[path][1]
+                repeat = {"path": path, "bytes": file.size, "first": first, "again": version}
+                expected.setdefault((number, file.inode), []).append(repeat)
+            latest[path] = (contents, version)
+    listed = report["repeated_files"]
+    assert len(listed) == len(expected)
+    assert all(any(repeat in listed for repeat in choices) for choices in expected.values())
+    assert listed == sorted(listed, key=lambda r: (-r["bytes"], r["again"]["layer"], r["path"]))
+    for repeat in listed:
+        seen["repeats"] += 1
+        for part in ["mode", "user", "group"]:
+            seen[f"repeats with a new {part}"] += repeat["first"][part] != repeat["again"][part]
 
 
 def build(layers, combination, target):
@@ -115,9 +176,10 @@ def build(layers, combination, target):
     for entry in combination["entries"]:
         assert combination["first"] <= entry["layer"] <= combination["last"]
         source, path = f"{layers[entry['layer'] - 1]}/{entry['path']}", f"{target}/{entry['path']}"
-        mode = os.lstat(source).st_mode
-        if stat.S_ISDIR(mode):
-            os.mkdir(path, stat.S_IMODE(mode))
+        info = os.lstat(source)
+        if stat.S_ISDIR(info.st_mode):
+            os.mkdir(path, stat.S_IMODE(info.st_mode))
+            os.chown(path, info.st_uid, info.st_gid)
         else:
             os.link(source, path, follow_symlinks=False)
     markers = [f"{target}/{folder}/{OPAQUE}" for folder in combination["opaque_folders"]]
@@ -157,8 +219,9 @@ def try_stack(seed):
     rng, files = random.Random(seed), []
     os.mkdir("stack")
     layers = [f"stack/{number}" for number in range(rng.randint(1, 6))]
+    kinds = rng.choice([["image"], ["overlay"], ["image", "overlay"]])
     for layer in layers:
-        fill_at_random(rng, layer, 0, files)
+        fill_at_random(rng, layer, 0, files, ["image"] if "overlay markers" in lacking else kinds)
     rates = [rng.choice(["0", "0.01", "12.5", "50", "50", "90", "100"]) for _ in layers]
     if rng.random() < 0.7:  # A large, stable base stays apart, and so needs markers above it.
         with open(f"{layers[0]}/engine", "w") as file:
@@ -172,12 +235,32 @@ def try_stack(seed):
     shutil.rmtree("stack")
 
 
+def what_this_disk_lacks():
+    os.mkdir("probe")
+    for feature, use in [
+        ("owners", lambda: os.chown("probe", 7, 9)),
+        ("overlay markers", lambda: os.mknod("probe/device", stat.S_IFCHR, os.makedev(0, 0))),
+        ("overlay markers", lambda: os.setxattr("probe", "user.probe", b"")),
+    ]:
+        try:
+            use()
+        except OSError:
+            yield feature
+
+
 os.umask(0o022)
-seen = Counter()
-for seed in range(600):
+lacking, seen = set(what_this_disk_lacks()), Counter()
+for seed in range(1000):
     try:
         try_stack(seed)
     except AssertionError as error:
         raise AssertionError(f"the model disagrees for seed {seed}") from error
 
-assert len(seen) == 4 and min(seen.values()) > 50, f"too few cases were tried: {seen}"
+wanted = ["hidden folders", "combinations", "markers", "repeats", "repeats with a new mode"]
+if "owners" not in lacking:
+    wanted += ["repeats with a new user", "repeats with a new group"]
+assert all(seen[case] > 50 for case in wanted), f"too few cases were tried: {seen}"
+
+if lacking:
+    with open(os.environ["SKIP_FILE"], "w") as file:
+        file.write(f"passed, but without {' or '.join(sorted(lacking))}, which can't be made here")
