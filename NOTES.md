@@ -36,8 +36,11 @@ SPEC.md is a short brief. These are the choices that the owner may want made dif
   not every change is noticed.
 - A repeat is a file with the same bytes as the nearest lower file at its path, empty ones aside.
   It's listed whether its mode, its owner or neither changed, and even if the first isn't buried.
-- A folder counts as hidden if a higher layer removes it, replaces it or makes it opaque, or removes
-  several things from it and leaves it empty. Only the outermost is listed, with its buried bytes.
+- A layer's folder counts as hidden if a higher layer removes it, replaces it or makes it opaque, or
+  if higher layers remove several things that this layer put in it, with bytes or without, and leave
+  it empty. Only the outermost is listed, with its buried bytes, and only if it has some.
+- "Hidden by" is the layer that hides the last of a finding's buried names in its own layer. A file
+  with several names there is listed once, by that one.
 - Of plans with the same expected download, the smaller package wins, and then the one with more
   layers. So layers are never combined for no gain.
 - A combined layer drops the markers that hide nothing in the lower layers as they are today. So

@@ -54,7 +54,7 @@ fn buried_files(stack: Stack, buried: [Fate]) -> List<Buried> {
 }
 
 fn hidden_folders(stack: Stack, buried: [Fate]) -> List<Buried> {
-  emptied = emptied_folders(stack, buried)
+  emptied = emptied_folders(stack)
   var piles = Map<Place, Pile>()
   for fate in buried {
     layer = fate.entry.layer
@@ -81,8 +81,9 @@ fn hidden_folders(stack: Stack, buried: [Fate]) -> List<Buried> {
 // The largest thing around a file that was hidden at one stroke, which may be just the file.
 fn removed_part(fate: Fate) -> PathId { fate.erased_folder else fate.path }
 
-// The folders that lost several parts one by one and ended up empty, as after `rm -r cache/*`.
-fn emptied_folders(stack: Stack, buried: [Fate]) -> Set<Place> {
+// The folders that had several things in them and ended up empty, as after `rm -r cache/*`. Those
+// things needn't all have bytes.
+fn emptied_folders(stack: Stack) -> Set<Place> {
   var is_occupied = List.filled(stack.paths.size(), false)
   for path, change in flatten(stack.paths, stack.layers).changes {
     if change.entry() is not none and stack.paths.parent(path) is some(folder) {
@@ -90,13 +91,13 @@ fn emptied_folders(stack: Stack, buried: [Fate]) -> Set<Place> {
     }
   }
 
-  var first_parts = Map<Place, PathId>(), emptied = Set<Place>()
-  for fate in buried {
-    part = removed_part(fate)
-    folder = stack.paths.parent(part) else continue
-    place = (fate.entry.layer, folder)
-    if not is_occupied[folder] and first_parts.get_or_insert(place, part) != part {
-      emptied.add(place)
+  var has_one = Set<Place>(), emptied = Set<Place>()
+  for position, layer in stack.layers {
+    for path, change in layer.changes {
+      folder = stack.paths.parent(path) else continue
+      if change is :removal or is_occupied[folder] { continue }
+      place = (position, folder)
+      if has_one.has(place) { emptied.add(place) } else { has_one.add(place) }
     }
   }
 

@@ -31,6 +31,19 @@ test "a folder that's emptied piece by piece is hidden too, unless something is 
   expect findings_in("a b c d").folders == [in_first_layer("cache/two", 50, hidden_by: 3)]
 }
 
+test "a folder is emptied even if only one of the things in it had any bytes" {
+  put("a/cache/large", 50)
+  put(each("a/cache/lock", "a/cache/lock/inner"))
+  for file in ["b/cache/.wh.large", "b/cache/.wh.lock"] { put(file) }
+  expect findings_in("a b").folders == [in_first_layer("cache", 50)]
+}
+
+test "a folder isn't emptied by losing its only file" {
+  put("a/cache/large", 50)
+  for file in ["a/cache/.wh.older", "b/cache/.wh.large"] { put(file) }
+  expect findings_in("a b").folders.is_empty()
+}
+
 test "a folder whose files are only replaced isn't hidden" {
   for file in ["a/maps/one", "a/maps/two", "b/maps/one", "b/maps/two"] { put(file, 50) }
   expect findings_in("a b").folders.is_empty()

@@ -12,7 +12,7 @@ import shutil
 import stat
 import subprocess
 from collections import Counter
-from dataclasses import dataclass
+from dataclasses import dataclass, field
 from fractions import Fraction
 
 OPAQUE = ".wh..wh..opq"
@@ -26,6 +26,7 @@ class Tree:
     owner: tuple
     size: int
     children: dict
+    sources: set = field(compare=False)  # what it was unpacked from: several folders can merge
 
 
 def add_marker(rng, folder, name, kind):
@@ -92,17 +93,19 @@ def unpack_over(lower, path):
     info = os.lstat(path)
     owner = (info.st_uid, info.st_gid)
     if not stat.S_ISDIR(info.st_mode):
-        return Tree(info.st_ino, info.st_mode, owner, info.st_size * stat.S_ISREG(info.st_mode), {})
+        size = info.st_size * stat.S_ISREG(info.st_mode)
+        return Tree(info.st_ino, info.st_mode, owner, size, {}, {path})
     names = os.listdir(path)
     is_opaque = OPAQUE in names or attribute(path, "opaque") == b"y"
-    below = lower.children if lower and not is_opaque else {}
+    merges = lower and stat.S_ISDIR(lower.mode) and not is_opaque
+    below, sources = (lower.children, lower.sources) if merges else ({}, set())
     children = {name: tree for name, tree in below.items() if ".wh." + name not in names}
     for name in names:
         if is_whiteout(f"{path}/{name}"):
             children.pop(name, None)
         elif not name.startswith(".wh."):
             children[name] = unpack_over(children.get(name), f"{path}/{name}")
-    return Tree(0, info.st_mode, owner, 0, children)
+    return Tree(0, info.st_mode, owner, 0, children, sources | {path})
 
 
 def unpack(layers):
@@ -120,6 +123,10 @@ def files_in(tree, path=""):
         yield from files_in(child, os.path.join(path, name))
 
 
+def sources_in(tree):
+    return tree.sources.union(*(sources_in(child) for child in tree.children.values()))
+
+
 def sizes_in(layers):
     return {file.inode: file.size for _, file in files_in(unpack(layers))}
 
@@ -131,21 +138,62 @@ def expected_download(layers, rates):
     return (1 - unchanged) * sum(sizes_in(layers).values())
 
 
-def check_buried(layers, report):
-    visible = sizes_in(layers)
+def hidden_folders(tree, final, path=""):
+    """Yields the outermost of a layer's folders that were hidden. `final` is what's there now."""
+    if not stat.S_ISDIR(tree.mode):
+        return
+    if final is None or not tree.sources <= final.sources:
+        yield path
+    elif len(tree.children) > 1 and not final.children:
+        seen["emptied folders"] += 1
+        yield path
+    else:
+        for name, child in tree.children.items():
+            yield from hidden_folders(child, final.children.get(name), os.path.join(path, name))
+
+
+def largest_first(findings):
+    return sorted(findings, key=lambda found: (-found["bytes"], found["layer"], found["path"]))
+
+
+def check_buried(layers, large, report):
+    visible, final = sizes_in(layers), unpack(layers)
+    showing = [sources_in(unpack(layers[:count])) for count in range(1, len(layers) + 1)]
+    files, folders = [], []
+    assert len(report["layers"]) == len(layers)
     for number, (layer, row) in enumerate(zip(layers, report["layers"]), 1):
-        sizes = sizes_in([layer])
-        buried = {inode: size for inode, size in sizes.items() if inode not in visible}
-        assert (row["bytes"], row["buried"]) == (sum(sizes.values()), sum(buried.values()))
-        assert row["visible"] + row["buried"] == row["bytes"]
-        listed = [file for file in report["buried_files"] if file["layer"] == number]
-        found = [(os.lstat(f"{layer}/{file['path']}").st_ino, file["bytes"]) for file in listed]
-        assert sorted(found) == sorted(buried.items())
-        for folder in report["hidden_folders"]:
-            if folder["layer"] == number:
-                inside = sizes_in([f"{layer}/{folder['path']}"])
-                assert folder["bytes"] == sum(inside[inode] for inode in inside if inode in buried)
-                seen["hidden folders"] += 1
+        tree, sizes = unpack([layer]), sizes_in([layer])
+        buried = {path: file for path, file in files_in(tree) if file.inode not in visible}
+
+        def finding(path, names):
+            """Describes the buried files that have these names."""
+            size = sum({buried[name].inode: buried[name].size for name in names}.values())
+            sources = {f"{layer}/{name}" for name in names}
+            hider = next(n for n in range(number, len(layers)) if not sources & showing[n]) + 1
+            return {"path": path, "bytes": size, "layer": number, "hidden_by": hider}
+
+        assert row == {
+            "layer": number,
+            "folder": layer,
+            "bytes": sum(sizes.values()),
+            "visible": sum(size for inode, size in sizes.items() if inode in visible),
+            "buried": sum(size for inode, size in sizes.items() if inode not in visible),
+        }
+        for inode in {file.inode for file in buried.values()}:
+            names = [path for path, file in buried.items() if file.inode == inode]
+            hider = finding("", names)["hidden_by"]
+            choices = [finding(name, [name]) for name in names]
+            files.append([choice for choice in choices if choice["hidden_by"] == hider])
+        for folder in hidden_folders(tree, final):
+            names = [path for path in buried if path.startswith(os.path.join(folder, ""))]
+            if names and finding(folder, names)["bytes"] >= large:
+                folders.append(finding(folder, names))
+
+    listed = report["buried_files"]
+    assert len(listed) == len(files) and listed == largest_first(listed)
+    assert all(any(choice in listed for choice in choices) for choices in files)
+    assert report["hidden_folders"] == largest_first(folders)
+    seen["hidden folders"] += len(folders)
 
 
 def check_repeats(layers, report):
@@ -227,9 +275,10 @@ def try_stack(seed):
         with open(f"{layers[0]}/engine", "w") as file:
             file.write("x" * 100_000)
         rates[0] = "0.01"
-    command = [os.environ["PROGRAM"], *layers, "--rebuilt", ",".join(rates), "--large=0", "--json"]
-    report = json.loads(subprocess.check_output(command))
-    check_buried(layers, report)
+    large = rng.choice([0, 0, 11, 1000])
+    command = [os.environ["PROGRAM"], *layers, "--rebuilt", ",".join(rates), f"--large={large}"]
+    report = json.loads(subprocess.check_output(command + ["--json"]))
+    check_buried(layers, large, report)
     check_repeats(layers, report)
     check_proposal(layers, rates, report["proposal"])
     shutil.rmtree("stack")
@@ -256,7 +305,8 @@ for seed in range(1000):
     except AssertionError as error:
         raise AssertionError(f"the model disagrees for seed {seed}") from error
 
-wanted = ["hidden folders", "combinations", "markers", "repeats", "repeats with a new mode"]
+wanted = ["hidden folders", "emptied folders", "combinations", "markers"]
+wanted += ["repeats", "repeats with a new mode"]
 if "owners" not in lacking:
     wanted += ["repeats with a new user", "repeats with a new group"]
 assert all(seen[case] > 50 for case in wanted), f"too few cases were tried: {seen}"
