@@ -4,8 +4,10 @@
 The model unpacks layers one by one into nested dictionaries. It also builds each proposed layer
 from the program's JSON, and unpacks that.
 """
+import functools
 import itertools
 import json
+import math
 import os
 import random
 import shutil
@@ -131,13 +133,6 @@ def sizes_in(layers):
     return {file.inode: file.size for _, file in files_in(unpack(layers))}
 
 
-def expected_download(layers, rates):
-    unchanged = Fraction(1)
-    for rate in rates:
-        unchanged *= 1 - Fraction(rate) / 100
-    return (1 - unchanged) * sum(sizes_in(layers).values())
-
-
 def hidden_folders(tree, final, path=""):
     """Yields the outermost of a layer's folders that were hidden. `final` is what's there now."""
     if not stat.S_ISDIR(tree.mode):
@@ -237,12 +232,45 @@ def build(layers, combination, target):
     return markers
 
 
-def check_proposal(layers, rates, proposal):
-    def download(ends):
-        return sum(expected_download(layers[a:b], rates[a:b]) for a, b in zip([0] + ends, ends))
+def check_plan(layers, rates, proposal):
+    @functools.cache
+    def price(start, end):
+        size = sum(sizes_in(layers[start:end]).values())
+        unchanged = math.prod(1 - Fraction(rate) / 100 for rate in rates[start:end])
+        return (1 - unchanged) * size, size
 
-    restacked, ends = list(layers), list(range(1, len(layers) + 1))
-    assert abs(proposal["before"]["expected_bytes"] - download(ends)) <= Fraction(1, 2)
+    def rank(cuts):
+        """The expected download counts first, then the full size, and then having more layers."""
+        prices = [price(start, end) for start, end in zip(cuts, cuts[1:])]
+        return sum(expected for expected, _ in prices), sum(size for _, size in prices), -len(cuts)
+
+    def check_download(download, cuts):
+        expected, size, _ = rank(cuts)
+        assert download["bytes"] == size
+        assert abs(download["expected_bytes"] - expected) <= Fraction(1, 2)
+
+    count = len(layers)
+    chosen = list(range(count + 1))
+    check_download(proposal["before"], chosen)
+    for combination in proposal["combinations"]:
+        first, last = combination["first"], combination["last"]
+        check_download(combination["before"], range(first - 1, last + 1))
+        check_download(combination["after"], [first - 1, last])
+        assert combination["after"]["bytes"] < combination["before"]["bytes"]
+        for cut in range(first, last):
+            chosen.remove(cut)
+    check_download(proposal["after"], chosen)
+
+    inner = (cuts for n in range(count) for cuts in itertools.combinations(range(1, count), n))
+    ranks = [rank([0, *cuts, count]) for cuts in inner]
+    best = min(ranks)
+    assert rank(chosen) == best
+    seen["ties for size to break"] += any(r[0] == best[0] and r[1] > best[1] for r in ranks)
+    seen["ties for layers to break"] += any(r[:2] == best[:2] and r != best for r in ranks)
+
+
+def check_combined_layers(layers, proposal):
+    restacked = list(layers)
     for combination in reversed(proposal["combinations"]):
         first, last = combination["first"], combination["last"]
         target = f"stack/combined{first}"
@@ -253,14 +281,71 @@ def check_proposal(layers, rates, proposal):
             assert unpack(layers[: first - 1] + [target]) != unpack(layers[:last])
             open(marker, "w").close()
         restacked[first - 1 : last] = [target]
-        del ends[first - 1 : last - 1]
         seen.update({"combinations": 1, "markers": len(markers)})
-
     assert unpack(restacked) == unpack(layers)
-    cuts = range(1, len(layers))
-    choices = (list(c) for n in range(len(layers)) for c in itertools.combinations(cuts, n))
-    assert download(ends) == min(download(choice + [len(layers)]) for choice in choices)
-    assert abs(proposal["after"]["expected_bytes"] - download(ends)) <= Fraction(1, 2)
+
+
+def change_words(first, again):
+    changes, owners = [], ["{user}:{group}".format(**version) for version in [first, again]]
+    if first["mode"] != again["mode"]:
+        changes.append(f"mode {first['mode']} -> {again['mode']}")
+    if owners[0] != owners[1]:
+        changes.append(f"owner {owners[0]} -> {owners[1]}")
+    return ", ".join(changes) or "same mode and owner"
+
+
+def saving_lines(saving):
+    for title, key in [("Expected bytes per update", "expected_bytes"), ("Bytes in full", "bytes")]:
+        yield f"{title} {saving['before'][key]:,} -> {saving['after'][key]:,}"
+
+
+def text_lines(report, top):
+    """Yields the lines of the text that says what the JSON does, without their padding."""
+
+    def cut_short(rows):
+        return rows[:top] + [f"and {len(rows) - top} more"] * (len(rows) > top)
+
+    yield "Layer Bytes Visible Buried Folder"
+    for row in report["layers"]:
+        yield "{layer} {bytes:,} {visible:,} {buried:,} {folder}".format(**row)
+    totals = (sum(row[key] for row in report["layers"]) for key in ["bytes", "visible", "buried"])
+    yield "All {:,} {:,} {:,}".format(*totals)
+
+    if repeats := report["repeated_files"]:
+        yield f"Whole files repeated ({sum(repeat['bytes'] for repeat in repeats):,} bytes)"
+        yield "Bytes Layer Again in Change Path"
+        form = "{bytes:,} {first[layer]} {again[layer]} {} /{path}"
+        rows = [form.format(change_words(r["first"], r["again"]), **r) for r in repeats]
+        yield from cut_short(rows)
+
+    for title, findings in [
+        ("Large folders added only to be hidden", report["hidden_folders"]),
+        ("Buried files", report["buried_files"]),
+    ]:
+        if findings:
+            yield from [title, "Bytes Layer Hidden by Path"]
+            form = "{bytes:,} {layer} {hidden_by} /{path}"
+            yield from cut_short([form.format(**finding) for finding in findings])
+
+    proposal = report["proposal"]
+    for combination in proposal["combinations"]:
+        yield "Combine layers {first} to {last}".format(**combination)
+        yield from saving_lines(combination)
+        for path in combination["removals"]:
+            yield f"Keep a marker that removes /{path}"
+        for path in combination["opaque_folders"]:
+            yield f"Keep a marker that makes /{path} opaque"
+    if proposal["combinations"]:
+        yield from ["With that done", *saving_lines(proposal)]
+    else:
+        size = proposal["before"]["expected_bytes"]
+        yield f"No layers are worth combining. An update is expected to download {size:,} bytes."
+
+
+def check_text(command, top, report):
+    text = subprocess.check_output(command + [f"--top={top}"], text=True)
+    lines = [" ".join(line.split()) for line in text.splitlines() if line]
+    assert lines == list(text_lines(report, top))
 
 
 def try_stack(seed):
@@ -271,6 +356,8 @@ def try_stack(seed):
     for layer in layers:
         fill_at_random(rng, layer, 0, files, ["image"] if "overlay markers" in lacking else kinds)
     rates = [rng.choice(["0", "0.01", "12.5", "50", "50", "90", "100"]) for _ in layers]
+    if rng.random() < 0.15:  # These rates make ties.
+        rates = [rng.choice(["0", "0", "100"]) for _ in layers]
     if rng.random() < 0.7:  # A large, stable base stays apart, and so needs markers above it.
         with open(f"{layers[0]}/engine", "w") as file:
             file.write("x" * 100_000)
@@ -280,7 +367,9 @@ def try_stack(seed):
     report = json.loads(subprocess.check_output(command + ["--json"]))
     check_buried(layers, large, report)
     check_repeats(layers, report)
-    check_proposal(layers, rates, report["proposal"])
+    check_plan(layers, rates, report["proposal"])
+    check_combined_layers(layers, report["proposal"])
+    check_text(command, rng.choice([0, 2, 100]), report)
     shutil.rmtree("stack")
 
 
@@ -307,6 +396,7 @@ for seed in range(1000):
 
 wanted = ["hidden folders", "emptied folders", "combinations", "markers"]
 wanted += ["repeats", "repeats with a new mode"]
+wanted += ["ties for size to break", "ties for layers to break"]
 if "owners" not in lacking:
     wanted += ["repeats with a new user", "repeats with a new group"]
 assert all(seen[case] > 50 for case in wanted), f"too few cases were tried: {seen}"
