@@ -1,5 +1,5 @@
 // What a layer does to the layers below it, and how several layers become one.
-import ./path_table { PathId, PathTable }
+import ./path_table { PathId, PathTable, root }
 
 // Stands for one inode. All the hard-linked names of a file have the same id.
 pub type NodeId = Size
@@ -26,6 +26,18 @@ pub fn Change.entry(self) -> Entry? {
 pub fn Change.erases(self) -> Bool { self is not :folder(_) }
 
 pub fn Layer.entry(self, path: PathId) -> Entry? { (try @changes.get(path)).entry() }
+
+pub fn Layer.has_folder(self, path: PathId) -> Bool {
+  @changes.get(path) is some(:folder(_) | :opaque_folder(_))
+}
+
+// Whether this layer can be built on a disk: it has a top folder, and each of its other entries and
+// markers is in one of its own folders.
+pub fn Layer.is_tree(self, paths: PathTable) -> Bool {
+  @has_folder(root) and every path, _ in @changes {
+    path == root or (paths.parent(path) is some(folder) and @has_folder(folder))
+  }
+}
 
 // The inodes that this layer ships.
 pub fn Layer.nodes(self) -> Set<NodeId> {

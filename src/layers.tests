@@ -1,5 +1,3 @@
-import ./path_table { root }
-
 // The paths are "maps" (1), "maps/desert" (2) and "maps/arctic" (3).
 fn sample_paths() -> PathTable {
   var paths = PathTable()
@@ -17,6 +15,18 @@ fn layer_of(take changes: List<(PathId, Change)>) -> Layer {
 
 fn with_map(layer: Size, map: PathId) -> Layer {
   layer_of([(1, :folder(from_layer(layer))), (map, :leaf(from_layer(layer)))])
+}
+
+test "a layer is a tree only if all that it has is inside its own folders" {
+  folder = Change.folder(from_layer(0))
+  inner = each(Change.removal, :leaf(from_layer(0)), folder)
+  expect layer_of([(root, folder), (1, folder), (2, inner)]).is_tree(sample_paths())
+  expect not layer_of([(root, folder), (2, inner)]).is_tree(sample_paths())
+  expect not layer_of([(1, folder), (2, inner)]).is_tree(sample_paths())
+
+  not_a_folder = each(Change.removal, :leaf(from_layer(0)))
+  expect not layer_of([(root, folder), (1, not_a_folder), (2, inner)]).is_tree(sample_paths())
+  expect not layer_of([(root, not_a_folder)]).is_tree(sample_paths())
 }
 
 test "folders merge, and the upper one gives the folder itself" {

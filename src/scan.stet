@@ -6,14 +6,16 @@ import system { FileKind, FsError, OpenFile }
 import unix { FileInfo, Metadata }
 import ./layers { Entry, Layer, NodeId }
 import ./markers { Attribute }
-import ./path_table { PathId, root }
+import ./path_table { PathId, PathTable, root }
 import ./stack { ByteCount, Node, Stack }
 
 // A layer that could be read, but can't be surveyed.
 pub data Refused { path: Text, reason: Text }
 
 type Scanner {
-  stack: Stack = Stack {},
+  paths: PathTable = PathTable(),
+  nodes: List<Node> = [],
+  layers: List<Layer> = [],
   linked: Map<(Int, Int), NodeId> = Map(),  // the files with several names, by device and inode
   bytes: ByteCount = 0,                     // the size of the layers so far
 }
@@ -30,11 +32,12 @@ type Listing {
 pub fn read_stack(folders: [io.Folder]) -> Stack {
   var scanner = Scanner {}
   for folder in folders { scanner.add_layer(folder) }
-  take scanner.stack
+  Scanner { paths, nodes, layers, .. } = take scanner
+  Stack { paths, nodes, layers }
 }
 
 fn Scanner.add_layer(edit self, top: io.Folder) {
-  var listing = Listing { position: @stack.layers.size }
+  var listing = Listing { position: @layers.size }
   attributes = overlay_attributes(top.handle) catch reason { fail top.error("", reason) }
   listing.add(root, @node_for(file_details.metadata_of(top)), :folder, attributes)
   file_trees.walk_in(top, found => {
@@ -55,7 +58,7 @@ fn Scanner.add_layer(edit self, top: io.Folder) {
 
   layer = listing.finish()
   @count_bytes(layer, top.name)
-  @stack.layers.push(layer)
+  @layers.push(layer)
 }
 
 fn Scanner.visit(edit self, edit listing: Listing, found: WalkEntry) {
@@ -75,9 +78,9 @@ fn Scanner.add_found(edit self, edit listing: Listing, found: WalkEntry, kind: F
   name = system.decode_file_name(found.name)
   attributes = attributes_of(found, metadata.kind)
   match markers.marker(name, metadata, attributes) {
-    some(:removes(hidden)) => listing.erased.push(@stack.paths.child(folder, hidden))
+    some(:removes(hidden)) => listing.erased.push(@paths.child(folder, hidden))
     some(:makes_opaque) => listing.erased.push(folder)
-    none => listing.add(@stack.paths.child(folder, name), @node_for(metadata), kind, attributes)
+    none => listing.add(@paths.child(folder, name), @node_for(metadata), kind, attributes)
   }
 }
 
@@ -111,13 +114,13 @@ fn overlay_attributes(handle: OpenFile) -> List<Attribute> {
 }
 
 fn Scanner.node_for(edit self, metadata: Metadata) -> NodeId {
-  fresh = @stack.nodes.size
+  fresh = @nodes.size
   if metadata.links > 1 and metadata.kind is not :folder {
     node = @linked.get_or_insert((metadata.device, metadata.inode), fresh)
     if node != fresh { return node }
   }
 
-  @stack.nodes.push(Node {
+  @nodes.push(Node {
     size: if metadata.kind is :file { metadata.size } else { 0 },
     mode: metadata.mode,
     user: metadata.user,
@@ -130,7 +133,7 @@ fn Scanner.node_for(edit self, metadata: Metadata) -> NodeId {
 // Sparse files can claim any size. Once the whole stack's is known to fit, so does any part of it.
 fn Scanner.count_bytes(edit self, layer: Layer, name: Str) {
   for node in layer.nodes() {
-    @bytes = @bytes.checked_add(@stack.size_of(node))
+    @bytes = @bytes.checked_add(@nodes[node].size)
       else fail Refused { path: name, reason: "the layers add up to 8 EiB or more" }
   }
 }

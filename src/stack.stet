@@ -1,5 +1,5 @@
 // A stack of layers, as it was found on the disk.
-import ./layers { Layer, NodeId }
+import ./layers { Change, Layer, NodeId }
 import ./path_table { PathTable }
 
 pub type ByteCount = Int where it >= 0
@@ -7,10 +7,22 @@ pub type ByteCount = Int where it >= 0
 // One inode. Only a regular file has a size.
 pub data Node { size: ByteCount, mode: Int, user: Int, group: Int }
 
+// The rules below are tested once, when the disk has been read, and the proofs rely on them.
 pub data Stack {
-  paths: PathTable = PathTable(),
-  nodes: List<Node> = [],
-  layers: List<Layer> = [],  // from the bottom up
+  paths: PathTable,
+  nodes: List<Node>,
+  layers: List<Layer>,  // from the bottom up
+}
+  where every layer in layers { layer.is_tree(paths) },
+    every position, layer in layers {
+      every _, change in layer.changes { is_in_place(change, position, nodes) }
+    }
+
+// Whether a change names its own layer and a known inode, which has no bytes if it's a folder.
+fn is_in_place(change: Change, position: Int, nodes: [Node]) -> Bool {
+  entry = change.entry() else return true
+  node = nodes.get(entry.node) else return false
+  entry.layer == position and (change is :leaf(_) or node.size == 0)
 }
 
 pub fn Stack.size_of(self, node: NodeId) -> ByteCount {
