@@ -1,5 +1,5 @@
 // Works out what neighboring layers would hold if they were combined.
-import ./layers { Change, Entry, Layer, flatten, is_erased, seen, seen_through }
+import ./layers { Change, Entry, Layer, are_trees, flatten, is_erased, seen, seen_through }
 import ./path_table { PathId, PathTable }
 
 // Whether `ends` cuts the lowest `count` layers into groups. Each item is where one group ends and
@@ -11,6 +11,10 @@ pub spec fn is_grouping(ends: [Size], count: Int) -> Bool {
 
 pub spec fn start_of(ends: [Size], at: Int) -> Int { ends.get(at - 1) else 0 }
 
+pub spec fn holds_run(paths: PathTable, layer: Layer, run: [Layer]) -> Bool {
+  every path: PathId { layer.entry(path) == seen(paths, run, path, none) }
+}
+
 // Returns the stack that has one layer for each group. A layer that's alone stays as it is.
 pub fn restack(paths: PathTable, layers: [Layer], ends: [Size]) -> List<Layer> {
   proved require is_grouping(ends, layers.size)
@@ -21,8 +25,22 @@ pub fn restack(paths: PathTable, layers: [Layer], ends: [Size]) -> List<Layer> {
     seen(paths, result, path, none) == seen(paths, layers, path, none)
   }
 
+  // Each new layer can be built: all its entries and markers are inside its own folders.
+  claim if are_trees(paths, layers) { are_trees(paths, result) }
+
+  // Its entries are just what its group shows when nothing is below, which is what it's priced by.
+  claim every at, end in ends {
+    holds_run(paths, result[at], layers[start_of(ends, at)..end])
+  }
+
   var restacked = List<Layer>(), start: Size = 0
-  for end in ends {
+  for at, end in ends {
+    invariant restacked.size == at and start == start_of(ends, at)
+    invariant if are_trees(paths, layers) { are_trees(paths, restacked) }
+    invariant every done in 0..at {
+      holds_run(paths, restacked[done], layers[start_of(ends, done)..ends[done]])
+    }
+
     invariant every path: PathId {
       seen(paths, restacked, path, none) == seen(paths, layers[..start], path, none)
     }
@@ -43,6 +61,9 @@ fn combine(paths: PathTable, layers: [Layer], start: Size) -> Layer {
       == seen(paths, layers, path, none)
   }
 
+  claim holds_run(paths, result, layers[start..])
+  claim if start < layers.size and are_trees(paths, layers) { result.is_tree(paths) }
+
   prove every path: PathId {
     seen(paths, layers, path, none)
       == seen(paths, layers[start..], path, seen(paths, layers[..start], path, none))
@@ -59,6 +80,9 @@ fn drop_idle_markers(paths: PathTable, layer: Layer, below: Layer) -> Layer {
     seen_through(paths, result, path, below.entry(path))
       == seen_through(paths, layer, path, below.entry(path))
   }
+
+  claim every path: PathId { result.entry(path) == layer.entry(path) }
+  claim if layer.is_tree(paths) { result.is_tree(paths) }
 
   needed = needed_erasers(paths, layer, below)
   var kept = Layer {}

@@ -39,6 +39,10 @@ pub fn Layer.is_tree(self, paths: PathTable) -> Bool {
   }
 }
 
+pub spec fn are_trees(paths: PathTable, layers: [Layer]) -> Bool {
+  every layer in layers { layer.is_tree(paths) }
+}
+
 // The inodes that this layer ships.
 pub fn Layer.nodes(self) -> Set<NodeId> {
   claim every node: NodeId {
@@ -128,6 +132,14 @@ fn Layer.absorb(edit self, paths: PathTable, lower: Layer) {
       == seen_through(paths, old self, path, seen_through(paths, lower, path, below))
   }
 
+  claim if lower.is_tree(paths) and ((old self).is_tree(paths) or (old @changes).is_empty()) {
+    @is_tree(paths)
+  }
+
+  prove if @changes.is_empty() { not is_erased(paths, self, root) } by {
+    empty_erases_nothing(paths, self, root)
+  }
+
   survivors = lower.changes.filter((path, _) => not @erases(paths, path))
   for path, change in survivors { @changes[path] = stacked(change, @changes.get(path)) }
 
@@ -147,6 +159,8 @@ pub fn flatten(paths: PathTable, layers: [Layer]) -> Layer {
     seen_through(paths, result, path, below) == seen(paths, layers, path, below)
   }
 
+  claim if layers.size > 0 and are_trees(paths, layers) { result.is_tree(paths) }
+
   var flat = Layer {}
   prove every path: PathId { not is_erased(paths, flat, path) } by {
     empty_erases_nothing(paths, flat, path)
@@ -156,6 +170,10 @@ pub fn flatten(paths: PathTable, layers: [Layer]) -> Layer {
     invariant every path: PathId, below: Entry? {
       seen_through(paths, flat, path, seen(paths, layers[..at], path, below))
         == seen(paths, layers, path, below)
+    }
+
+    invariant if are_trees(paths, layers) {
+      if at == layers.size { flat.changes.is_empty() } else { flat.is_tree(paths) }
     }
 
     flat.absorb(paths, layer)
