@@ -74,6 +74,11 @@ pub spec fn is_erased(paths: PathTable, layer: Layer, path: PathId) -> Bool {
   layer.erases_at(path) or (paths.parent(path) is some(folder) and is_erased(paths, layer, folder))
 }
 
+// Whether `layer` replaces or removes whatever lower layers have at `path`.
+pub spec fn hides(paths: PathTable, layer: Layer, path: PathId) -> Bool {
+  layer.changes.has(path) or is_erased(paths, layer, path)
+}
+
 // What's seen at `path` once `layer` is laid over a tree that has `below` there.
 pub spec fn seen_through(paths: PathTable, layer: Layer, path: PathId, below: Entry?) -> Entry? {
   if layer.entry(path) is some(entry) { return entry }
