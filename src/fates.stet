@@ -1,5 +1,7 @@
 // Follows each file up through the stack, to the layer that hides it.
-import ./layers { Entry, Layer, hides, is_erased }
+part proofs/run_sizes
+
+import ./layers { Entry, Layer, NodeId, hides, is_erased, seen }
 import ./path_table { PathId, PathTable }
 import ./stack { ByteCount, Stack }
 
@@ -168,14 +170,41 @@ fn Above.fate(self, stack: Stack, path: PathId, entry: Entry) -> Fate {
 // Returns the size that each run of neighboring layers would have if it were combined, without
 // combining any. That of the layers from `low` up to `top` is at [top][low].
 pub fn combined_sizes(stack: Stack, fates: [Fate]) -> List<List<ByteCount>> {
+  proved require are_fates(stack, fates)
+  claim result.size == stack.layers.size
+
+  // Every run is sized exactly, whether or not it's then chosen.
+  claim every top, sizes in result { are_sizes_up_to(stack, top, sizes) }
+
   List.filled_by(stack.layers.size, top => sizes_up_to(stack, fates, top))
 }
 
+pub spec fn are_sizes_up_to(stack: Stack, top: Int, sizes: [ByteCount]) -> Bool {
+  sizes.size == top + 1 and every low, size in sizes { size == stack.bytes_combined(low, top + 1) }
+}
+
 fn sizes_up_to(stack: Stack, fates: [Fate], top: Size) -> List<ByteCount> {
+  proved require are_fates(stack, fates) and top < stack.layers.size
+  claim are_sizes_up_to(stack, top, result)
+
   var sizes = List<ByteCount>.filled(top + 1, 0), is_counted = List.filled(stack.nodes.size, false)
 
   // The fates run from the top down, so a file is counted in the highest layer that still names it.
-  for fate in fates {
+  for at, fate in fates {
+    invariant sizes.size == top + 1 and is_counted.size == stack.nodes.size
+    invariant every id, counted in is_counted { counted == is_named(fates[..at], 0, top, id) }
+    invariant every low in 0..=top {
+      sizes[low..].sum() == bytes_named(stack, fates[..at], low, top)
+    }
+
+    prove every low in 0..=top {
+      bytes_named(stack, fates[..at + 1], low, top)
+        == bytes_named(stack, fates[..at], low, top)
+          + bytes_added(stack, fates[..at], fate, low, top)
+    } by {
+      one_more_name(stack, fates, at, low, top)
+    }
+
     Entry { layer, node } = fate.entry
     is_hidden = fate.hidden_by is some(hider) and hider <= top
     if layer > top or is_hidden or is_counted[node] { continue }
@@ -183,7 +212,19 @@ fn sizes_up_to(stack: Stack, fates: [Fate], top: Size) -> List<ByteCount> {
     sizes[layer] += stack.size_of(node)
   }
 
-  for low in reverse 0..top { sizes[low] += sizes[low + 1] }
+  prove every low in 0..=top { sizes[low..].sum() == stack.bytes_combined(low, top + 1) } by {
+    named_bytes_are_shown(stack, fates, low, top)
+  }
+
+  spec by_layer = sizes
+  for low in reverse 0..top {
+    invariant sizes.size == top + 1
+    invariant every at, size in sizes {
+      size == if at < low { by_layer[at] } else { by_layer[at..].sum() }
+    }
+
+    sizes[low] += sizes[low + 1]
+  }
 
   sizes
 }

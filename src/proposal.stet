@@ -25,6 +25,8 @@ pub data Proposal { before: Download, after: Download, combinations: List<Combin
 
 // `rebuilt` says how often each layer is rebuilt.
 pub fn propose(stack: Stack, followed: [Fate], rebuilt: [Percent]) -> Proposal {
+  proved require fates.are_fates(stack, followed)
+
   costs = plan.price(fates.combined_sizes(stack, followed), rebuilt)
   best = plan.cheapest(costs)
   restacked = combine.restack(stack.paths, stack.layers, best.ends)

@@ -1,6 +1,6 @@
 // A stack of layers, as it was found on the disk.
-import ./layers { Change, Layer, NodeId }
-import ./path_table { PathTable }
+import ./layers { Change, Layer, NodeId, seen }
+import ./path_table { PathId, PathTable }
 
 pub type ByteCount = Int where it >= 0
 
@@ -36,4 +36,17 @@ pub spec fn Stack.bytes_in(self, node: NodeId) -> Int { @nodes.get(node)?.size e
 // A file counts once in a layer, however many names it has there.
 pub spec fn Stack.bytes_shipped(self, layer: Layer) -> Int {
   layer.nodes().keys().sum(node => @bytes_in(node))
+}
+
+// The size of one layer in place of those in `start..end`. It has each file that they'd show under
+// any name if they were unpacked alone.
+pub spec fn Stack.bytes_combined(self, start: Int, end: Int) -> Int {
+  range_list(0, @nodes.size)
+    .sum(node => if @shows(start, end, node) { @nodes[node].size } else { 0 })
+}
+
+pub spec fn Stack.shows(self, start: Int, end: Int, node: Int) -> Bool {
+  0 <= start <= end <= @layers.size and any path: PathId {
+    seen(@paths, @layers[start..end], path, none) is some(entry) and entry.node == node
+  }
 }
