@@ -5,8 +5,8 @@ import ./stack { ByteCount }
 pub type Hundredths = Decimal(2)
 pub type Percent = Hundredths where 0 <= it <= 100
 
-// A chance is counted in 10^18ths, which is exact for four layers and off by far less than a byte
-// for more. Floats would turn ties into savings.
+// A chance is counted in 10^18ths, which is exact for four layers and rounded for more. Floats
+// would turn ties into savings.
 const certain = 1_000_000_000_000_000_000
 const percent_units = 10_000
 
@@ -20,21 +20,70 @@ pub fn Cost.plus(self, other: Cost) -> Cost {
 // To the nearest byte.
 pub fn Cost.expected_bytes(self) -> ByteCount { Int((@expected + certain / 2) / certain) }
 
-// Prices each run of layers, whose size is at `sizes[top][low]`. A combined layer has to be
-// downloaded whenever any of its parts is rebuilt.
+// The chance that an update rebuilds none of these layers, rounded down.
+pub spec fn chance_unchanged(rebuilt: [Percent]) -> Int {
+  claim 0 <= result <= certain
+
+  lowest = rebuilt.first() else return certain
+  chance_unchanged(rebuilt[1..]) * (percent_units - lowest.units) / percent_units
+}
+
+// The same chance with no rounding is `ways_unchanged` out of `ways`.
+spec fn ways_unchanged(rebuilt: [Percent]) -> Int {
+  lowest = rebuilt.first() else return 1
+  ways_unchanged(rebuilt[1..]) * (10_000 - lowest.units)
+}
+
+spec fn ways(rebuilt: [Percent]) -> Int {
+  claim result > 0
+
+  if rebuilt.is_empty() { 1 } else { ways(rebuilt[1..]) * 10_000 }
+}
+
+// Rounding moves a chance by at most one 10^18th for each layer.
+pub proof fn rounding_is_slight(rebuilt: [Percent]) {
+  claim chance_unchanged(rebuilt) * ways(rebuilt)
+    <= ways_unchanged(rebuilt) * 1_000_000_000_000_000_000
+    <= (chance_unchanged(rebuilt) + rebuilt.size) * ways(rebuilt)
+  decreases rebuilt.size
+
+  if rebuilt.size > 0 { rounding_is_slight(rebuilt[1..]) }
+}
+
+// A combined layer has to be downloaded whenever any of its parts is rebuilt.
+pub spec fn is_price(cost: Cost, bytes: Int, rebuilt: [Percent]) -> Bool {
+  cost.bytes == bytes and cost.expected == (certain - chance_unchanged(rebuilt)) * bytes
+}
+
+// Prices each run of layers, whose size is at `sizes[top][low]`.
 pub fn price(sizes: [List<ByteCount>], rebuilt: [Percent]) -> List<List<Cost>> {
   require sizes.size == rebuilt.size
+  claim result.size == sizes.size
+  claim every top, costs in result { are_prices_up_to(sizes[top], rebuilt[..top + 1], costs) }
 
-  List.filled_by(sizes.size, top => {
-    var costs = List.filled(top + 1, Cost {}), unchanged: i128 = certain
-    for low in reverse 0..=top {
-      unchanged = unchanged * (percent_units - rebuilt[low].units) / percent_units
-      bytes = sizes[top][low]
-      costs[low] = Cost { expected: (certain - unchanged) * bytes, bytes }
-    }
+  List.filled_by(sizes.size, top => prices_up_to(sizes[top], rebuilt[..top + 1]))
+}
 
-    costs
-  })
+pub spec fn are_prices_up_to(sizes: [ByteCount], rebuilt: [Percent], costs: [Cost]) -> Bool {
+  costs.size == rebuilt.size == sizes.size
+    and every low, cost in costs { is_price(cost, sizes[low], rebuilt[low..]) }
+}
+
+// Prices the runs that end with the last of these layers.
+fn prices_up_to(sizes: [ByteCount], rebuilt: [Percent]) -> List<Cost> {
+  require sizes.size == rebuilt.size
+  claim are_prices_up_to(sizes, rebuilt, result)
+
+  var costs = List.filled(sizes.size, Cost {}), unchanged: i128 = certain
+  for low, bytes in reverse sizes {
+    invariant costs.size == sizes.size and unchanged == chance_unchanged(rebuilt[low..])
+    invariant every done in low..sizes.size { is_price(costs[done], sizes[done], rebuilt[done..]) }
+
+    unchanged = unchanged * (percent_units - rebuilt[low].units) / percent_units
+    costs[low] = Cost { expected: (certain - unchanged) * bytes, bytes }
+  }
+
+  costs
 }
 
 // A way to group the lowest layers, as in `is_grouping`.
