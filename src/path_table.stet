@@ -38,10 +38,23 @@ pub fn PathTable.parent(self, path: PathId) -> PathId? {
   try @parents.get(path)
 }
 
-// Spells a path from the top of the tree, as in "maps/desert.pak". The root is "".
+// A path as it's written from the top of the tree, as in "maps/desert.pak". The root is "".
+pub spec fn PathTable.spelling(self, path: PathId) -> [u8] { @names_to(path).join("/") }
+
+spec fn PathTable.names_to(self, path: PathId) -> [Text] {
+  decreases path
+
+  folder = @parent(path) else return []
+  @names_to(folder) + [@names.get(path) else ""]
+}
+
 pub fn PathTable.spell(self, path: PathId) -> Text {
+  claim result.bytes == @spelling(path)
+
   var names = List<Str>(), at = path
   while @parent(at) is some(folder) {
+    invariant @names_to(at) + names.reversed() == @names_to(path)
+
     names.push(@names[at])
     at = folder
   }

@@ -1,7 +1,8 @@
 // Turns the cheapest plan into a description of the layers to make.
 import ./combine
 import ./fates { Fate }
-import ./layers { Layer }
+import ./layers { Change, Layer }
+import ./path_table { PathTable }
 import ./plan { Cost, Percent }
 import ./stack { ByteCount, Stack }
 
@@ -46,7 +47,7 @@ pub fn propose(stack: Stack, followed: [Fate], rebuilt: [Percent]) -> Proposal {
         after: download(cost),
       }
 
-      combination.list_contents(stack, restacked[at])
+      combination.list_contents(stack.paths, restacked[at])
       combinations.push(combination)
     }
 
@@ -71,9 +72,49 @@ fn apart(costs: [List<Cost>], start: Int, end: Int) -> Download {
   download(total)
 }
 
-fn Combination.list_contents(edit self, stack: Stack, layer: Layer) {
+// Whether this lists all of `layer`'s markers and entries, and nothing else.
+spec fn Combination.lists(self, paths: PathTable, layer: Layer) -> Bool {
+  (every path, change in layer.changes { @has_change(paths.spelling(path), change) })
+    and @is_part_of(paths, layer)
+}
+
+spec fn Combination.has_change(self, name: [u8], change: Change) -> Bool {
+  (change is not :removal or any removal in @removals { removal.bytes == name })
+    and (change is not :opaque_folder(_) or any folder in @opaque_folders { folder.bytes == name })
+    and (change.entry() is not some(entry) or any source in @entries {
+      source.path.bytes == name and source.layer == entry.layer + 1
+    })
+}
+
+spec fn Combination.is_part_of(self, paths: PathTable, layer: Layer) -> Bool {
+  (every name in @removals {
+    any path, change in layer.changes { paths.spelling(path) == name.bytes and change is :removal }
+  })
+    and (every name in @opaque_folders {
+      any path, change in layer.changes {
+        paths.spelling(path) == name.bytes and change is :opaque_folder(_)
+      }
+    })
+    and every source in @entries {
+      any path, change in layer.changes {
+        paths.spelling(path) == source.path.bytes
+          and change.entry() is some(entry)
+          and source.layer == entry.layer + 1
+      }
+    }
+}
+
+fn Combination.list_contents(edit self, paths: PathTable, layer: Layer) {
+  proved require @removals.is_empty() and @opaque_folders.is_empty() and @entries.is_empty()
+  claim @lists(paths, layer)
+
   for path, change in layer.changes {
-    name = stack.paths.spell(path)
+    invariant @is_part_of(paths, layer)
+    invariant every done, listed in layer.changes {
+      _rest.has(done) or @has_change(paths.spelling(done), listed)
+    }
+
+    name = paths.spell(path)
     if change is :removal { @removals.push(name) }
     if change is :opaque_folder(_) { @opaque_folders.push(name) }
     if change.entry() is some(entry) {
