@@ -11,7 +11,23 @@ pub spec fn is_grouping(ends: [Size], count: Int) -> Bool {
 
 pub spec fn start_of(ends: [Size], at: Int) -> Int { ends.get(at - 1) else 0 }
 
-pub spec fn holds_run(paths: PathTable, layer: Layer, run: [Layer]) -> Bool {
+// Whether each new layer's entries are just what its group shows when nothing is below, and a layer
+// that's alone is as it was.
+pub spec fn are_made_from(
+  paths: PathTable,
+  restacked: [Layer],
+  layers: [Layer],
+  ends: [Size],
+) -> Bool {
+  restacked.size == ends.size and every at, end in ends {
+    start = start_of(ends, at)
+    start < end <= layers.size
+      and holds_run(paths, restacked[at], layers[start..end])
+      and (end > start + 1 or identical(restacked[at], layers[start]))
+  }
+}
+
+spec fn holds_run(paths: PathTable, layer: Layer, run: [Layer]) -> Bool {
   every path: PathId { layer.entry(path) == seen(paths, run, path, none) }
 }
 
@@ -28,19 +44,13 @@ pub fn restack(paths: PathTable, layers: [Layer], ends: [Size]) -> List<Layer> {
   // Each new layer can be built: all its entries and markers are inside its own folders.
   claim if are_trees(paths, layers) { are_trees(paths, result) }
 
-  // Its entries are just what its group shows when nothing is below, which is what it's priced by.
-  claim every at, end in ends {
-    holds_run(paths, result[at], layers[start_of(ends, at)..end])
-  }
+  claim are_made_from(paths, result, layers, ends)
 
   var restacked = List<Layer>(), start: Size = 0
   for at, end in ends {
     invariant restacked.size == at and start == start_of(ends, at)
     invariant if are_trees(paths, layers) { are_trees(paths, restacked) }
-    invariant every done in 0..at {
-      holds_run(paths, restacked[done], layers[start_of(ends, done)..ends[done]])
-    }
-
+    invariant are_made_from(paths, restacked, layers, ends[..at])
     invariant every path: PathId {
       seen(paths, restacked, path, none) == seen(paths, layers[..start], path, none)
     }

@@ -1,8 +1,8 @@
 // Turns the cheapest plan into a description of the layers to make.
-import ./combine
+import ./combine { start_of }
 import ./fates { Fate }
-import ./layers { Change, Layer }
-import ./path_table { PathTable }
+import ./layers { Change, Layer, are_trees, seen }
+import ./path_table { PathId, PathTable }
 import ./plan { Cost, Percent }
 import ./stack { ByteCount, Stack }
 
@@ -24,16 +24,84 @@ pub data Combination {
 
 pub data Proposal { before: Download, after: Download, combinations: List<Combination> }
 
+// Whether this describes the best plan at the stack's true prices, by new layers that can be built
+// and that give the same final tree.
+pub spec fn Proposal.is_right_for(self, stack: Stack, rebuilt: [Percent]) -> Bool {
+  any costs: [List<Cost>], ends: [Size], restacked: [Layer] {
+    are_true_prices(stack, rebuilt, costs)
+      and plan.is_best(costs, ends)
+      and can_replace(stack, ends, restacked)
+      and describe(@combinations, stack.paths, ends, restacked)
+  }
+}
+
+spec fn are_true_prices(stack: Stack, rebuilt: [Percent], costs: [List<Cost>]) -> Bool {
+  costs.size == rebuilt.size == stack.layers.size and every top, row in costs {
+    row.size == top + 1 and every low, cost in row {
+      plan.is_price(cost, stack.bytes_combined(low, top + 1), rebuilt[low..top + 1])
+    }
+  }
+}
+
+spec fn can_replace(stack: Stack, ends: [Size], restacked: [Layer]) -> Bool {
+  restacked.size == ends.size
+    and are_trees(stack.paths, restacked)
+    and combine.are_made_from(stack.paths, restacked, stack.layers, ends)
+    and every path: PathId {
+      seen(stack.paths, restacked, path, none) == seen(stack.paths, stack.layers, path, none)
+    }
+}
+
+// Whether there's just one combination for each group of several layers, in order, and it lists the
+// group's new layer.
+spec fn describe(
+  combinations: [Combination],
+  paths: PathTable,
+  ends: [Size],
+  restacked: [Layer],
+) -> Bool {
+  decreases ends.size
+
+  end = ends.last() else return combinations.is_empty()
+  at = ends.size - 1
+  start = start_of(ends, at)
+  if end <= start + 1 { return describe(combinations, paths, ends[..at], restacked) }
+
+  top = combinations.last() else return false
+  layer = restacked.get(at) else return false
+  top.first == start + 1
+    and top.last == end
+    and top.lists(paths, layer)
+    and describe(combinations[..combinations.size - 1], paths, ends[..at], restacked)
+}
+
 // `rebuilt` says how often each layer is rebuilt.
 pub fn propose(stack: Stack, followed: [Fate], rebuilt: [Percent]) -> Proposal {
   proved require fates.are_fates(stack, followed)
+  claim result.is_right_for(stack, rebuilt)
 
   costs = plan.price(fates.combined_sizes(stack, followed), rebuilt)
   best = plan.cheapest(costs)
   restacked = combine.restack(stack.paths, stack.layers, best.ends)
+  combinations = list_combinations(stack, costs, best.ends, restacked)
+  prove are_true_prices(stack, rebuilt, costs)
+  prove can_replace(stack, best.ends, restacked)
+  Proposal { before: apart(costs, 0, costs.size), after: download(best.cost), combinations }
+}
+
+fn list_combinations(
+  stack: Stack,
+  costs: [List<Cost>],
+  ends: [Size],
+  restacked: [Layer],
+) -> List<Combination> {
+  claim describe(result, stack.paths, ends, restacked)
 
   var combinations = List<Combination>(), start = 0
-  for at, end in best.ends {
+  for at, end in ends {
+    invariant start == start_of(ends, at)
+      and describe(combinations, stack.paths, ends[..at], restacked)
+
     cost = costs[end - 1][start]
     if size_of_layer(stack, restacked[at]) != cost.bytes {
       panic("a layer was priced at the wrong size")
@@ -54,7 +122,7 @@ pub fn propose(stack: Stack, followed: [Fate], rebuilt: [Percent]) -> Proposal {
     start = end
   }
 
-  Proposal { before: apart(costs, 0, costs.size), after: download(best.cost), combinations }
+  combinations
 }
 
 fn size_of_layer(stack: Stack, layer: Layer) -> ByteCount {
