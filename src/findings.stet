@@ -18,8 +18,45 @@ type Place = (Size, PathId)
 // The buried data of one file or folder, so far.
 type Pile { nodes: Set<NodeId> = Set(), hidden_by: Size = 0 }
 
+// Whether nothing that's listed counts data that's still visible, under any name.
+pub spec fn Findings.are_buried(self, stack: Stack) -> Bool {
+  (every file in @files { file.is_buried_file(stack) })
+    and every folder in @folders { folder.counts_only_buried(stack) }
+}
+
+spec fn Buried.is_buried_file(self, stack: Stack) -> Bool {
+  any path: PathId {
+    stack.layers.get(@layer - 1)?.entry(path) is some(entry)
+      and @path.bytes == stack.paths.spelling(path)
+      and @bytes == stack.bytes_in(entry.node)
+      and not tally.is_visible(stack, entry.node)
+  }
+}
+
+spec fn Buried.counts_only_buried(self, stack: Stack) -> Bool {
+  any nodes: Set<NodeId> {
+    are_buried_in(stack, @layer - 1, nodes)
+      and @bytes == nodes.keys().sum(node => stack.bytes_in(node))
+  }
+}
+
+spec fn are_buried_in(stack: Stack, position: Int, nodes: Set<NodeId>) -> Bool {
+  every node in nodes {
+    not tally.is_visible(stack, node)
+      and any path: PathId { stack.layers.get(position)?.entry(path)?.node == node }
+  }
+}
+
+spec fn is_buried(stack: Stack, fate: Fate) -> Bool {
+  stack.layers.get(fate.entry.layer)?.entry(fate.path) == fate.entry
+    and not tally.is_visible(stack, fate.entry.node)
+}
+
 // A folder is listed if it buries at least `large` bytes.
 pub fn find_buried(stack: Stack, followed: [Fate], large: ByteCount) -> Findings {
+  proved require fates.are_fates(stack, followed)
+  claim result.are_buried(stack)
+
   visible = tally.visible_nodes(stack)
   buried = followed.filter(fate => not visible.has(fate.entry.node))
   Findings {
@@ -39,8 +76,13 @@ fn hider(fate: Fate) -> Size {
 
 // A file with several names is listed once, by the one that was hidden last.
 fn buried_files(stack: Stack, buried: [Fate]) -> List<Buried> {
+  proved require every fate in buried { is_buried(stack, fate) }
+  claim every file in result { file.is_buried_file(stack) }
+
   var last_names = Map<(Size, NodeId), Fate>()
   for fate in buried {
+    invariant every _, listed in last_names { is_buried(stack, listed) }
+
     edit last = last_names.get_or_insert((fate.entry.layer, fate.entry.node), fate)
     if hider(fate) > hider(last) { last = fate }
   }
@@ -54,9 +96,14 @@ fn buried_files(stack: Stack, buried: [Fate]) -> List<Buried> {
 }
 
 fn hidden_folders(stack: Stack, buried: [Fate]) -> List<Buried> {
+  proved require every fate in buried { is_buried(stack, fate) }
+  claim every folder in result { folder.counts_only_buried(stack) }
+
   emptied = emptied_folders(stack)
   var piles = Map<Place, Pile>()
   for fate in buried {
+    invariant every place, piled in piles { are_buried_in(stack, place.0, piled.nodes) }
+
     layer = fate.entry.layer
     holder = stack.paths.parent(removed_part(fate))
     folder = (if holder is some(path) and emptied.has((layer, path)) {

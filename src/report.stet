@@ -28,7 +28,19 @@ pub data Report {
 
 Report is Json
 
+// Whether there's a row for each layer, which divides its bytes exactly into visible and buried.
+pub spec fn are_rows_of(stack: Stack, rows: [LayerRow]) -> Bool {
+  rows.size == stack.layers.size and every at, row in rows {
+    row.layer == at + 1
+      and row.bytes == stack.bytes_shipped(stack.layers[at])
+      and row.buried == tally.buried_bytes(stack, stack.layers[at].nodes().keys())
+      and row.visible == row.bytes - row.buried
+  }
+}
+
 pub fn layer_rows(stack: Stack, folders: [Text]) -> List<LayerRow> {
+  claim are_rows_of(stack, result)
+
   tallies = tally.tally_layers(stack)
   List.filled_by(tallies.size, at => LayerRow {
     layer: at + 1,

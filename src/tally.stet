@@ -20,7 +20,7 @@ pub fn visible_nodes(stack: Stack) -> Set<NodeId> {
   flatten(stack.paths, stack.layers).nodes()
 }
 
-spec fn buried_bytes(stack: Stack, nodes: [NodeId]) -> Int {
+pub spec fn buried_bytes(stack: Stack, nodes: [NodeId]) -> Int {
   nodes.sum(node => if is_visible(stack, node) { 0 } else { stack.bytes_in(node) })
 }
 
