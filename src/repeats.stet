@@ -19,9 +19,14 @@ pub data Repeats {
 // Compares each file with the nearest one below it that has the same path. `folders` are the
 // stack's layers.
 pub fn find_repeats(stack: Stack, followed: [Fate], folders: [io.Folder]) -> Repeats {
+  // A file is only called repeated once those very copies have been compared, and found the same.
+  claim every repeat in result.found { copies_match(_, repeat) returned true }
+
   var repeats = Repeats {}, latest = List<Entry?>.filled(stack.paths.size(), none)
   var compared = Set<(NodeId, Entry)>(), listed = Set<Entry>()
   for _, fate in reverse followed {
+    invariant every repeat in repeats.found { copies_match(_, repeat) returned true }
+
     upper = fate.entry
     lower = replace(edit latest[fate.path], upper) else continue
     bytes = stack.size_of(upper.node)
@@ -31,29 +36,44 @@ pub fn find_repeats(stack: Stack, followed: [Fate], folders: [io.Folder]) -> Rep
     if listed.has(upper) or compared.has((lower.node, upper)) { continue }
     compared.add((lower.node, upper))
 
-    path = stack.paths.spell(fate.path)
-    is_same = have_same_bytes(
-      folders[lower.layer].open(path),
-      folders[upper.layer].open(path),
+    repeat = Repeat {
+      path: stack.paths.spell(fate.path),
       bytes,
-    ) catch e {
+      first: version(stack, lower),
+      again: version(stack, upper),
+    }
+
+    is_same = copies_match(folders, repeat) catch e {
       repeats.unreadable.push(e)
       continue
     }
 
     if is_same {
       listed.add(upper)
-      repeats.found.push(Repeat {
-        path,
-        bytes,
-        first: version(stack, lower),
-        again: version(stack, upper),
-      })
+      repeats.found.push(repeat)
     }
   }
 
   repeats.found.sort_by(repeat => (-repeat.bytes, repeat.again.layer, repeat.path[..]))
   repeats
+}
+
+// Whether the two copies that `repeat` names have the same bytes.
+fn copies_match(folders: [io.Folder], repeat: Repeat) -> Bool {
+  require 1 <= repeat.first.layer <= folders.size and 1 <= repeat.again.layer <= folders.size
+  claim if succeeds
+      and folders[repeat.first.layer - 1].name_of(repeat.path) returns first_name
+      and folders[repeat.again.layer - 1].name_of(repeat.path) returns again_name {
+    any have_same_bytes(first, again, _) returned is_same {
+      is_same == result and first.name == first_name and again.name == again_name
+    }
+  }
+
+  have_same_bytes(
+    folders[repeat.first.layer - 1].open(repeat.path),
+    folders[repeat.again.layer - 1].open(repeat.path),
+    repeat.bytes,
+  )
 }
 
 fn version(stack: Stack, entry: Entry) -> Version {
@@ -63,10 +83,25 @@ fn version(stack: Stack, entry: Entry) -> Version {
 
 // Fails if either file no longer has the `size` that the scan found.
 fn have_same_bytes(first: io.File, second: io.File, size: ByteCount) -> Bool {
+  claim never uses files except [files.read]
+
+  // If neither file changes meanwhile, the answer is right about all of their bytes.
+  claim every lower: List<u8>, upper: List<u8> {
+    if succeeds and io.holds(first.name, lower) and io.holds(second.name, upper) {
+      result == (lower == upper)
+    }
+  }
+
   if first.size() != size { fail first.error(:changed) }
   if second.size() != size { fail second.error(:changed) }
 
   for at in 0..size by chunk_size {
+    invariant every lower: List<u8>, upper: List<u8> {
+      if io.holds(first.name, lower) and io.holds(second.name, upper) {
+        lower.size == size and upper.size == size and lower[..at] == upper[..at]
+      }
+    }
+
     count = min(chunk_size, size - at)
     if chunk(first, at, count) != chunk(second, at, count) { return false }
   }

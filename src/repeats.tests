@@ -62,3 +62,18 @@ test "a file that has grown since the scan isn't compared" {
   repeats = find_repeats(stack, fates.follow(stack), open_layers("a b"))
   expect repeats.found.is_empty() and repeats.unreadable[0].reason == :changed
 }
+
+test "a copy that has become a symbolic link since the scan isn't followed" {
+  for file in ["a/bin/server", "b/bin/server", "b/other/server"] { put(file, 100) }
+  stack = read_layers("a b")
+  if each(true, false) {
+    io.remove("b/bin/server")
+    file_details.make_symlink("../other/server", "b/bin/server")
+  } else {
+    io.remove_tree("b/bin")
+    file_details.make_symlink("other", "b/bin")
+  }
+
+  repeats = find_repeats(stack, fates.follow(stack), open_layers("a b"))
+  expect repeats.found.is_empty() and repeats.unreadable.size == 1
+}
