@@ -30,6 +30,11 @@ type Listing {
 
 // Reads the layers in `folders`, from the bottom up.
 pub fn read_stack(folders: [io.Folder]) -> Stack {
+  // If anything in a layer can't be read or makes no sense, there's no stack to report on.
+  claim if succeeds {
+    file_trees.walk_in never failed and Scanner.visit never failed
+  }
+
   var scanner = Scanner {}
   for folder in folders { scanner.add_layer(folder) }
   Scanner { paths, nodes, layers, .. } = take scanner
@@ -62,6 +67,8 @@ fn Scanner.add_layer(edit self, top: io.Folder) {
 }
 
 fn Scanner.visit(edit self, edit listing: Listing, found: WalkEntry) {
+  claim if found.event is :failed(_) { fails }
+
   match found.event {
     :found(kind) => @add_found(edit listing, found, kind)
     :leaving(..) => {}
