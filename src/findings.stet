@@ -19,9 +19,9 @@ type Place = (Size, PathId)
 type Pile { nodes: Set<NodeId> = Set(), hidden_by: Size = 0 }
 
 // Whether nothing that's listed counts data that's still visible, under any name.
-pub spec fn Findings.are_buried(self, stack: Stack) -> Bool {
-  (every file in @files { file.is_buried_file(stack) })
-    and every folder in @folders { folder.counts_only_buried(stack) }
+pub spec fn are_buried(stack: Stack, files: [Buried], folders: [Buried]) -> Bool {
+  (every file in files { file.is_buried_file(stack) })
+    and every folder in folders { folder.counts_only_buried(stack) }
 }
 
 spec fn Buried.is_buried_file(self, stack: Stack) -> Bool {
@@ -55,7 +55,7 @@ spec fn is_buried(stack: Stack, fate: Fate) -> Bool {
 // A folder is listed if it buries at least `large` bytes.
 pub fn find_buried(stack: Stack, followed: [Fate], large: ByteCount) -> Findings {
   proved require fates.are_fates(stack, followed)
-  claim result.are_buried(stack)
+  claim are_buried(stack, result.files, result.folders)
 
   visible = tally.visible_nodes(stack)
   buried = followed.filter(fate => not visible.has(fate.entry.node))

@@ -10,7 +10,7 @@ import ./proposal
 import ./repeats
 import ./report { Report }
 import ./scan
-import ./stack { ByteCount }
+import ./stack { ByteCount, Stack }
 
 // Surveys a stack of folder layers, given from the bottom up, for data that one layer ships and
 // another hides.
@@ -56,7 +56,22 @@ Rates is Shown, FromText {
   }
 }
 
+// Whether a report's rows, findings and proposal are right for `stack`.
+spec fn is_right(found: Report, stack: Stack, rebuilt: Rates?) -> Bool {
+  report.are_rows_of(stack, found.layers)
+    and findings.are_buried(stack, found.buried_files, found.hidden_folders)
+    and match rebuilt {
+      none => found.proposal is none
+      some(rates) =>
+        found.proposal is some(proposed) and proposed.is_right_for(stack, rates.percents)
+    }
+}
+
 fn survey(options: Options) -> Report {
+  claim if succeeds {
+    any scan.read_stack(_) returned stack { is_right(result, stack, options.rebuilt) }
+  }
+
   folders = options.layers.map(layer => io.Folder.open_to_read(layer.path()))
   stack = scan.read_stack(folders)
   followed = fates.follow(stack)
@@ -80,6 +95,9 @@ fn report_error(exit_code: u8, message: Str) -> u8 {
 fn main() -> u8 {
   // The survey changes nothing on the disk.
   claim never uses files except [files.read]
+
+  // There's no report unless the survey succeeded.
+  claim before io.with_stdout(_) { survey returned _ }
 
   options = cli.read<Options>("buried") catch e { return cli.report(e) }
   found = survey(options) catch failure {

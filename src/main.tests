@@ -150,6 +150,38 @@ test "a marker that makes no sense is an error" with scenarios {
   })
 }
 
+test "whatever the disk does, the report is right or missing, and the exit code says which"
+    with scenarios {
+  files: List<(Str, [u8])> = [
+    ("a/bin/server", "123"),
+    ("a/old", "12"),
+    ("b/bin/server", "124"),
+    ("b/.wh.old", ""),
+  ]
+  with_files(files, () => {
+    whole = run_command("a b --rebuilt 50,50")
+    expect whole.exit_code == 0 and not whole.stdout.contains("repeated")
+    var errors = 0, warnings = 0
+    for calls_that_work in 0..100 {
+      main_host().edit_disk(disk => disk.failing_calls = [calls_that_work])
+      result = run_command("a b --rebuilt 50,50")
+      if result.exit_code == 2 {
+        expect result.stdout == "" and result.stderr.starts_with("buried: ")
+        errors += 1
+      } else if result.exit_code == 1 {
+        expect result.stdout == whole.stdout and result.stderr.contains("not checked for a repeat")
+        warnings += 1
+      } else {
+        expect result == whole
+      }
+    }
+
+    // The last run made too few calls to meet its fault, so each one has been tried.
+    main_host().edit_disk(disk => { expect not disk.failing_calls.is_empty() })
+    expect errors > 0 and warnings > 0
+  })
+}
+
 test "a reader that goes away ends the tool with 141" with scenarios {
   with_files([("base/a", "1")], () => {
     process = start_command("base")

@@ -51,7 +51,11 @@ pub fn layer_rows(stack: Stack, folders: [Text]) -> List<LayerRow> {
   })
 }
 
-pub fn Report.json(self) -> Text { json.encode(self) + "\n" }
+pub fn Report.json(self) -> Text {
+  claim json.means(result, self)
+
+  json.encode(self) + "\n"
+}
 
 // Each list of findings shows at most `top` of them.
 pub fn Report.text(self, top: Size) -> Text {

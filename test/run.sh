@@ -31,6 +31,9 @@ chmod 755 patch/kept
 expect_exit 0 "$PROGRAM" base patch
 expect_text out 'mode 0644 -> 0755  /kept'
 
+expect_exit 3 sh -c '"$PROGRAM" base patch > /dev/full'
+expect_text err 'the output is incomplete'
+
 expect_exit 2 "$PROGRAM" missing
 expect_text err 'no such file or folder'
 
