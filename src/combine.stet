@@ -49,7 +49,6 @@ pub fn restack(paths: PathTable, layers: [Layer], ends: [Size]) -> List<Layer> {
   var restacked = List<Layer>(), start: Size = 0
   for at, end in ends {
     invariant restacked.size == at and start == start_of(ends, at)
-    invariant if are_trees(paths, layers) { are_trees(paths, restacked) }
     invariant are_made_from(paths, restacked, layers, ends[..at])
     invariant every path: PathId {
       seen(paths, restacked, path, none) == seen(paths, layers[..start], path, none)

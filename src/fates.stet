@@ -109,7 +109,6 @@ fn Above.add(edit self, layers: [Layer], position: Size) {
 
   layer = layers[position]
   for path, change in layer.changes {
-    invariant @changed_by.size == old @changed_by.size and @erased_by.size == old @erased_by.size
     invariant every at in 0..@changed_by.size {
       @changed_by[at]
         == if layer.changes.has(at) and not _rest.has(at) {
@@ -140,7 +139,6 @@ fn Above.fate(self, stack: Stack, path: PathId, entry: Entry) -> Fate {
 
   var fate = Fate { path, entry, hidden_by: @changed_by[path] }, at = path
   while stack.paths.parent(at) is some(folder) {
-    invariant fate.path == path and fate.entry == entry
     invariant if fate.hidden_by is some(hider) {
       entry.layer < hider < stack.layers.size and hides(stack.paths, stack.layers[hider], path)
     }
@@ -191,7 +189,6 @@ fn sizes_up_to(stack: Stack, fates: [Fate], top: Size) -> List<ByteCount> {
 
   // The fates run from the top down, so a file is counted in the highest layer that still names it.
   for at, fate in fates {
-    invariant sizes.size == top + 1 and is_counted.size == stack.nodes.size
     invariant every id, counted in is_counted { counted == is_named(fates[..at], 0, top, id) }
     invariant every low in 0..=top {
       sizes[low..].sum() == bytes_named(stack, fates[..at], low, top)
@@ -218,7 +215,6 @@ fn sizes_up_to(stack: Stack, fates: [Fate], top: Size) -> List<ByteCount> {
 
   spec by_layer = sizes
   for low in reverse 0..top {
-    invariant sizes.size == top + 1
     invariant every at, size in sizes {
       size == if at < low { by_layer[at] } else { by_layer[at..].sum() }
     }

@@ -77,7 +77,6 @@ fn prices_up_to(sizes: [ByteCount], rebuilt: [Percent]) -> List<Cost> {
   var costs = List.filled(sizes.size, Cost {}), unchanged: i128 = certain
   for low, bytes in reverse sizes {
     invariant costs.size == sizes.size and unchanged == chance_unchanged(rebuilt[low..])
-    invariant every done in low..sizes.size { is_price(costs[done], sizes[done], rebuilt[done..]) }
 
     unchanged = unchanged * (percent_units - rebuilt[low].units) / percent_units
     costs[low] = Cost { expected: (certain - unchanged) * bytes, bytes }

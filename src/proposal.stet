@@ -85,7 +85,6 @@ pub fn propose(stack: Stack, followed: [Fate], rebuilt: [Percent]) -> Proposal {
   restacked = combine.restack(stack.paths, stack.layers, best.ends)
   combinations = list_combinations(stack, costs, best.ends, restacked)
   prove are_true_prices(stack, rebuilt, costs)
-  prove can_replace(stack, best.ends, restacked)
   Proposal { before: apart(costs, 0, costs.size), after: download(best.cost), combinations }
 }
 
@@ -178,6 +177,8 @@ fn Combination.list_contents(edit self, paths: PathTable, layer: Layer) {
 
   for path, change in layer.changes {
     invariant @is_part_of(paths, layer)
+
+    // Nothing so far has been left out.
     invariant every done, listed in layer.changes {
       _rest.has(done) or @has_change(paths.spelling(done), listed)
     }

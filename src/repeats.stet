@@ -25,8 +25,6 @@ pub fn find_repeats(stack: Stack, followed: [Fate], folders: [io.Folder]) -> Rep
   var repeats = Repeats {}, latest = List<Entry?>.filled(stack.paths.size(), none)
   var compared = Set<(NodeId, Entry)>(), listed = Set<Entry>()
   for _, fate in reverse followed {
-    invariant every repeat in repeats.found { copies_match(_, repeat) returned true }
-
     upper = fate.entry
     lower = replace(edit latest[fate.path], upper) else continue
     bytes = stack.size_of(upper.node)

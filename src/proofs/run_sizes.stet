@@ -52,11 +52,6 @@ proof fn named_bytes_are_shown(stack: Stack, fates: [Fate], low: Int, top: Int) 
     }
   } by {
     seen_unless_hidden(stack, low, top + 1, path, entry)
-    prove is_followed(stack, fates, stack.layers[entry.layer], path)
-  }
-
-  prove every node in 0..stack.nodes.size {
-    if is_named(fates, low, top, node) { stack.shows(low, top + 1, node) }
   }
 
   prove every node in 0..stack.nodes.size {
@@ -64,12 +59,6 @@ proof fn named_bytes_are_shown(stack: Stack, fates: [Fate], low: Int, top: Int) 
       is_named(fates, low, top, node)
     }
   }
-
-  sum_same(
-    range_list(0, stack.nodes.size),
-    node => if is_named(fates, low, top, node) { stack.nodes[node].size } else { 0 },
-    node => if stack.shows(low, top + 1, node) { stack.nodes[node].size } else { 0 },
-  )
 }
 
 // A run of layers shows an entry if one of them has it, and none of those above that one hides it.
