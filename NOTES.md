@@ -11,6 +11,8 @@ SPEC.md is a short brief. These are the choices that the owner may want made dif
 - **What about a hard link from one layer into another?** Each layer is downloaded by itself, so
   each counts the file. But while any of its names is visible, no layer calls it buried.
 - **Do first installs count?** The plan only weighs updates. The full size is shown, and breaks ties.
+- **Should a private file stop the survey?** The attributes of a file that the user may not open
+  can't be read. It's taken to have none, so a `whiteout` or `metacopy` on it would be missed.
 - **Should it write the combined layers?** SPEC.md speaks of a survey and a proposal, so it doesn't.
 
 ## What must always hold
@@ -41,6 +43,8 @@ SPEC.md is a short brief. These are the choices that the owner may want made dif
   it empty. Only the outermost is listed, with its buried bytes, and only if it has some.
 - "Hidden by" is the layer that hides the last of a finding's buried names in its own layer. A file
   with several names there is listed once, by that one.
+- The chance that a run of layers is rebuilt is exact for up to four, and beyond that is rounded up
+  by at most one 10^18th for each layer. Plans are compared at those chances.
 - Of plans with the same expected download, the smaller package wins, and then the one with more
   layers. So layers are never combined for no gain.
 - A combined layer drops the markers that hide nothing in the lower layers as they are today. So

@@ -70,19 +70,43 @@ rest of the report holds), 2 for a wrong option or a layer that can't be surveye
 was lost. A million files in 100 layers took about 9 seconds and 460 MB, with a warm cache.
 
 ## What's proved, and what's tested
-The proofs are about the layers as they were read, and use the stacking rules in src/layers.stet.
+**Proved.** The proofs start from the layers as they were read, use the stacking rules in
+src/layers.stet, and end at the report, whose JSON is proved to say what it holds. They're about
+runs that finish, so they don't rule out a crash.
 - Each layer's bytes divide exactly into visible and buried.
-- A layer's buried bytes are just those of its files that the final tree has under no name at all,
-  so data that's visible through another hard link isn't among them.
-- However neighbors are grouped, the combined layers and the markers that they keep give an
-  identical final tree.
-- Given the expected download of each run of layers, no other grouping beats the one chosen.
+- A layer's buried bytes are just those of its files that the final tree has under no name at all.
+  No buried file or hidden folder that's listed counts data that's visible by another hard link.
+- Every run of neighboring layers, chosen or not, is priced at the size that it would have if it
+  were combined, times the chance that any of its layers is rebuilt. That chance is rounded by at
+  most one 10^18th for each layer, which in 500 layers is under a byte up to a petabyte.
+- At those prices, no other grouping has a smaller expected download than the one proposed. A tie
+  goes to the smaller package, and then to more layers.
+- The combined layers, with the markers that they keep, give an identical final tree.
+- Each combined layer is a tree: it has a top folder, and all its other entries and markers are
+  inside its own folders. Its `entries`, `removals` and `opaque_folders` list all of those by their
+  paths, and nothing else.
+- A file is only called repeated once both copies have been compared to the end. If neither changes
+  meanwhile, they have the same bytes. That proof ends at the list of repeats.
+- If the walk through a layer reports a failure, no report is printed.
 
-The compiler checks that the program only reads files. Each proposed layer's size is checked on
-every run against the size that it was priced at.
+**Checked by the compiler.** The program only reads files.
 
-The rest is only tested: reading the disk (including markers, and which names are hard links),
-pricing each run of layers, breaking ties, leaving out needless markers, the lists of findings, and
-printing the report. test/model.py compares the built program with a slow model on 1,000 random
-stacks, where it builds the proposed layers from the JSON and unpacks them. overlayfs's markers are
-tested on real files, but not against a mounted overlay.
+**Checked on every run.** Each layer as it was read is a tree, whose entries name that layer and
+whose folders have no bytes. The proofs rely on that. Each proposed layer's files add up to the size
+that it was priced at. If either check failed, the program would stop with 101 and no report.
+
+**Only tested.**
+- Reading the options and the disk: markers, sizes, modes, owners, which names are hard links, not
+  following symbolic links, and noticing that something couldn't be read. Tests fail each call to
+  the disk in turn, and expect an error, a warning about a repeat, or the right report.
+- That the stacking rules are those of real layers. overlayfs's markers are tested on real files,
+  but not against a mounted overlay.
+- That every buried file, hidden folder and repeat is listed, once and in order. So are `hidden_by`,
+  which folder its bytes are listed under, and a repeat's modes and owners.
+- That needless markers are left out, and that `entries` has each folder before its contents.
+- The `before` and `after` figures, the text of the report, and writing it out.
+
+test/model.py compares the built program's whole report, as JSON and as text, with a slow model on
+1,000 random stacks that have both kinds of marker and several owners. It tries every grouping with
+exact fractions, and builds the proposed layers from the JSON and unpacks them. Where it can't make
+owners or overlayfs's markers, it goes on without them and says so.
