@@ -55,3 +55,9 @@ test "a folder that can't be listed is an error" {
   file_details.chmod("a/private", 0)
   expect divided("a") fails io.Error { path: "a/private", reason: :denied, .. }
 }
+
+test "data isn't buried while a layer inside its own shows the same file" {
+  put("base/dlc/pak", 100)
+  put("cleanup/.wh.dlc")
+  expect divided("base base/dlc cleanup") == [(100, 0), (100, 0), (0, 0)]
+}
