@@ -348,13 +348,26 @@ def check_text(command, top, report):
     assert lines == list(text_lines(report, top))
 
 
-def try_stack(seed):
-    rng, files = random.Random(seed), []
-    os.mkdir("stack")
-    layers = [f"stack/{number}" for number in range(rng.randint(1, 6))]
+def make_layers(rng):
+    layers, files = [], []
     kinds = rng.choice([["image"], ["overlay"], ["image", "overlay"]])
-    for layer in layers:
-        fill_at_random(rng, layer, 0, files, ["image"] if "overlay markers" in lacking else kinds)
+    if "overlay markers" in lacking:
+        kinds = ["image"]
+    for number in range(rng.randint(1, 6)):
+        fill_at_random(rng, f"stack/{number}", 0, files, kinds)
+        layers.append(f"stack/{number}")
+    if rng.random() < 0.2:  # One more layer is the same folder as another, or lies inside it.
+        folder = rng.choice(sorted(folder for folder, _, _ in os.walk("stack"))[1:])
+        os.symlink(os.path.abspath(folder), "stack/again")
+        layers.insert(rng.randint(0, len(layers)), "stack/again/.")
+        seen["layers that overlap"] += 1
+    return layers
+
+
+def try_stack(seed):
+    rng = random.Random(seed)
+    os.mkdir("stack")
+    layers = make_layers(rng)
     rates = [rng.choice(["0", "0.01", "12.5", "50", "50", "90", "100"]) for _ in layers]
     if rng.random() < 0.15:  # These rates make ties.
         rates = [rng.choice(["0", "0", "100"]) for _ in layers]
@@ -395,7 +408,7 @@ for seed in range(1000):
         raise AssertionError(f"the model disagrees for seed {seed}") from error
 
 wanted = ["hidden folders", "emptied folders", "combinations", "markers"]
-wanted += ["repeats", "repeats with a new mode"]
+wanted += ["repeats", "repeats with a new mode", "layers that overlap"]
 wanted += ["ties for size to break", "ties for layers to break"]
 if "owners" not in lacking:
     wanted += ["repeats with a new user", "repeats with a new group"]
