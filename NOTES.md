@@ -29,6 +29,8 @@ SPEC.md is a short brief. These are the choices that the owner may want made dif
 - A layer's bytes are the lengths of its regular files, uncompressed and with holes included.
   Folders, symbolic links, devices and markers count as nothing.
 - A marker only hides lower layers, so an entry beside it in the same layer stays.
+- Layers may overlap, as when a folder is named twice or lies inside another layer. A file that's in
+  both is one file, just as if it were hard-linked.
 - A symbolic link to a folder is an entry like any other, and a higher layer's folder replaces it.
   A layer that's named on the command line may itself be a link.
 - A layer is refused if it has a `.wh.` name that isn't an empty file or names nothing (including

@@ -16,8 +16,8 @@ type Scanner {
   paths: PathTable = PathTable(),
   nodes: List<Node> = [],
   layers: List<Layer> = [],
-  linked: Map<(Int, Int), NodeId> = Map(),  // the files with several names, by device and inode
-  bytes: ByteCount = 0,                     // the size of the layers so far
+  files: Map<(Int, Int), NodeId> = Map(),  // all but the folders, by device and inode
+  bytes: ByteCount = 0,                    // the size of the layers so far
 }
 
 // What has been found so far in one layer.
@@ -43,8 +43,10 @@ pub fn read_stack(folders: [io.Folder]) -> Stack {
 
 fn Scanner.add_layer(edit self, top: io.Folder) {
   var listing = Listing { position: @layers.size }
+  metadata = file_details.metadata_of(top)
   attributes = overlay_attributes(top.handle) catch reason { fail top.error("", reason) }
-  listing.add(root, @node_for(file_details.metadata_of(top)), :folder, attributes)
+  node = @node_for(metadata) catch reason { fail top.error("", reason) }
+  listing.add(root, node, :folder, attributes)
   file_trees.walk_in(top, found => {
     @visit(edit listing, found) catch failure {
       // The walk's own errors don't say which layer they're about.
@@ -87,7 +89,10 @@ fn Scanner.add_found(edit self, edit listing: Listing, found: WalkEntry, kind: F
   match markers.marker(name, metadata, attributes) {
     some(:removes(hidden)) => listing.erased.push(@paths.child(folder, hidden))
     some(:makes_opaque) => listing.erased.push(folder)
-    none => listing.add(@paths.child(folder, name), @node_for(metadata), kind, attributes)
+    none => {
+      node = @node_for(metadata) catch reason { fail file_trees.error_at(found, reason) }
+      listing.add(@paths.child(folder, name), node, kind, attributes)
+    }
   }
 }
 
@@ -120,21 +125,17 @@ fn overlay_attributes(handle: OpenFile) -> List<Attribute> {
   attributes
 }
 
+// Even a file with one link is found twice if two layers overlap.
 fn Scanner.node_for(edit self, metadata: Metadata) -> NodeId {
+  Metadata { kind, size, mode, user, group, device, inode, .. } = metadata
+  node = Node { size: if kind is :file { size } else { 0 }, mode, user, group }
   fresh = @nodes.size
-  if metadata.links > 1 and metadata.kind is not :folder {
-    node = @linked.get_or_insert((metadata.device, metadata.inode), fresh)
-    if node != fresh { return node }
-  }
+  id = if kind is :folder { fresh } else { @files.get_or_insert((device, inode), fresh) }
+  if id == fresh { @nodes.push(node) }
 
-  @nodes.push(Node {
-    size: if metadata.kind is :file { metadata.size } else { 0 },
-    mode: metadata.mode,
-    user: metadata.user,
-    group: metadata.group,
-  })
-
-  fresh
+  // The file has changed since it was first found, or another has been given its number.
+  if @nodes[id] != node { fail FsError.changed }
+  id
 }
 
 // Sparse files can claim any size. Once the whole stack's is known to fit, so does any part of it.

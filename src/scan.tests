@@ -87,3 +87,12 @@ test "files on two disks aren't one file, even if their inode numbers are equal"
   expect scanner.node_for(file) == node
   expect scanner.node_for(Metadata { ..file, device: file.device + 1 }) != node
 }
+
+test "a file that isn't as it was when another layer had it is an error" {
+  put("a/server", 100)
+  top = io.Folder.open_to_read("a")
+  var scanner = Scanner {}
+  scanner.add_layer(top)
+  io.open_to_write("a/server").resize(50)
+  expect scanner.add_layer(top) fails io.Error { path: "a/server", reason: :changed, .. }
+}
