@@ -133,6 +133,17 @@ test "a repeat that can't be checked gives a warning and exit code 1, after the 
   })
 }
 
+test "a file that's cut short while it's compared is an error, since its size is out of date"
+    with scenarios {
+  with_files([("a/key", "12"), ("b/key", "12")], () => {
+    main_host().edit_disk(disk => {
+      with Fs, Disk, FileInfo, FileControl = edit disk { Disk.read_at.answer_next(:ok(0)) }
+    })
+
+    expect run_command("a b") == refused("a/key: it has changed since it was read")
+  })
+}
+
 test "a layer that's missing, or isn't a folder, is an error" with scenarios {
   with_files([("base/a", "1")], () => {
     expect run_command("base gone") == refused("gone: no such file or folder")
