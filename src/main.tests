@@ -1,6 +1,7 @@
 // These tests run the real main on a simulated machine.
 import file_details
-import server/scenarios { CommandResult, main_host, run_command, start_command }
+import sim
+import server/scenarios { CommandResult, main_host, run_command, start_command, write_file }
 
 fn with_files(files: [(Str, [u8])], scene: fn()) {
   scenarios.run(main, autostart: false, files: files, scene)
@@ -190,6 +191,53 @@ test "whatever the disk does, the report is right or missing, and the exit code 
     // The last run made too few calls to meet its fault, so each one has been tried.
     main_host().edit_disk(disk => { expect not disk.failing_calls.is_empty() })
     expect errors > 0 and warnings > 0
+  })
+}
+
+type Meddling = cut | grown | removed | made_folder | made_link | folder_made_file
+
+// Changes bin/server in `layer`, as another program might.
+fn meddle(layer: Str, how: Meddling) {
+  file = "{layer}/bin/server"
+  main_host().edit_disk(disk => {
+    with Fs, Disk, FileInfo, FileControl = edit disk {
+      path: Path = "./{layer}/bin/server"
+      if how is not :cut | :grown { _ = Fs.files.swap_remove(file) }
+      if how is :folder_made_file { _ = Fs.folders.swap_remove("{layer}/bin") }
+      match how {
+        :cut => Fs.write_file(file, "1")
+        :grown => Fs.write_file(file, "1234")
+        :removed => {}
+        :made_folder => Fs.write_file("{file}/inner", "")
+        :made_link => file_details.make_symlink("elsewhere", path) catch e { panic("{e}") }
+        :folder_made_file => Fs.write_file("{layer}/bin", "")
+      }
+    }
+  })
+}
+
+test "whenever a file changes, there's an error, or the whole report of a state that was real"
+    with scenarios {
+  with_files([("a/bin/server", "123"), ("b/bin/server", "123")], () => {
+    layer = each("a", "b")
+    how = each(Meddling.all)
+    operation = each(1..=60)
+    var right: List<CommandResult> = [run_command("a b")]
+    if how is not :cut | :grown {  // The others begin by removing the file.
+      meddle(layer, :removed)
+      right.push(run_command("a b"))
+      write_file("{layer}/bin/server", "123")
+    }
+
+    (during, meddled) =
+      sim.pause_at_file_operation(operation, 1m, () => run_command("a b"), _ => meddle(layer, how))
+
+    if operation == 60 { expect meddled is none }  // So no operation was left out.
+    if during.exit_code == 2 {
+      expect during.stdout == "" and during.stderr.starts_with("buried: {layer}/bin")
+    } else {
+      expect right.has(during) or during == run_command("a b")
+    }
   })
 }
 
