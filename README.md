@@ -66,8 +66,9 @@ Attributes may start with `user.` or `trusted.`. **Linux only shows `trusted.` o
 survey the layers of a privileged overlay as root, or opaque folders will be missed.
 
 The exit code is 0 for a full report, 1 if some files couldn't be read to check for repeats (the
-rest of the report holds), 2 for a wrong option or a layer that can't be surveyed, and 3 if output
-was lost. A million files in 100 layers took about 9 seconds and 460 MB, with a warm cache.
+rest of the report holds), 2 for a wrong option or a layer that can't be surveyed or is seen to
+change, and 3 if output was lost. A million files in 100 layers took about 9 seconds and 460 MB,
+with a warm cache.
 
 ## What's proved, and what's tested
 **Proved.** The proofs start from the layers as they were read, use the stacking rules in

@@ -17,10 +17,12 @@ pub data Repeats {
 }
 
 // Compares each file with the nearest one below it that has the same path. `folders` are the
-// stack's layers.
+// stack's layers. Fails if it finds that they've changed since they were scanned.
 pub fn find_repeats(stack: Stack, followed: [Fate], folders: [io.Folder]) -> Repeats {
   // A file is only called repeated once those very copies have been compared, and found the same.
-  claim every repeat in result.found { copies_match(_, repeat) returned true }
+  claim if succeeds {
+    every repeat in result.found { copies_match(_, repeat) returned true }
+  }
 
   var repeats = Repeats {}, latest = List<Entry?>.filled(stack.paths.size(), none)
   var compared = Set<(NodeId, Entry)>(), listed = Set<Entry>()
@@ -42,6 +44,7 @@ pub fn find_repeats(stack: Stack, followed: [Fate], folders: [io.Folder]) -> Rep
     }
 
     is_same = copies_match(folders, repeat) catch e {
+      if is_sign_of_change(e) { fail e }
       repeats.unreadable.push(e)
       continue
     }
@@ -72,6 +75,11 @@ fn copies_match(folders: [io.Folder], repeat: Repeat) -> Bool {
     folders[repeat.again.layer - 1].open(repeat.path),
     repeat.bytes,
   )
+}
+
+// Whether a path no longer leads to the file that the scan found, so that its totals are stale.
+fn is_sign_of_change(e: io.Error) -> Bool {
+  e.reason is :changed | :missing | :is_folder | :not_file | :not_folder | :link
 }
 
 fn version(stack: Stack, entry: Entry) -> Version {

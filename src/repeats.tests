@@ -55,12 +55,12 @@ test "a file that can't be read is reported, and the others are still compared" 
   expect repeats.unreadable == [io.Error { path: "b/private", reason: :denied }]
 }
 
-test "a file that has grown since the scan isn't compared" {
+test "a file that has grown since the scan is an error" {
   for file in ["a/server", "b/server"] { put(file, 100) }
   stack = read_layers("a b")
   put(each("a/server", "b/server"), 101)
-  repeats = find_repeats(stack, fates.follow(stack), open_layers("a b"))
-  expect repeats.found.is_empty() and repeats.unreadable[0].reason == :changed
+  followed = fates.follow(stack)
+  expect find_repeats(stack, followed, open_layers("a b")) fails io.Error { reason: :changed, .. }
 }
 
 test "a copy that has become a symbolic link since the scan isn't followed" {
@@ -74,6 +74,6 @@ test "a copy that has become a symbolic link since the scan isn't followed" {
     file_details.make_symlink("other", "b/bin")
   }
 
-  repeats = find_repeats(stack, fates.follow(stack), open_layers("a b"))
-  expect repeats.found.is_empty() and repeats.unreadable.size == 1
+  followed = fates.follow(stack)
+  expect find_repeats(stack, followed, open_layers("a b")) fails io.Error { reason: :link, .. }
 }
