@@ -77,3 +77,10 @@ test "a copy that has become a symbolic link since the scan isn't followed" {
   followed = fates.follow(stack)
   expect find_repeats(stack, followed, open_layers("a b")) fails io.Error { reason: :link, .. }
 }
+
+test "a file that's hard-linked into the next layer is a repeat, without being read" {
+  put("a/engine", 100)
+  hard_link("a/engine", "b/engine")
+  expect repeats_in("a b").found.size == 1
+  expect Disk.read_at.calls.size == 0
+}
