@@ -84,3 +84,27 @@ test "a file that's hard-linked into the next layer is a repeat, without being r
   expect repeats_in("a b").found.size == 1
   expect Disk.read_at.calls.size == 0
 }
+
+// Files that layers can link to. The first two have the same bytes.
+type Stored = original | duplicate | edited
+
+test "the reading grows with the files that differ, and not with the layers that share them" (
+  linked: List<Stored>,
+) {
+  for file in Stored.all {
+    io.save("./{file.name}", if file is :edited { "new" } else { "old" })
+  }
+
+  layers = List.filled_by(linked.size, at => "layer{at}")
+  for at, file in linked { hard_link(file.name, "{layers[at]}/engine") }
+  repeats = repeats_in(layers.join(" "))
+
+  var repeated = List<Int>(), replaced = 0
+  for at in 1..linked.size {
+    if (linked[at] is :edited) == (linked[at - 1] is :edited) { repeated.push(at + 1) }
+    if linked[at] != linked[at - 1] { replaced += 1 }
+  }
+
+  expect repeats.found.map(repeat => repeat.again.layer) == repeated
+  expect Disk.read_at.calls.size == 2 * replaced
+}
