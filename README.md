@@ -86,8 +86,9 @@ runs that finish, so they don't rule out a crash.
 - Each combined layer is a tree: it has a top folder, and all its other entries and markers are
   inside its own folders. Its `entries`, `removals` and `opaque_folders` list all of those by their
   paths, and nothing else.
-- A file is only called repeated once both copies have been compared to the end. If neither changes
-  meanwhile, they have the same bytes. That proof ends at the list of repeats.
+- A file is only called repeated if both copies are hard links to one file, or have been compared to
+  the end. If neither changes meanwhile, they have the same bytes. That proof ends at the list of
+  repeats.
 - If the walk through a layer reports a failure, no report is printed.
 
 **Checked by the compiler.** The program only reads files.

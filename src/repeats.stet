@@ -2,6 +2,7 @@
 import io
 import ./fates { Fate }
 import ./layers { Entry, NodeId }
+import ./path_table { PathId }
 import ./stack { ByteCount, Node, Stack }
 
 const chunk_size = 1 << 18
@@ -16,17 +17,35 @@ pub data Repeats {
   unreadable: List<io.Error> = [],  // why some files couldn't be compared
 }
 
+// Whether both layers have the same inode at this path.
+spec fn Repeat.is_one_file(self, stack: Stack) -> Bool {
+  any path: PathId {
+    @path.bytes == stack.paths.spelling(path)
+      and stack.layers.get(@first.layer - 1)?.entry(path) is some(lower)
+      and stack.layers.get(@again.layer - 1)?.entry(path) is some(upper)
+      and lower.node == upper.node
+  }
+}
+
 // Compares each file with the nearest one below it that has the same path. `folders` are the
 // stack's layers. Fails if it finds that they've changed since they were scanned.
 pub fn find_repeats(stack: Stack, followed: [Fate], folders: [io.Folder]) -> Repeats {
-  // A file is only called repeated once those very copies have been compared, and found the same.
+  proved require fates.are_fates(stack, followed)
+
+  // A file is only called repeated if those very copies are one file, or were found the same.
   claim if succeeds {
-    every repeat in result.found { copies_match(_, repeat) returned true }
+    every repeat in result.found {
+      repeat.is_one_file(stack) or copies_match(_, repeat) returned true
+    }
   }
 
   var repeats = Repeats {}, latest = List<Entry?>.filled(stack.paths.size(), none)
   var compared = Set<(NodeId, Entry)>(), listed = Set<Entry>()
   for _, fate in reverse followed {
+    invariant every path, found in latest {
+      if found is some(entry) { stack.layers.get(entry.layer)?.entry(path) == entry }
+    }
+
     upper = fate.entry
     lower = replace(edit latest[fate.path], upper) else continue
     bytes = stack.size_of(upper.node)
@@ -43,7 +62,7 @@ pub fn find_repeats(stack: Stack, followed: [Fate], folders: [io.Folder]) -> Rep
       again: version(stack, upper),
     }
 
-    is_same = copies_match(folders, repeat) catch e {
+    is_same = (lower.node == upper.node or copies_match(folders, repeat)) catch e {
       if is_sign_of_change(e) { fail e }
       repeats.unreadable.push(e)
       continue
