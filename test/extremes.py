@@ -34,6 +34,25 @@ def as_many_layers_as_overlayfs_allows():
     assert groups == [(first, first + 1) for first in range(1, 500, 2)]
 
 
+def timed_survey(*arguments):
+    """Returns the report, and the seconds that the program computed for, outside the kernel."""
+    start = os.times().children_user
+    report = survey(*arguments)
+    return report, os.times().children_user - start
+
+
+def a_large_layer_among_many_small_ones():
+    for folder in range(200):
+        os.makedirs(f"large/data/assets/{folder}")
+        for file in range(500):
+            put(f"large/data/assets/{folder}/{file}", 1000)
+    layers = ["large"] + [f"many/{number}" for number in range(500)]
+    _, to_read = timed_survey(*layers)
+    report, to_plan = timed_survey(*layers, "--rebuilt", ",".join(["10"] * 501))
+    assert len(report["proposal"]["combinations"]) == 250
+    assert to_plan < 4 * to_read, (to_plan, to_read)
+
+
 def a_path_that_is_too_long_to_open_by_name():
     for layer in ["deep1", "deep2"]:
         os.mkdir(layer)
@@ -71,6 +90,7 @@ def pipes_links_and_sparse_files():
 
 
 as_many_layers_as_overlayfs_allows()
+a_large_layer_among_many_small_ones()
 a_path_that_is_too_long_to_open_by_name()
 names_that_are_not_text()
 pipes_links_and_sparse_files()
