@@ -1,5 +1,6 @@
 #!/usr/bin/env python3
 """Runs the program on large, deep and strange layers, on a real disk."""
+import itertools
 import json
 import os
 import subprocess
@@ -46,11 +47,18 @@ def a_large_layer_among_many_small_ones():
         os.makedirs(f"large/data/assets/{folder}")
         for file in range(500):
             put(f"large/data/assets/{folder}/{file}", 1000)
-    layers = ["large"] + [f"many/{number}" for number in range(500)]
-    _, to_read = timed_survey(*layers)
-    report, to_plan = timed_survey(*layers, "--rebuilt", ",".join(["10"] * 501))
-    assert len(report["proposal"]["combinations"]) == 250
-    assert to_plan < 4 * to_read, (to_plan, to_read)
+    os.mkdir("wipe")
+    put("wipe/.wh.data")
+    small = [f"many/{number}" for number in range(500)]
+
+    # Wherever it is, and whether it's hidden or not, a plan of many combinations adds little time.
+    for position, top in itertools.product([0, 250, 500], [[], ["wipe"]]):
+        layers = small[:position] + ["large"] + small[position:] + top
+        rates = ",".join("0.01" if layer == "large" else "10" for layer in layers)
+        _, to_read = timed_survey(*layers)
+        report, to_plan = timed_survey(*layers, "--rebuilt", rates)
+        assert len(report["proposal"]["combinations"]) == 250 + (layers[-2:] == ["large", "wipe"])
+        assert to_plan < 4 * to_read, (position, top, to_plan, to_read)
 
 
 def a_path_that_is_too_long_to_open_by_name():
