@@ -1,6 +1,8 @@
 // Works out what neighboring layers would hold if they were combined.
+import ./fates { Fate }
 import ./layers { Change, Entry, Layer, are_trees, flatten, is_erased, seen, seen_through }
 import ./path_table { PathId, PathTable }
+import ./stack { Stack }
 
 // Whether `ends` cuts the lowest `count` layers into groups. Each item is where one group ends and
 // the next starts, so [2, 3] puts the two lowest layers together and leaves the third alone.
@@ -32,20 +34,21 @@ spec fn holds_run(paths: PathTable, layer: Layer, run: [Layer]) -> Bool {
 }
 
 // Returns the stack that has one layer for each group. A layer that's alone stays as it is.
-pub fn restack(paths: PathTable, layers: [Layer], ends: [Size]) -> List<Layer> {
-  proved require is_grouping(ends, layers.size)
+pub fn restack(stack: Stack, followed: [Fate], ends: [Size]) -> List<Layer> {
+  proved require fates.are_fates(stack, followed) and is_grouping(ends, stack.layers.size)
   claim result.size == ends.size
 
   // The final tree is identical: each path has the same inode from the same layer, or nothing.
   claim every path: PathId {
-    seen(paths, result, path, none) == seen(paths, layers, path, none)
+    seen(stack.paths, result, path, none) == seen(stack.paths, stack.layers, path, none)
   }
 
   // Each new layer can be built: all its entries and markers are inside its own folders.
-  claim if are_trees(paths, layers) { are_trees(paths, result) }
+  claim are_trees(stack.paths, result)
 
-  claim are_made_from(paths, result, layers, ends)
+  claim are_made_from(stack.paths, result, stack.layers, ends)
 
+  Stack { paths, layers, .. } = stack
   var restacked = List<Layer>(), start: Size = 0
   for at, end in ends {
     invariant restacked.size == at and start == start_of(ends, at)
@@ -54,7 +57,12 @@ pub fn restack(paths: PathTable, layers: [Layer], ends: [Size]) -> List<Layer> {
       seen(paths, restacked, path, none) == seen(paths, layers[..start], path, none)
     }
 
-    layer = if end == start + 1 { layers[start] } else { combine(paths, layers[..end], start) }
+    layer = if end == start + 1 {
+      layers[start]
+    } else {
+      combine(paths, layers[..end], start, fates.covered_paths(stack, followed, start, end))
+    }
+
     restacked.push(layer)
     start = end
   }
@@ -62,9 +70,16 @@ pub fn restack(paths: PathTable, layers: [Layer], ends: [Size]) -> List<Layer> {
   restacked
 }
 
-// Combines the layers from `start` up into one, to go on top of the rest.
-fn combine(paths: PathTable, layers: [Layer], start: Size) -> Layer {
+// Combines the layers from `start` up into one, to go on top of the rest. `covered` has the paths
+// where they hide something that the rest show.
+fn combine(paths: PathTable, layers: [Layer], start: Size, covered: Set<PathId>) -> Layer {
   require start <= layers.size
+  proved require every path: PathId {
+    covered.has(path)
+      == (seen(paths, layers[..start], path, none) is some(entry)
+        and seen(paths, layers, path, none) != entry)
+  }
+
   claim every path: PathId {
     seen_through(paths, result, path, seen(paths, layers[..start], path, none))
       == seen(paths, layers, path, none)
@@ -80,20 +95,25 @@ fn combine(paths: PathTable, layers: [Layer], start: Size) -> Layer {
     seen_in_two_parts(paths, layers, start, path)
   }
 
-  drop_idle_markers(paths, flatten(paths, layers[start..]), flatten(paths, layers[..start]))
+  drop_idle_markers(paths, flatten(paths, layers[start..]), covered)
 }
 
-// Returns `layer` without the markers that hide nothing in the tree `below`.
-fn drop_idle_markers(paths: PathTable, layer: Layer, below: Layer) -> Layer {
+// Returns `layer` without the markers that hide none of the `covered` paths.
+fn drop_idle_markers(paths: PathTable, layer: Layer, covered: Set<PathId>) -> Layer {
   claim every path: PathId {
-    seen_through(paths, result, path, below.entry(path))
-      == seen_through(paths, layer, path, below.entry(path))
+    if is_erased(paths, result, path) { is_erased(paths, layer, path) }
+  }
+
+  claim every path: PathId {
+    if is_exposed(layer, covered, path) and is_erased(paths, layer, path) {
+      is_erased(paths, result, path)
+    }
   }
 
   claim every path: PathId { result.entry(path) == layer.entry(path) }
   claim if layer.is_tree(paths) { result.is_tree(paths) }
 
-  needed = needed_erasers(paths, layer, below)
+  needed = needed_erasers(paths, layer, covered)
   var kept = Layer {}
   for path, change in layer.changes {
     invariant every at: PathId {
@@ -110,7 +130,7 @@ fn drop_idle_markers(paths: PathTable, layer: Layer, below: Layer) -> Layer {
   }
 
   prove every path: PathId {
-    if is_exposed(layer, below, path) and is_erased(paths, layer, path) {
+    if is_exposed(layer, covered, path) and is_erased(paths, layer, path) {
       is_erased(paths, kept, path)
     }
   } by {
@@ -133,28 +153,32 @@ fn keep(change: Change, is_marker_needed: Bool) -> Change? {
   }
 }
 
-// Whether the tree `below` has something at `path` that no entry of `layer` replaces.
-fn is_exposed(layer: Layer, below: Layer, path: PathId) -> Bool {
-  below.entry(path) is not none and layer.entry(path) is none
+// Whether lower layers have something to hide at `path`, and no entry of `layer` replaces it.
+fn is_exposed(layer: Layer, covered: Set<PathId>, path: PathId) -> Bool {
+  covered.has(path) and layer.entry(path) is none
 }
 
-// Returns the paths of the changes that keep some of `below` from showing through.
-fn needed_erasers(paths: PathTable, layer: Layer, below: Layer) -> Set<PathId> {
+// Returns the paths of the changes that keep a `covered` path from showing through.
+fn needed_erasers(paths: PathTable, layer: Layer, covered: Set<PathId>) -> Set<PathId> {
   claim every path: PathId {
-    if is_exposed(layer, below, path) and eraser(paths, layer, path) is some(at) { result.has(at) }
+    if is_exposed(layer, covered, path) and eraser(paths, layer, path) is some(at) {
+      result.has(at)
+    }
   }
 
   var needed = Set<PathId>()
-  for path, _ in below.changes {
+  for path in covered {
     invariant every done: PathId {
       if not _rest.has(done)
-          and is_exposed(layer, below, done)
+          and is_exposed(layer, covered, done)
           and eraser(paths, layer, done) is some(at) {
         needed.has(at)
       }
     }
 
-    if is_exposed(layer, below, path) and eraser(paths, layer, path) is some(at) { needed.add(at) }
+    if is_exposed(layer, covered, path) and eraser(paths, layer, path) is some(at) {
+      needed.add(at)
+    }
   }
 
   needed

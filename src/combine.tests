@@ -6,7 +6,7 @@ with Fs, Disk, FileInfo, FileControl = FakeDisk.new()
 // Combines all but the lowest layer, and lists the result apart from its plain folders.
 fn combined(names: Str) -> List<Text> {
   stack = read_layers(names)
-  restacked = restack(stack.paths, stack.layers, [1, stack.layers.size])
+  restacked = restack(stack, fates.follow(stack), [1, stack.layers.size])
   lines = restacked[1].changes.filter_map((path, change) => {
     name = stack.paths.spell(path)
     match change {

@@ -1,11 +1,11 @@
-// Follows each file up through the stack, to the layer that hides it.
+// Follows each entry up through the stack, to the layer that hides it.
 part proofs/run_sizes
 
 import ./layers { Entry, Layer, NodeId, hides, is_erased, seen }
 import ./path_table { PathId, PathTable }
 import ./stack { ByteCount, Stack }
 
-// What becomes of one name of a file. Its data may live on under another.
+// What becomes of one entry. A file's data may live on under another name.
 pub data Fate {
   path: PathId,
   entry: Entry,
@@ -13,12 +13,12 @@ pub data Fate {
   erased_folder: PathId? = none,  // the outermost folder around it that a higher layer erases
 }
 
-// Whether `fates` has each name of a file that has any bytes, from the top layer down.
+// Whether `fates` has each entry of each layer, from the top layer down.
 pub spec fn are_fates(stack: Stack, fates: [Fate]) -> Bool {
   (every fate in fates { is_fate(stack, fate) })
     and is_top_down(fates)
     and every layer in stack.layers {
-      every path: PathId { is_followed(stack, fates, layer, path) }
+      every path: PathId { is_followed(fates, layer, path) }
     }
 }
 
@@ -48,9 +48,9 @@ spec fn is_top_down(fates: [Fate]) -> Bool {
   }
 }
 
-spec fn is_followed(stack: Stack, fates: [Fate], layer: Layer, path: PathId) -> Bool {
+spec fn is_followed(fates: [Fate], layer: Layer, path: PathId) -> Bool {
   entry = layer.entry(path) else return true
-  stack.bytes_in(entry.node) == 0 or any fate in fates { fate.path == path and fate.entry == entry }
+  any fate in fates { fate.path == path and fate.entry == entry }
 }
 
 // For each path, the nearest of the layers above the one that's being followed.
@@ -80,21 +80,19 @@ pub fn follow(stack: Stack) -> List<Fate> {
     invariant above.describes(stack.layers, position) and is_top_down(fates)
     invariant every fate in fates { is_fate(stack, fate) and fate.entry.layer >= position }
     invariant every done in position..stack.layers.size {
-      every path: PathId { is_followed(stack, fates, stack.layers[done], path) }
+      every path: PathId { is_followed(fates, stack.layers[done], path) }
     }
 
     for path, change in layer.changes {
       invariant is_top_down(fates)
       invariant every fate in fates { is_fate(stack, fate) and fate.entry.layer >= position }
       invariant every done in position + 1..stack.layers.size {
-        every at: PathId { is_followed(stack, fates, stack.layers[done], at) }
+        every at: PathId { is_followed(fates, stack.layers[done], at) }
       }
 
-      invariant every at: PathId { _rest.has(at) or is_followed(stack, fates, layer, at) }
+      invariant every at: PathId { _rest.has(at) or is_followed(fates, layer, at) }
 
-      if change is :leaf(entry) and stack.size_of(entry.node) > 0 {
-        fates.push(above.fate(stack, path, entry))
-      }
+      if change.entry() is some(entry) { fates.push(above.fate(stack, path, entry)) }
     }
 
     above.add(stack.layers, position)
@@ -163,6 +161,43 @@ fn Above.fate(self, stack: Stack, path: PathId, entry: Entry) -> Fate {
   }
 
   fate
+}
+
+// Returns the paths where the layers in `start..end` hide something that those below them show.
+pub fn covered_paths(stack: Stack, fates: [Fate], start: Size, end: Size) -> Set<PathId> {
+  proved require are_fates(stack, fates) and start <= end <= stack.layers.size
+  claim every path: PathId {
+    result.has(path)
+      == (seen(stack.paths, stack.layers[..start], path, none) is some(entry)
+        and seen(stack.paths, stack.layers[..end], path, none) != entry)
+  }
+
+  var covered = Set<PathId>()
+  for at, fate in fates {
+    invariant every path: PathId {
+      covered.has(path)
+        == any done in fates[..at] { done.path == path and done.is_covered(start, end) }
+    }
+
+    if fate.is_covered(start, end) { covered.add(fate.path) }
+  }
+
+  prove every path: PathId, entry: Entry {
+    (seen(stack.paths, stack.layers[..start], path, none) == entry
+        and seen(stack.paths, stack.layers[..end], path, none) != entry)
+      == any fate in fates {
+        fate.path == path and fate.entry == entry and fate.is_covered(start, end)
+      }
+  } by {
+    seen_unless_hidden(stack, 0, start, path, entry)
+    seen_unless_hidden(stack, 0, end, path, entry)
+  }
+
+  covered
+}
+
+fn Fate.is_covered(self, start: Size, end: Size) -> Bool {
+  @entry.layer < start and @hidden_by is some(hider) and start <= hider < end
 }
 
 // Returns the size that each run of neighboring layers would have if it were combined, without

@@ -58,7 +58,8 @@ pub fn find_buried(stack: Stack, followed: [Fate], large: ByteCount) -> Findings
   claim are_buried(stack, result.files, result.folders)
 
   visible = tally.visible_nodes(stack)
-  buried = followed.filter(fate => not visible.has(fate.entry.node))
+  buried =
+    followed.filter(fate => stack.size_of(fate.entry.node) > 0 and not visible.has(fate.entry.node))
   Findings {
     files: largest_first(buried_files(stack, buried)),
     folders: largest_first(hidden_folders(stack, buried).filter(folder => folder.bytes >= large)),

@@ -82,7 +82,7 @@ pub fn propose(stack: Stack, followed: [Fate], rebuilt: [Percent]) -> Proposal {
 
   costs = plan.price(fates.combined_sizes(stack, followed), rebuilt)
   best = plan.cheapest(costs)
-  restacked = combine.restack(stack.paths, stack.layers, best.ends)
+  restacked = combine.restack(stack, followed, best.ends)
   combinations = list_combinations(stack, costs, best.ends, restacked)
   prove are_true_prices(stack, rebuilt, costs)
   Proposal { before: apart(costs, 0, costs.size), after: download(best.cost), combinations }

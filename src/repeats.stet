@@ -47,8 +47,9 @@ pub fn find_repeats(stack: Stack, followed: [Fate], folders: [io.Folder]) -> Rep
     }
 
     upper = fate.entry
-    lower = replace(edit latest[fate.path], upper) else continue
     bytes = stack.size_of(upper.node)
+    if bytes == 0 { continue }
+    lower = replace(edit latest[fate.path], upper) else continue
     if stack.size_of(lower.node) != bytes { continue }
 
     // A file with several names is only shipped once.
