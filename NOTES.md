@@ -11,8 +11,17 @@ SPEC.md is a short brief. These are the choices that the owner may want made dif
 - **What about a hard link from one layer into another?** Each layer is downloaded by itself, so
   each counts the file. But while any of its names is visible, no layer calls it buried.
 - **Do first installs count?** The plan only weighs updates. The full size is shown, and breaks ties.
-- **Should a private file stop the survey?** The attributes of a file that the user may not open
-  can't be read. It's taken to have none, so a `whiteout` or `metacopy` on it would be missed.
+- **Should attributes that can't be seen stop the survey?** Linux silently hides `trusted.` ones
+  from all but root, and those of a file that the user may not open can't be read. Both are taken
+  to be absent. If one is a `metacopy`, live data is called buried, and a layer built from the
+  proposal would lose it. The safe choice is to insist on root, even for layers that don't need it.
+- **Does `overlay.opaque` count on a layer's top folder?** Here it hides all the lower layers, as
+  `.wh..wh..opq` does. A mounted overlay is believed to ignore it there, which hasn't been tried. If
+  so, the survey calls those layers buried while a mount shows them.
+- **Should a combined layer keep markers that hide nothing today?** It drops them. So if a lower
+  layer is left out of the survey, or gains such a file when it's rebuilt, that file shows through.
+- **Are huge sparse files likely?** The check for repeats reads their holes too, as no call to skip
+  them was found in Stet. Two copies of 50 GB that were all hole took 22 seconds.
 - **Should it write the combined layers?** SPEC.md speaks of a survey and a proposal, so it doesn't.
 
 ## What must always hold
@@ -49,7 +58,6 @@ SPEC.md is a short brief. These are the choices that the owner may want made dif
   by at most one 10^18th for each layer. Plans are compared at those chances.
 - Of plans with the same expected download, the smaller package wins, and then the one with more
   layers. So layers are never combined for no gain.
-- A combined layer drops the markers that hide nothing in the lower layers as they are today. So
-  survey again after those change. A layer that isn't combined is left exactly as it is.
+- A layer that isn't combined is left exactly as it is, with all its markers.
 - In JSON, a name's byte `b` that isn't valid UTF-8 is written as the character U+10FE00 + `b`. In
   text, such bytes and control characters are shown as U+FFFD.

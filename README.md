@@ -63,7 +63,13 @@ It prints:
 | a folder's lower contents | an empty file, `.wh..wh..opq` | the attribute `overlay.opaque` set to `y` |
 
 Attributes may start with `user.` or `trusted.`. **Linux only shows `trusted.` ones to root,** so
-survey the layers of a privileged overlay as root, or opaque folders will be missed.
+survey the layers of a privileged overlay as root. Otherwise opaque folders are missed, and so are
+`metacopy` and `redirect`, which should get a layer refused. Live data can then be called buried,
+and be left out of a combined layer. The same goes for attributes on a file that you may not open.
+
+A combined layer keeps only the markers that hide something in the layers that you named. So name
+the whole stack, and survey again when a lower layer changes. When you build one, keep its files'
+hard links, or it will be larger than it was priced at.
 
 The exit code is 0 for a full report, 1 if some files couldn't be read to check for repeats (the
 rest of the report holds), 2 for a wrong option or a layer that can't be surveyed or is seen to
@@ -82,7 +88,8 @@ runs that finish, so they don't rule out a crash.
   most one 10^18th for each layer, which in 500 layers is under a byte up to a petabyte.
 - At those prices, no other grouping has a smaller expected download than the one proposed. A tie
   goes to the smaller package, and then to more layers.
-- The combined layers, with the markers that they keep, give an identical final tree.
+- The combined layers, with the markers that they keep, give an identical final tree, for the layers
+  as they are today.
 - Each combined layer is a tree: it has a top folder, and all its other entries and markers are
   inside its own folders. Its `entries`, `removals` and `opaque_folders` list all of those by their
   paths, and nothing else.
@@ -99,8 +106,9 @@ that it was priced at. If either check failed, the program would stop with 101 a
 
 **Only tested.**
 - Reading the options and the disk: markers, sizes, modes, owners, which names are hard links, not
-  following symbolic links, and noticing that something couldn't be read. Tests fail each call to
-  the disk in turn, and expect an error, a warning about a repeat, or the right report.
+  following symbolic links, and noticing that something couldn't be read or has changed. Tests fail
+  each call to the disk in turn, and expect an error, a warning about a repeat, or the right report.
+  They also change a file before each call.
 - That the stacking rules are those of real layers. overlayfs's markers are tested on real files,
   but not against a mounted overlay.
 - That every buried file, hidden folder and repeat is listed, once and in order. So are `hidden_by`,
@@ -109,6 +117,6 @@ that it was priced at. If either check failed, the program would stop with 101 a
 - The `before` and `after` figures, the text of the report, and writing it out.
 
 test/model.py compares the built program's whole report, as JSON and as text, with a slow model on
-1,000 random stacks that have both kinds of marker and several owners. It tries every grouping with
-exact fractions, and builds the proposed layers from the JSON and unpacks them. Where it can't make
-owners or overlayfs's markers, it goes on without them and says so.
+1,000 random stacks that have both kinds of marker, several owners and layers that overlap. It tries
+every grouping with exact fractions, and builds the proposed layers from the JSON and unpacks them.
+Where it can't make owners or overlayfs's markers, it goes on without them and says so.
