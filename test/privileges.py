@@ -1,0 +1,88 @@
+#!/usr/bin/env python3
+"""Surveys overlayfs's attributes with and without the privileges that it takes to see them.
+
+It stays root, and takes capabilities away. With none, Linux treats it as it does any owner.
+"""
+import ctypes
+import os
+import shutil
+import subprocess
+import sys
+
+PR_CAPBSET_DROP = 24
+DAC_OVERRIDE, DAC_READ_SEARCH, SYS_ADMIN = 1, 2, 21
+
+# Each reader is the capabilities that it lacks.
+ROOT = ()
+NO_ADMIN = (SYS_ADMIN,)
+NO_OVERRIDE = (DAC_OVERRIDE, DAC_READ_SEARCH)
+with open("/proc/sys/kernel/cap_last_cap") as last:
+    ORDINARY = tuple(range(int(last.read()) + 1))
+
+
+def run(reader, *arguments):
+    def drop_capabilities():
+        for capability in reader:
+            assert ctypes.CDLL(None).prctl(PR_CAPBSET_DROP, capability, 0, 0, 0) == 0
+
+    command = [os.environ["PROGRAM"], *arguments]
+    return subprocess.run(command, capture_output=True, text=True, preexec_fn=drop_capabilities)
+
+
+def put(path, size):
+    os.makedirs(os.path.dirname(path), exist_ok=True)
+    with open(path, "wb") as file:
+        file.truncate(size)
+
+
+def start_again():
+    for layer in ["base", "patch"]:
+        shutil.rmtree(layer, ignore_errors=True)
+        os.mkdir(layer)
+
+
+def expect_refusal(result, *words):
+    assert (result.returncode, result.stdout) == (2, ""), result
+    assert all(word in result.stderr for word in words), result
+
+
+def a_hidden_metacopy():
+    put("base/server", 1000)
+    put("patch/server", 1000)
+    os.setxattr("patch/server", "trusted.overlay.metacopy", b"")
+    arguments = ["base", "patch", "--rebuilt", "50,50"]
+    expect_refusal(run(ROOT, *arguments), "patch/server: it takes its contents from a lower layer")
+    for reader in [NO_ADMIN, ORDINARY]:
+        expect_refusal(run(reader, *arguments), "root's full privileges", "--unprivileged")
+
+
+def a_hidden_opaque_folder():
+    put("base/maps/old", 1000)
+    os.mkdir("patch/maps")
+    os.setxattr("patch/maps", "trusted.overlay.opaque", b"y")
+    assert "1,000      1          2  /maps/old" in run(ROOT, "base", "patch").stdout
+    for reader in [NO_ADMIN, ORDINARY]:
+        expect_refusal(run(reader, "base", "patch"), "root's full privileges", "--unprivileged")
+
+
+def a_metacopy_on_a_private_file():
+    put("base/server", 1000)
+    put("patch/server", 1000)
+    os.setxattr("patch/server", "user.overlay.metacopy", b"")
+    os.chmod("patch/server", 0)
+    expect_refusal(run(NO_OVERRIDE, "base", "patch"), "patch/server", "--unprivileged")
+
+
+try:
+    os.mkdir("probe")
+    os.setxattr("probe", "trusted.probe", b"")
+    os.setxattr("probe", "user.probe", b"")
+    run(ORDINARY, "--help")
+except (OSError, subprocess.SubprocessError) as error:
+    with open(os.environ["SKIP_FILE"], "w") as file:
+        file.write(f"this needs root's full privileges, and a disk with attributes: {error}")
+    sys.exit(0)
+
+for case in [a_hidden_metacopy, a_hidden_opaque_folder, a_metacopy_on_a_private_file]:
+    start_again()
+    case()
