@@ -4,6 +4,7 @@
 It stays root, and takes capabilities away. With none, Linux treats it as it does any owner.
 """
 import ctypes
+import itertools
 import os
 import shutil
 import subprocess
@@ -73,6 +74,32 @@ def a_metacopy_on_a_private_file():
     expect_refusal(run(NO_OVERRIDE, "base", "patch"), "patch/server", "--unprivileged")
 
 
+def every_attribute_for_every_reader():
+    """Whoever is given a report is given root's, whatever is marked and however private it is."""
+    arguments = ["base", "patch", "--rebuilt", "50,50", "--json"]
+    for path, namespace, key, mode in itertools.product(
+        ["patch/maps", "patch/maps/empty", "patch/server", "patch/.wh.old"],
+        ["user", "trusted"],
+        ["opaque", "whiteout", "metacopy", "redirect", "origin"],
+        [0o700, 0o400, 0o100, 0],
+    ):
+        start_again()
+        for file in ["base/maps/old", "base/maps/empty", "base/server", "base/old"]:
+            put(file, 1000)
+        for file, size in [("patch/maps/empty", 0), ("patch/server", 7), ("patch/.wh.old", 0)]:
+            put(file, size)
+        os.setxattr(path, f"{namespace}.overlay.{key}", b"y")
+        os.chmod(path, mode)
+
+        marked = (path, namespace, key, oct(mode))
+        right = run(ROOT, *arguments)
+        assert right.returncode == (2 if key in ["metacopy", "redirect"] else 0), right
+        for reader in [NO_ADMIN, NO_OVERRIDE, ORDINARY]:
+            result = run(reader, *arguments)
+            allowed = [(2, ""), (right.returncode, right.stdout)]
+            assert (result.returncode, result.stdout) in allowed, (marked, reader)
+
+
 try:
     os.mkdir("probe")
     os.setxattr("probe", "trusted.probe", b"")
@@ -83,6 +110,11 @@ except (OSError, subprocess.SubprocessError) as error:
         file.write(f"this needs root's full privileges, and a disk with attributes: {error}")
     sys.exit(0)
 
-for case in [a_hidden_metacopy, a_hidden_opaque_folder, a_metacopy_on_a_private_file]:
+for case in [
+    every_attribute_for_every_reader,
+    a_hidden_metacopy,
+    a_hidden_opaque_folder,
+    a_metacopy_on_a_private_file,
+]:
     start_again()
     case()
