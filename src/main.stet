@@ -6,11 +6,15 @@ import system
 import ./fates
 import ./findings
 import ./plan { Hundredths, Percent }
+import ./privileges
 import ./proposal
 import ./repeats
 import ./report { Report }
 import ./scan
 import ./stack { ByteCount, Stack }
+
+const advice = "Run it with root's full privileges, or give --unprivileged if nothing that it "
+  + "can't see is an overlayfs attribute."
 
 // Surveys a stack of folder layers, given from the bottom up, for data that one layer ships and
 // another hides.
@@ -21,6 +25,8 @@ data Options {
   large: Amount = Amount { bytes: 1 << 20 },
   top: Size = 10,  // how many findings to list of each kind
   json: Bool,      // print JSON, with every finding and all that each combined layer holds
+  // take your word that no attribute which the survey can't see is one of overlayfs's
+  unprivileged: Bool,
 }
   where rebuilt is none or rebuilt?.percents.size == layers.size,
     "--rebuilt needs one percentage for each layer"
@@ -72,6 +78,10 @@ fn survey(options: Options) -> Report {
     any scan.read_stack(_) returned stack { is_right(result, stack, options.rebuilt) }
   }
 
+  // Only the user's word lets a survey go on while `trusted.` attributes may be hidden.
+  claim if succeeds and not options.unprivileged { privileges.check returned _ }
+
+  if not options.unprivileged { privileges.check() }
   folders = options.layers.map(layer => io.Folder.open_to_read(layer.path()))
   stack = scan.read_stack(folders)
   followed = fates.follow(stack)
@@ -103,6 +113,7 @@ fn main() -> u8 {
   found = survey(options) catch failure {
     return match failure {
       io.Error(e) => report_error(2, e.unquoted())
+      privileges.Lack(lack) => report_error(2, "{lack.message}. {advice}")
       scan.Refused(refused) => report_error(2, "{refused.path}: {refused.reason}")
     }
   }

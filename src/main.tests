@@ -3,8 +3,12 @@ import file_details
 import sim
 import server/scenarios { CommandResult, main_host, run_command, start_command, write_file }
 
+// The fake /proc answers as the real one does to root.
 fn with_files(files: [(Str, [u8])], scene: fn()) {
-  scenarios.run(main, autostart: false, files: files, scene)
+  scenarios.run(main, autostart: false, files: files, () => {
+    write_file("/proc/self/status", "")
+    scene()
+  })
 }
 
 fn refused(message: Str) -> CommandResult {
@@ -246,5 +250,101 @@ test "a reader that goes away ends the tool with 141" with scenarios {
     process = start_command("base")
     process.close_output()
     expect process.wait_for_exit(1m) == 141
+  })
+}
+
+// Sets what Linux says when the next survey asks /proc for a `trusted.` attribute.
+fn answer_check(reason: system.FsError) {
+  main_host().edit_disk(disk => {
+    with Fs, Disk, FileInfo, FileControl = edit disk {
+      FileInfo.get_attribute.answer_next(:failed(reason))
+    }
+  })
+}
+
+test "while trusted. attributes are hidden, a survey needs --unprivileged, whatever the layers hold"
+    with scenarios {
+  with_files([("base/a", "1"), ("odd/.wh.a", "1")], () => {
+    whole = run_command("base")
+    answer_check(:missing)
+    expect whole.exit_code == 0 and run_command("base --unprivileged") == whole
+    help = run_command("--help")
+    expect help.exit_code == 0 and help.stdout.contains("--unprivileged")
+
+    message = "Linux hides trusted. attributes from this process. Run it with root's full "
+      + "privileges, or give --unprivileged if nothing that it can't see is an overlayfs attribute."
+    expect run_command(each("base", "base --json", "odd", "absent")) == refused(message)
+  })
+}
+
+test "a survey that can't tell whether they're hidden needs --unprivileged too" with scenarios {
+  with_files([("base/a", "1")], () => {
+    whole = run_command("base")
+    if each(true, false) {
+      scenarios.remove_file("/proc/self/status")
+    } else {
+      answer_check(each(:denied, :invalid, :other))
+    }
+
+    expect whole.exit_code == 0 and run_command("base --unprivileged") == whole
+    expect run_command("base") == refused("{privileges.Lack.unknown.message}. {advice}")
+  })
+}
+
+test "--unprivileged gives the usual report" with scenarios {
+  files: List<(Str, [u8])> = [("base/old", "12345"), ("base/kept", "123"), ("patch/.wh.old", "")]
+  with_files(files, () => {
+    stdout = """
+      Layer  Bytes  Visible  Buried  Folder
+          1      8        3       5  base
+          2      0        0       0  patch
+        All      8        3       5
+
+      Buried files
+        Bytes  Layer  Hidden by  Path
+            5      1          2  /old
+
+      To see which layers are worth combining, give --rebuilt.
+
+      """
+    expect run_command("--unprivileged base patch") == CommandResult { stdout }
+  })
+}
+
+test "--unprivileged gives the usual proposal" with scenarios {
+  engine = "e".repeat(100)
+  object = "o".repeat(20)
+  files: List<(Str, [u8])> = [
+    ("base/engine", engine),
+    ("base/demo", "demo"),
+    ("build/tmp/obj", object),
+    ("build/server", "ssssssssss"),
+    ("cleanup/.wh.tmp", ""),
+    ("cleanup/.wh.demo", ""),
+    ("cleanup/.wh.never", ""),
+  ]
+  with_files(files, () => {
+    stdout = `{"layers":[{"layer":1,"folder":"base","bytes":104,"visible":100,"buried":4},`
+      + `{"layer":2,"folder":"build","bytes":30,"visible":10,"buried":20},`
+      + `{"layer":3,"folder":"cleanup","bytes":0,"visible":0,"buried":0}],`
+      + `"repeated_files":[],"not_compared":[],"hidden_folders":[],`
+      + `"buried_files":[{"path":"tmp/obj","bytes":20,"layer":2,"hidden_by":3},`
+      + `{"path":"demo","bytes":4,"layer":1,"hidden_by":3}],`
+      + `"proposal":{"before":{"bytes":134,"expected_bytes":30},`
+      + `"after":{"bytes":114,"expected_bytes":10},"combinations":[{"first":2,"last":3,`
+      + `"before":{"bytes":30,"expected_bytes":30},"after":{"bytes":10,"expected_bytes":10},`
+      + `"removals":["demo"],"opaque_folders":[],`
+      + `"entries":[{"path":"","layer":3},{"path":"server","layer":2}]}]}}`
+      + "\n"
+    expect run_command("base build cleanup --rebuilt 0,100,100 --json --unprivileged")
+      == CommandResult { stdout }
+  })
+}
+
+test "--unprivileged doesn't excuse a bad marker or a missing layer" with scenarios {
+  with_files([("base/old", "12345"), ("patch/.wh.old", "x")], () => {
+    expect run_command("--unprivileged base patch")
+      == refused("patch/.wh.old: a marker has to be an empty file")
+    expect run_command("--unprivileged base absent") == refused("absent: no such file or folder")
   })
 }

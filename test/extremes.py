@@ -13,7 +13,8 @@ def put(path, size=0, folder=None):
 
 
 def survey(*arguments):
-    return json.loads(subprocess.check_output([os.environ["PROGRAM"], "--json", *arguments]))
+    command = [os.environ["PROGRAM"], "--unprivileged", "--json", *arguments]
+    return json.loads(subprocess.check_output(command))
 
 
 def totals(report):

@@ -377,6 +377,8 @@ def try_stack(seed):
         rates[0] = "0.01"
     large = rng.choice([0, 0, 11, 1000])
     command = [os.environ["PROGRAM"], *layers, "--rebuilt", ",".join(rates), f"--large={large}"]
+    if seed % 2 == 1 or "trusted attributes" in lacking:  # It makes no difference to these layers.
+        command.append("--unprivileged")
     report = json.loads(subprocess.check_output(command + ["--json"]))
     check_buried(layers, large, report)
     check_repeats(layers, report)
@@ -392,6 +394,7 @@ def what_this_disk_lacks():
         ("owners", lambda: os.chown("probe", 7, 9)),
         ("overlay markers", lambda: os.mknod("probe/device", stat.S_IFCHR, os.makedev(0, 0))),
         ("overlay markers", lambda: os.setxattr("probe", "user.probe", b"")),
+        ("trusted attributes", lambda: os.setxattr("probe", "trusted.probe", b"")),
     ]:
         try:
             use()

@@ -13,7 +13,8 @@ def put(path, size=0):
 
 
 def run(*layers):
-    return subprocess.run([os.environ["PROGRAM"], *layers], capture_output=True, text=True)
+    command = [os.environ["PROGRAM"], "--unprivileged", *layers]
+    return subprocess.run(command, capture_output=True, text=True)
 
 
 def buried_in_base(upper):

@@ -66,6 +66,32 @@ def a_hidden_opaque_folder():
         expect_refusal(run(reader, "base", "patch"), "root's full privileges", "--unprivileged")
 
 
+def no_attributes_at_all():
+    put("base/server", 1000)
+    put("patch/server", 7)
+    right = run(ROOT, "base", "patch")
+    assert right.returncode == 0, right
+    for reader in [NO_ADMIN, ORDINARY]:
+        expect_refusal(run(reader, "base", "patch"), "root's full privileges", "--unprivileged")
+        assert "--unprivileged" in run(reader, "--help").stdout
+    for reader in [ROOT, NO_ADMIN, ORDINARY]:
+        result = run(reader, "base", "patch", "--unprivileged")
+        assert (result.returncode, result.stdout, result.stderr) == (0, right.stdout, ""), result
+
+
+def attributes_that_can_be_seen_still_count():
+    put("base/maps/old", 1000)
+    os.mkdir("patch/maps")
+    for reader, name in [(ORDINARY, "user.overlay.opaque"), (ROOT, "trusted.overlay.opaque")]:
+        os.setxattr("patch/maps", name, b"y")
+        result = run(reader, "base", "patch", "--unprivileged")
+        assert result.returncode == 0 and "1,000      1          2  /maps/old" in result.stdout
+        os.removexattr("patch/maps", name)
+    put("patch/server", 1000)
+    os.setxattr("patch/server", "user.overlay.metacopy", b"")
+    expect_refusal(run(ORDINARY, "base", "patch", "--unprivileged"), "patch/server: it takes its")
+
+
 def a_metacopy_on_a_private_file():
     put("base/server", 1000)
     put("patch/server", 1000)
@@ -114,6 +140,8 @@ for case in [
     every_attribute_for_every_reader,
     a_hidden_metacopy,
     a_hidden_opaque_folder,
+    no_attributes_at_all,
+    attributes_that_can_be_seen_still_count,
     a_metacopy_on_a_private_file,
 ]:
     start_again()

@@ -22,19 +22,19 @@ mkdir base patch
 printf 12345 > base/old
 printf 123 > base/kept
 : > patch/.wh.old
-expect_exit 0 "$PROGRAM" base patch
+expect_exit 0 "$PROGRAM" --unprivileged base patch
 expect_text out '1      8        3       5  base'
 
 cp base/kept patch/kept
 chmod 644 base/kept
 chmod 755 patch/kept
-expect_exit 0 "$PROGRAM" base patch
+expect_exit 0 "$PROGRAM" --unprivileged base patch
 expect_text out 'mode 0644 -> 0755  /kept'
 
-expect_exit 3 sh -c '"$PROGRAM" base patch > /dev/full'
+expect_exit 3 sh -c '"$PROGRAM" --unprivileged base patch > /dev/full'
 expect_text err 'the output is incomplete'
 
-expect_exit 2 "$PROGRAM" missing
+expect_exit 2 "$PROGRAM" --unprivileged missing
 expect_text err 'no such file or folder'
 
 expect_exit 0 "$PROGRAM" --help
