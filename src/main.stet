@@ -1,5 +1,6 @@
 // The command line: reads the layers, and prints the report.
 import cli
+import file_trees
 import io
 import settings { SizeBase }
 import system
@@ -12,9 +13,6 @@ import ./repeats
 import ./report { Report }
 import ./scan
 import ./stack { ByteCount, Stack }
-
-const advice = "Run it with root's full privileges, or give --unprivileged if nothing that it "
-  + "can't see is an overlayfs attribute."
 
 // Surveys a stack of folder layers, given from the bottom up, for data that one layer ships and
 // another hides.
@@ -75,15 +73,17 @@ spec fn is_right(found: Report, stack: Stack, rebuilt: Rates?) -> Bool {
 
 fn survey(options: Options) -> Report {
   claim if succeeds {
-    any scan.read_stack(_) returned stack { is_right(result, stack, options.rebuilt) }
+    any scan.read_stack(_, _) returned stack { is_right(result, stack, options.rebuilt) }
   }
 
-  // Only the user's word lets a survey go on while `trusted.` attributes may be hidden.
-  claim if succeeds and not options.unprivileged { privileges.check returned _ }
+  // Only the user's word lets a survey go on past attributes that it can't see.
+  claim if succeeds and not options.unprivileged {
+    privileges.check_trusted returned _ and file_trees.open_entry never failed
+  }
 
-  if not options.unprivileged { privileges.check() }
+  if not options.unprivileged { privileges.check_trusted() }
   folders = options.layers.map(layer => io.Folder.open_to_read(layer.path()))
-  stack = scan.read_stack(folders)
+  stack = scan.read_stack(folders, options.unprivileged)
   followed = fates.follow(stack)
   buried = findings.find_buried(stack, followed, options.large.bytes)
   repeated = repeats.find_repeats(stack, followed, folders)
@@ -113,7 +113,7 @@ fn main() -> u8 {
   found = survey(options) catch failure {
     return match failure {
       io.Error(e) => report_error(2, e.unquoted())
-      privileges.Lack(lack) => report_error(2, "{lack.message}. {advice}")
+      privileges.Lack(lack) => report_error(2, lack.message())
       scan.Refused(refused) => report_error(2, "{refused.path}: {refused.reason}")
     }
   }

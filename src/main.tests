@@ -118,6 +118,14 @@ test "the largest findings are listed, with names made safe for a terminal" with
   })
 }
 
+fn make_private(path: Path) {
+  main_host().edit_disk(disk => {
+    with Fs, Disk, FileInfo, FileControl = edit disk {
+      file_details.chmod(path, 0) catch e { panic("{e}") }
+    }
+  })
+}
+
 test "a repeat that can't be checked gives a warning and exit code 1, after the report"
     with scenarios {
   with_files([("a/key", "12"), ("b/key", "12")], () => {
@@ -126,13 +134,8 @@ test "a repeat that can't be checked gives a warning and exit code 1, after the 
         Bytes  Layer  Again in  Change               Path
             2      1         2  same mode and owner  /key
       """)
-    main_host().edit_disk(disk => {
-      with Fs, Disk, FileInfo, FileControl = edit disk {
-        file_details.chmod("b/key", 0) catch e { panic("{e}") }
-      }
-    })
-
-    result = run_command("a b")
+    make_private("b/key")
+    result = run_command("a b --unprivileged")
     expect result.exit_code == 1 and not result.stdout.contains("repeated")
     expect result.stderr == "buried: not checked for a repeat: b/key: access is denied\n"
   })
@@ -271,7 +274,7 @@ test "while trusted. attributes are hidden, a survey needs --unprivileged, whate
     help = run_command("--help")
     expect help.exit_code == 0 and help.stdout.contains("--unprivileged")
 
-    message = "Linux hides trusted. attributes from this process. Run it with root's full "
+    message = "Linux hides trusted. attributes from this process. Run the survey with root's full "
       + "privileges, or give --unprivileged if nothing that it can't see is an overlayfs attribute."
     expect run_command(each("base", "base --json", "odd", "absent")) == refused(message)
   })
@@ -287,7 +290,27 @@ test "a survey that can't tell whether they're hidden needs --unprivileged too" 
     }
 
     expect whole.exit_code == 0 and run_command("base --unprivileged") == whole
-    expect run_command("base") == refused("{privileges.Lack.unknown.message}. {advice}")
+    expect run_command("base") == refused(privileges.Lack.unknown.message())
+  })
+}
+
+test "a private file needs --unprivileged, even if it's empty or a marker" with scenarios {
+  with_files([("a/old", "1"), ("b/key", "12"), ("b/empty", ""), ("b/.wh.old", "")], () => {
+    whole = run_command("a b")
+    name = each("key", "empty", ".wh.old")
+    make_private("b/{name}")
+    result = run_command("a b")
+    expect result.exit_code == 2 and result.stdout == ""
+    expect result.stderr.starts_with("buried: b/{name}: its attributes can't be read. ")
+    expect result.stderr.contains("--unprivileged")
+    expect whole.exit_code == 0 and run_command("a b --unprivileged") == whole
+  })
+}
+
+test "a private folder is an error that --unprivileged doesn't lift" with scenarios {
+  with_files([("a/keys/key", "12")], () => {
+    make_private("a/keys")
+    expect run_command(each("a", "a --unprivileged")) == refused("a/keys: access is denied")
   })
 }
 

@@ -1,11 +1,12 @@
 import file_details
 import system { FakeDisk }
 import ./disks { hard_link, open_layers, put, read_layers }
+import ./scan
 
 with Fs, Disk, FileInfo, FileControl = FakeDisk.new()
 
 fn repeats_in(names: Str) -> Repeats {
-  stack = read_layers(names)
+  stack = scan.read_stack(open_layers(names), allows_private_files: true)
   find_repeats(stack, fates.follow(stack), open_layers(names))
 }
 

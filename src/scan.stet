@@ -7,12 +7,14 @@ import unix { FileInfo, Metadata }
 import ./layers { Entry, Layer, NodeId }
 import ./markers { Attribute }
 import ./path_table { PathId, PathTable, root }
+import ./privileges { Lack }
 import ./stack { ByteCount, Node, Stack }
 
 // A layer that could be read, but can't be surveyed.
 pub data Refused { path: Text, reason: Text }
 
 type Scanner {
+  allows_private_files: Bool = false,
   paths: PathTable = PathTable(),
   nodes: List<Node> = [],
   layers: List<Layer> = [],
@@ -28,14 +30,17 @@ type Listing {
   erased: List<PathId> = [],  // what the markers hide
 }
 
-// Reads the layers in `folders`, from the bottom up.
-pub fn read_stack(folders: [io.Folder]) -> Stack {
+// Reads the layers in `folders`, from the bottom up. If `allows_private_files`, a file that this
+// user may not open is taken to have no attributes.
+pub fn read_stack(folders: [io.Folder], allows_private_files: Bool = false) -> Stack {
   // If anything in a layer can't be read or makes no sense, there's no stack to report on.
   claim if succeeds {
     file_trees.walk_in never failed and Scanner.visit never failed
   }
 
-  var scanner = Scanner {}
+  claim if succeeds and not allows_private_files { file_trees.open_entry never failed }
+
+  var scanner = Scanner { allows_private_files }
   for folder in folders { scanner.add_layer(folder) }
   Scanner { paths, nodes, layers, .. } = take scanner
   Stack { paths, nodes, layers }
@@ -53,6 +58,7 @@ fn Scanner.add_layer(edit self, top: io.Folder) {
       path = system.decode_file_name(found.relative_path)
       match failure {
         io.Error(e) => fail top.error(path, e.reason)
+        Lack(lack) => fail Refused { path: top.name_of(path), reason: lack.message() }
         markers.Refusal(refusal) => fail Refused {
           path: top.name_of(path),
           reason: refusal.message,
@@ -85,7 +91,7 @@ fn Scanner.add_found(edit self, edit listing: Listing, found: WalkEntry, kind: F
   listing.folders.truncate(found.depth)
   folder = listing.folders[found.depth - 1]
   name = system.decode_file_name(found.name)
-  attributes = attributes_of(found, metadata.kind)
+  attributes = @attributes_of(found, metadata.kind)
   match markers.marker(name, metadata, attributes) {
     some(:removes(hidden)) => listing.erased.push(@paths.child(folder, hidden))
     some(:makes_opaque) => listing.erased.push(folder)
@@ -96,11 +102,16 @@ fn Scanner.add_found(edit self, edit listing: Listing, found: WalkEntry, kind: F
   }
 }
 
-fn attributes_of(found: WalkEntry, kind: FileKind) -> List<Attribute> {
+fn Scanner.attributes_of(self, found: WalkEntry, kind: FileKind) -> List<Attribute> {
   if kind is not :file | :folder { return [] }
 
-  // A file's size is known even if it's private. A private folder fails when the walk enters it.
-  opened = file_trees.open_entry(found) catch io.Error { reason: :denied, .. } { return [] }
+  opened = file_trees.open_entry(found) catch e {
+    // A file's size is known even if it's private, but a folder's contents aren't.
+    if e.reason is not :denied or kind is :folder { fail e }
+    if @allows_private_files { return [] }
+    fail Lack.private_file
+  }
+
   file = opened else fail file_trees.error_at(found, :changed)
   overlay_attributes(file.handle) catch reason { fail file_trees.error_at(found, reason) }
 }

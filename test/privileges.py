@@ -100,6 +100,15 @@ def a_metacopy_on_a_private_file():
     expect_refusal(run(NO_OVERRIDE, "base", "patch"), "patch/server", "--unprivileged")
 
 
+def a_private_file_on_the_users_word():
+    put("base/key", 100)
+    put("patch/key", 100)
+    os.chmod("patch/key", 0)
+    result = run(ORDINARY, "base", "patch", "--unprivileged")
+    assert result.returncode == 1 and "100      1          2  /key" in result.stdout, result
+    assert result.stderr == "buried: not checked for a repeat: patch/key: access is denied\n"
+
+
 def every_attribute_for_every_reader():
     """Whoever is given a report is given root's, whatever is marked and however private it is."""
     arguments = ["base", "patch", "--rebuilt", "50,50", "--json"]
@@ -143,6 +152,7 @@ for case in [
     no_attributes_at_all,
     attributes_that_can_be_seen_still_count,
     a_metacopy_on_a_private_file,
+    a_private_file_on_the_users_word,
 ]:
     start_again()
     case()
