@@ -41,8 +41,12 @@ for value, buried in [(b"y", 100), (b"x", 0)]:
     os.setxattr("opaque/maps", "user.overlay.opaque", value)
     assert buried_in_base("opaque") == buried, value
 
+# A mounted overlay is believed to ignore it on a layer's top folder.
 os.setxattr("opaque", "user.overlay.opaque", b"y")
-assert buried_in_base("opaque") == 107
+for layers in [["base", "opaque"], ["opaque"]]:
+    result = run(*layers)
+    assert (result.returncode, result.stdout) == (2, ""), result
+    assert result.stderr.startswith("buried: opaque: its top folder"), result
 
 put("marked/maps")
 os.setxattr("marked/maps", "user.overlay.whiteout", b"")
