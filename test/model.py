@@ -31,13 +31,18 @@ class Tree:
     sources: set = field(compare=False)  # what it was unpacked from: several folders can merge
 
 
+def attribute_name(rng, key):
+    namespaces = ["user"] if "trusted attributes" in lacking else ["user", "trusted"]
+    return f"{rng.choice(namespaces)}.overlay.{key}"
+
+
 def add_marker(rng, folder, name, kind):
     """Hides `name`, or with None all that lower layers have in the folder."""
     path = f"{folder}/{name}"
     if kind == "image":
         open(f"{folder}/.wh.{name}" if name else f"{folder}/{OPAQUE}", "w").close()
     elif name is None:
-        os.setxattr(folder, "user.overlay.opaque", rng.choice([b"y", b"y", b"x"]))
+        os.setxattr(folder, attribute_name(rng, "opaque"), rng.choice([b"y", b"y", b"x"]))
     elif os.path.lexists(path):
         return
     elif rng.random() < 0.5:
@@ -45,7 +50,7 @@ def add_marker(rng, folder, name, kind):
     else:  # Only an empty file is a marker.
         with open(path, "w") as file:
             file.write(rng.choice(["", "", "", "x"]))
-        os.setxattr(path, "user.overlay.whiteout", b"")
+        os.setxattr(path, attribute_name(rng, "whiteout"), b"")
 
 
 def give_owner(rng, path):
@@ -79,8 +84,8 @@ def fill_at_random(rng, folder, depth, files, kinds):
 
 
 def attribute(path, key):
-    name = f"user.overlay.{key}"
-    return os.getxattr(path, name) if name in os.listxattr(path) else None
+    names = [name for name in os.listxattr(path) if name.endswith(f".overlay.{key}")]
+    return os.getxattr(path, names[0]) if names else None
 
 
 def is_whiteout(path):
@@ -348,6 +353,20 @@ def check_text(command, top, report):
     assert lines == list(text_lines(report, top))
 
 
+def check_opaque_tops(command, layers):
+    """Each layer whose top folder is opaque by an attribute is refused, until it's by a file."""
+    for layer in layers:
+        if attribute(layer, "opaque") == b"y":
+            result = subprocess.run(command, capture_output=True, text=True)
+            assert (result.returncode, result.stdout) == (2, "")
+            assert result.stderr.startswith(f"buried: {layer}: ")
+            for name in os.listxattr(layer):
+                if name.endswith(".overlay.opaque"):
+                    os.removexattr(layer, name)
+            open(f"{layer}/{OPAQUE}", "w").close()
+            seen["opaque top folders"] += 1
+
+
 def make_layers(rng):
     layers, files = [], []
     kinds = rng.choice([["image"], ["overlay"], ["image", "overlay"]])
@@ -379,6 +398,7 @@ def try_stack(seed):
     command = [os.environ["PROGRAM"], *layers, "--rebuilt", ",".join(rates), f"--large={large}"]
     if seed % 2 == 1 or "trusted attributes" in lacking:  # It makes no difference to these layers.
         command.append("--unprivileged")
+    check_opaque_tops(command, layers)
     report = json.loads(subprocess.check_output(command + ["--json"]))
     check_buried(layers, large, report)
     check_repeats(layers, report)
@@ -413,6 +433,8 @@ for seed in range(1000):
 wanted = ["hidden folders", "emptied folders", "combinations", "markers"]
 wanted += ["repeats", "repeats with a new mode", "layers that overlap"]
 wanted += ["ties for size to break", "ties for layers to break"]
+if "overlay markers" not in lacking:
+    wanted += ["opaque top folders"]
 if "owners" not in lacking:
     wanted += ["repeats with a new user", "repeats with a new group"]
 assert all(seen[case] > 50 for case in wanted), f"too few cases were tried: {seen}"
