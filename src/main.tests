@@ -334,6 +334,25 @@ test "--unprivileged gives the usual report" with scenarios {
   })
 }
 
+test "a marker file in a top folder hides all the lower layers" with scenarios {
+  with_files([("base/server", "1234567"), ("patch/.wh..wh..opq", ""), ("patch/new", "12")], () => {
+    stdout = """
+      Layer  Bytes  Visible  Buried  Folder
+          1      7        0       7  base
+          2      2        2       0  patch
+        All      9        2       7
+
+      Buried files
+        Bytes  Layer  Hidden by  Path
+            7      1          2  /server
+
+      To see which layers are worth combining, give --rebuilt.
+
+      """
+    expect run_command(each("base patch", "base patch --unprivileged")) == CommandResult { stdout }
+  })
+}
+
 test "--unprivileged gives the usual proposal" with scenarios {
   engine = "e".repeat(100)
   object = "o".repeat(20)

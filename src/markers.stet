@@ -20,6 +20,7 @@ pub table Refusal | message: Str {
   bad_name        | "this marker doesn't name anything that it could hide"
   not_empty       | "a marker has to be an empty file"
   borrows         | "it takes its contents from a lower layer (overlayfs redirect or metacopy)"
+  opaque_top      | "its top folder has overlay.opaque, which a mounted overlay may ignore there"
 }
 
 // Returns an attribute's name without its prefix, or none if it isn't one of overlayfs's.

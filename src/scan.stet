@@ -50,6 +50,10 @@ fn Scanner.add_layer(edit self, top: io.Folder) {
   var listing = Listing { position: @layers.size }
   metadata = file_details.metadata_of(top)
   attributes = overlay_attributes(top.handle) catch reason { fail top.error("", reason) }
+  if markers.is_opaque(attributes) {
+    fail Refused { path: top.name, reason: markers.Refusal.opaque_top.message }
+  }
+
   node = @node_for(metadata) catch reason { fail top.error("", reason) }
   listing.add(root, node, :folder, attributes)
   file_trees.walk_in(top, found => {

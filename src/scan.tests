@@ -66,6 +66,14 @@ test "an opaque folder's attribute that can't be read is an error" {
   expect read_layers("a b") fails io.Error { path: "b/maps", reason: :busy, .. }
 }
 
+test "a layer whose top folder is opaque by attribute is refused, wherever it's stacked" {
+  put("base/server", 1000)
+  put("patch/new")
+  mark(io.Folder.open_to_edit("patch").handle, "opaque", "y")
+  folders = open_layers(each("base patch", "patch base", "base patch base", "patch"))
+  expect read_stack(folders, each(true, false)) fails Refused { path: "patch", .. }
+}
+
 test "a disk that has no attributes can still be surveyed" {
   put("a/readme", 7)
   FileInfo.read_attributes.answer_next(:failed(:unsupported))
