@@ -14,9 +14,10 @@ Make three layers, and name them from the bottom up:
     head -c 1000 /dev/urandom > base/demo.cfg
     head -c 9000000 /dev/urandom > build/objects/game.o
     mkdir build/bin && head -c 3000000 /dev/urandom > build/bin/server
-    cp build/bin/server cleanup/bin/ && chmod +x cleanup/bin/server
+    cp build/bin/server cleanup/bin/
+    chmod 644 build/bin/server && chmod 755 cleanup/bin/server
     touch cleanup/.wh.objects cleanup/.wh.demo.cfg
-    buried base build cleanup --rebuilt 2,50,50
+    buried base build cleanup --rebuilt 2,50,50 --unprivileged
 
 It prints:
 
@@ -56,16 +57,16 @@ It prints:
 | `--large 500K` | List a hidden folder from this size up. The default is 1M, which is 1,048,576 bytes. |
 | `--top 25` | List this many findings of each kind, in place of 10. |
 | `--json` | Print JSON, with every finding. Each combination has what's needed to build it: its `entries` (a path, and the layer to take it from), `removals` and `opaque_folders`. The top folder's path is `""`. |
+| `--unprivileged` | Survey without root's full privileges, on your word that nothing which the survey can't see is an overlayfs attribute. |
 
 | A layer hides | In a container image | In overlayfs |
 |-|-|-|
 | one name | an empty file, `.wh.NAME` | a character device 0:0, or an empty file with the attribute `overlay.whiteout` |
 | a folder's lower contents | an empty file, `.wh..wh..opq` | the attribute `overlay.opaque` set to `y` |
 
-Attributes may start with `user.` or `trusted.`. **Linux only shows `trusted.` ones to root,** so
-survey the layers of a privileged overlay as root. Otherwise opaque folders are missed, and so are
-`metacopy` and `redirect`, which should get a layer refused. Live data can then be called buried,
-and be left out of a combined layer. The same goes for attributes on a file that you may not open.
+Attributes may start with `user.` or `trusted.`. A layer is refused if its top folder has
+`overlay.opaque` set to `y`, since a mounted overlay is believed to ignore it there. `.wh..wh..opq`
+in a top folder hides all the lower layers, so use that when `opaque_folders` has `""`.
 
 A combined layer keeps only the markers that hide something in the layers that you named. So name
 the whole stack, and survey again when a lower layer changes. When you build one, keep its files'
@@ -74,7 +75,22 @@ hard links, or it will be larger than it was priced at.
 The exit code is 0 for a full report, 1 if some files couldn't be read to check for repeats (the
 rest of the report holds), 2 for a wrong option or a layer that can't be surveyed or is seen to
 change, and 3 if output was lost. A million files in 100 layers took about 9 seconds and 460 MB,
-with a warm cache.
+with a warm cache. The check for repeats reads the holes in sparse files too: two copies of 50 GB
+that were all hole took 22 seconds.
+
+## Privileges
+Linux hides `trusted.` attributes from ordinary users, from root without CAP_SYS_ADMIN, and from
+root in a user namespace. The survey is then refused, whatever the layers hold, and so it is if it
+can't tell, as where there's no /proc. It also refuses a file that you may not open, since it can't
+read its attributes. `--unprivileged` lifts just those refusals, and the attributes that can be seen
+still count.
+
+**`--unprivileged` is safe when the layers have no overlayfs attribute that's hidden from you,** as
+with unpacked container images, which mark removals with `.wh.` files. It isn't safe for the folders
+of an overlay that root mounted, such as those that Docker keeps, or for private files that an
+overlay wrote. An unseen `metacopy` or `redirect` gets live data called buried and left out of a
+combined layer, and an unseen `opaque` brings hidden files back. Survey those with root's full
+privileges.
 
 ## What's proved, and what's tested
 **Proved.** The proofs start from the layers as they were read, use the stacking rules in
@@ -97,6 +113,9 @@ runs that finish, so they don't rule out a crash.
   the end. If neither changes meanwhile, they have the same bytes. That proof ends at the list of
   repeats.
 - If the walk through a layer reports a failure, no report is printed.
+- Without `--unprivileged`, a report is only made if the check for hidden `trusted.` attributes has
+  passed, and nothing that the survey opened for its attributes failed to open. That the check gives
+  the right answer, and that every file and folder is opened, are only tested.
 
 **Checked by the compiler.** The program only reads files.
 
@@ -109,6 +128,10 @@ that it was priced at. If either check failed, the program would stop with 101 a
   following symbolic links, and noticing that something couldn't be read or has changed. Tests fail
   each call to the disk in turn, and expect an error, a warning about a repeat, or the right report.
   They also change a file before each call.
+- That without `--unprivileged`, who runs the survey never changes its totals or its proposal.
+  test/privileges.py takes capabilities away from root, and tries each attribute on files and
+  folders of several modes. No test runs as another user or in a user namespace.
+- Refusing a top folder that has `overlay.opaque`.
 - That the stacking rules are those of real layers. overlayfs's markers are tested on real files,
   but not against a mounted overlay.
 - That every buried file, hidden folder and repeat is listed, once and in order. So are `hidden_by`,
@@ -119,4 +142,5 @@ that it was priced at. If either check failed, the program would stop with 101 a
 test/model.py compares the built program's whole report, as JSON and as text, with a slow model on
 1,000 random stacks that have both kinds of marker, several owners and layers that overlap. It tries
 every grouping with exact fractions, and builds the proposed layers from the JSON and unpacks them.
-Where it can't make owners or overlayfs's markers, it goes on without them and says so.
+Where it can't make owners, overlayfs's markers or `trusted.` attributes, it goes on without them
+and says so.

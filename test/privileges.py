@@ -6,9 +6,11 @@ It stays root, and takes capabilities away. With none, Linux treats it as it doe
 import ctypes
 import itertools
 import os
+import re
 import shutil
 import subprocess
 import sys
+import textwrap
 
 PR_CAPBSET_DROP = 24
 DAC_OVERRIDE, DAC_READ_SEARCH, SYS_ADMIN = 1, 2, 21
@@ -21,13 +23,16 @@ with open("/proc/sys/kernel/cap_last_cap") as last:
     ORDINARY = tuple(range(int(last.read()) + 1))
 
 
-def run(reader, *arguments):
+def run_command(reader, command):
     def drop_capabilities():
         for capability in reader:
             assert ctypes.CDLL(None).prctl(PR_CAPBSET_DROP, capability, 0, 0, 0) == 0
 
-    command = [os.environ["PROGRAM"], *arguments]
     return subprocess.run(command, capture_output=True, text=True, preexec_fn=drop_capabilities)
+
+
+def run(reader, *arguments):
+    return run_command(reader, [os.environ["PROGRAM"], *arguments])
 
 
 def put(path, size):
@@ -109,6 +114,16 @@ def a_private_file_on_the_users_word():
     assert result.stderr == "buried: not checked for a repeat: patch/key: access is denied\n"
 
 
+def the_example_in_the_readme():
+    with open(os.path.join(os.path.dirname(__file__), "../README.md")) as readme:
+        blocks = re.findall(r"\n\n((?:    .*\n+)+)", readme.read())
+    commands, output = (textwrap.dedent(block).rstrip() + "\n" for block in blocks[:2])
+    for reader, umask in [(ROOT, "022"), (ORDINARY, "077"), (ORDINARY, "002")]:
+        start = f'umask {umask}; mkdir {umask}; cd {umask}; buried() {{ "$PROGRAM" "$@"; }}\n'
+        result = run_command(reader, ["sh", "-ec", start + commands])
+        assert (result.returncode, result.stdout) == (0, output), result
+
+
 def every_attribute_for_every_reader():
     """Whoever is given a report is given root's, whatever is marked and however private it is."""
     arguments = ["base", "patch", "--rebuilt", "50,50", "--json"]
@@ -153,6 +168,7 @@ for case in [
     attributes_that_can_be_seen_still_count,
     a_metacopy_on_a_private_file,
     a_private_file_on_the_users_word,
+    the_example_in_the_readme,
 ]:
     start_again()
     case()
