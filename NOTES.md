@@ -1,28 +1,9 @@
 # Notes
 
 ## Open questions
-SPEC.md is a short brief. These are the choices that the owner may want made differently.
-
-- **Which removal markers?** It names none. The survey reads the two kinds in common use on Linux,
-  those of container images (`.wh.NAME`, `.wh..wh..opq`) and those of overlayfs.
-- **What does "how often" mean?** Here it's the percentage of updates in which a layer is rebuilt,
-  and layers are taken to be rebuilt independently. If rebuilding one layer always rebuilds those
-  above it, the survey overstates the cost of combining, and may propose too little.
-- **What about a hard link from one layer into another?** Each layer is downloaded by itself, so
-  each counts the file. But while any of its names is visible, no layer calls it buried.
-- **Do first installs count?** The plan only weighs updates. The full size is shown, and breaks ties.
-- **Should attributes that can't be seen stop the survey?** Linux silently hides `trusted.` ones
-  from all but root, and those of a file that the user may not open can't be read. Both are taken
-  to be absent. If one is a `metacopy`, live data is called buried, and a layer built from the
-  proposal would lose it. The safe choice is to insist on root, even for layers that don't need it.
-- **Does `overlay.opaque` count on a layer's top folder?** Here it hides all the lower layers, as
-  `.wh..wh..opq` does. A mounted overlay is believed to ignore it there, which hasn't been tried. If
-  so, the survey calls those layers buried while a mount shows them.
-- **Should a combined layer keep markers that hide nothing today?** It drops them. So if a lower
-  layer is left out of the survey, or gains such a file when it's rebuilt, that file shows through.
-- **Are huge sparse files likely?** The check for repeats reads their holes too, as no call to skip
-  them was found in Stet. Two copies of 50 GB that were all hole took 22 seconds.
-- **Should it write the combined layers?** SPEC.md speaks of a survey and a proposal, so it doesn't.
+- **Does rule 8 cover attributes on symbolic links, devices, pipes and sockets?** Stet has no call
+  to read those, whoever runs it. They're taken to have none, since overlayfs only hides or borrows
+  data by the attributes of regular files and folders. To refuse them would refuse most real stacks.
 
 ## What must always hold
 1. Each layer's bytes divide exactly into visible and buried.
@@ -33,10 +14,19 @@ SPEC.md is a short brief. These are the choices that the owner may want made dif
 5. A file is only called repeated if both copies have the same bytes.
 6. The survey changes nothing, and follows no symbolic link inside a layer.
 7. If a layer can't be listed in full, there's an error, and never a report with wrong totals.
+8. Without `--unprivileged`, there's never a report on a stack with an overlayfs attribute that the
+   survey couldn't see.
+9. Without that option, who runs the survey can decide whether there's a report, but never its
+   totals or its proposal.
 
 ## Other rules
+- The refusal for hidden `trusted.` attributes comes before any layer is opened, so it's the one
+  that's reported if a layer has a fault too.
+- `--unprivileged` only excuses a regular file that the user may not open. A private folder, or any
+  other failure to read attributes, is an error either way, and its message doesn't offer the option.
 - A layer's bytes are the lengths of its regular files, uncompressed and with holes included.
   Folders, symbolic links, devices and markers count as nothing.
+- A file that's hard-linked across layers counts in each, since each is downloaded by itself.
 - A marker only hides lower layers, so an entry beside it in the same layer stays.
 - Layers may overlap, as when a folder is named twice or lies inside another layer. A file that's in
   both is one file, just as if it were hard-linked.
@@ -56,6 +46,7 @@ SPEC.md is a short brief. These are the choices that the owner may want made dif
   with several names there is listed once, by that one.
 - The chance that a run of layers is rebuilt is exact for up to four, and beyond that is rounded up
   by at most one 10^18th for each layer. Plans are compared at those chances.
+- A plan only weighs updates, and not first installs.
 - Of plans with the same expected download, the smaller package wins, and then the one with more
   layers. So layers are never combined for no gain.
 - A layer that isn't combined is left exactly as it is, with all its markers.
