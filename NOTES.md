@@ -23,7 +23,7 @@
 - The refusal for hidden `trusted.` attributes comes before any layer is opened, so it's the one
   that's reported if a layer has a fault too.
 - `--unprivileged` only excuses a regular file that the user may not open. A private folder, or any
-  other failure to read attributes, is an error either way, and its message doesn't offer the option.
+  other failure to read attributes, is an error either way, so its message doesn't offer that.
 - A layer's bytes are the lengths of its regular files, uncompressed and with holes included.
   Folders, symbolic links, devices and markers count as nothing.
 - A file that's hard-linked across layers counts in each, since each is downloaded by itself.

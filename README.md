@@ -73,10 +73,10 @@ the whole stack, and survey again when a lower layer changes. When you build one
 hard links, or it will be larger than it was priced at.
 
 The exit code is 0 for a full report, 1 if some files couldn't be read to check for repeats (the
-rest of the report holds), 2 for a wrong option or a layer that can't be surveyed or is seen to
-change, and 3 if output was lost. A million files in 100 layers took about 9 seconds and 460 MB,
-with a warm cache. The check for repeats reads the holes in sparse files too: two copies of 50 GB
-that were all hole took 22 seconds.
+rest of the report holds), 2 for a wrong option, too little privilege, or a layer that can't be
+surveyed or is seen to change, and 3 if output was lost. A million files in 100 layers took about
+9 seconds and 460 MB, with a warm cache. The check for repeats reads the holes in sparse files too:
+two copies of 50 GB that were all hole took 22 seconds.
 
 ## Privileges
 Linux hides `trusted.` attributes from ordinary users, from root without CAP_SYS_ADMIN, and from
