@@ -1,27 +1,27 @@
 # Notes
 
 ## Open questions
-- **Does rule 8 cover attributes on symbolic links, devices, pipes and sockets?** Stet has no call
-  to read those, whoever runs it. They're taken to have none, since overlayfs only hides or borrows
-  data by the attributes of regular files and folders. To refuse them would refuse most real stacks.
+None.
 
 ## What must always hold
 1. Each layer's bytes divide exactly into visible and buried.
 2. Data that's still visible under another hard-linked name is never called buried.
-3. A proposed combination leaves the final tree identical, and keeps any markers needed to hide
-   lower layers.
+3. However a plan is priced, it leaves the final tree identical, and keeps any markers needed to
+   hide lower layers.
 4. No other way of combining neighbors has a smaller expected download than the one proposed.
 5. A file is only called repeated if both copies have the same bytes.
 6. The survey changes nothing, and follows no symbolic link inside a layer.
 7. If a layer can't be listed in full, there's an error, and never a report with wrong totals.
 8. Without `--unprivileged`, there's never a report on a stack with an overlayfs attribute that the
-   survey couldn't see.
+   survey couldn't see. Symbolic links, devices, pipes and sockets are taken to have no attributes.
 9. Without that option, who runs the survey can decide whether there's a report, but never its
    totals or its proposal.
+10. With a history, the expected download is exactly the average of what those players would have
+    downloaded.
 
 ## Other rules
-- The refusal for hidden `trusted.` attributes comes before any layer is opened, so it's the one
-  that's reported if a layer has a fault too.
+- Only the first fault is reported. The options are checked first, then the history, then whether
+  `trusted.` attributes are hidden, and only then is any layer opened.
 - `--unprivileged` only excuses a regular file that the user may not open. A private folder, or any
   other failure to read attributes, is an error either way, so its message doesn't offer that.
 - A layer's bytes are the lengths of its regular files, uncompressed and with holes included.
@@ -44,9 +44,18 @@
   it empty. Only the outermost is listed, with its buried bytes, and only if it has some.
 - "Hidden by" is the layer that hides the last of a finding's buried names in its own layer. A file
   with several names there is listed once, by that one.
-- The chance that a run of layers is rebuilt is exact for up to four, and beyond that is rounded up
-  by at most one 10^18th for each layer. Plans are compared at those chances.
-- A plan only weighs updates, and not first installs.
+- With `--rebuilt`, the chance that a run of layers is downloaded is exact for up to four, and
+  beyond that is rounded up by at most one 10^18th for each layer. `--installs` counts as one more
+  layer. Plans are compared at those chances.
+- With a history, plans are compared exactly. Each printed figure is rounded by itself, to the
+  nearest byte with halves up, so the parts may not add up to the total.
+- In a history, only spaces and tabs separate words, which are compared byte for byte. A `#` after a
+  line's first word starts no comment. A byte order mark at the start of the file is dropped.
+- A release's name is only a label: two may be the same, and the order is that of the lines.
+- `--behind 100` without `--history` is refused, and so is `--installs 0` with nothing to price the
+  updates, though those are the defaults.
+- Of the releases that would have been larger, the greatest growth in bytes is listed first, and
+  then the oldest.
 - Of plans with the same expected download, the smaller package wins, and then the one with more
   layers. So layers are never combined for no gain.
 - A layer that isn't combined is left exactly as it is, with all its markers.
