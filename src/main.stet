@@ -19,6 +19,7 @@ import ./stack { ByteCount, Stack }
 data Options {
   layers: Layers,
   rebuilt: Rates?,  // for each layer, the percentage of updates that rebuild it, as in 2,12.5,100
+  installs: Percent?,  // the percentage of downloads that are first installs, and take every layer
   // list a hidden folder from this size up, as in 500K or 2G
   large: Amount = Amount { bytes: 1 << 20 },
   top: Size = 10,  // how many findings to list of each kind
@@ -27,12 +28,16 @@ data Options {
   unprivileged: Bool,
 }
   where rebuilt is none or rebuilt?.percents.size == layers.size,
-    "--rebuilt needs one percentage for each layer"
+    "--rebuilt needs one percentage for each layer",
+    installs is none or rebuilt is not none, "--installs needs --rebuilt"
 
 type Layers = List<cli.File> where it.size > 0
 
 Options is cli.Cli {
-  layers as "LAYER", rebuilt as "--rebuilt PERCENTS", large as "--large SIZE"
+  layers as "LAYER",
+  rebuilt as "--rebuilt PERCENTS",
+  installs as "--installs PERCENT",
+  large as "--large SIZE"
 }
 
 data Amount { bytes: ByteCount }
@@ -61,19 +66,19 @@ Rates is Shown, FromText {
 }
 
 // Whether a report's rows, findings and proposal are right for `stack`.
-spec fn is_right(found: Report, stack: Stack, rebuilt: Rates?) -> Bool {
+spec fn is_right(found: Report, stack: Stack, options: Options) -> Bool {
   report.are_rows_of(stack, found.layers)
     and findings.are_buried(stack, found.buried_files, found.hidden_folders)
-    and match rebuilt {
+    and match options.rebuilt {
       none => found.proposal is none
-      some(rates) =>
-        found.proposal is some(proposed) and proposed.is_right_for(stack, rates.percents)
+      some(rates) => found.proposal is some(proposed)
+        and proposed.is_right_for(stack, rates.percents, options.installs else 0)
     }
 }
 
 fn survey(options: Options) -> Report {
   claim if succeeds {
-    any scan.read_stack(_, _) returned stack { is_right(result, stack, options.rebuilt) }
+    any scan.read_stack(_, _) returned stack { is_right(result, stack, options) }
   }
 
   // Only the user's word lets a survey go on past attributes that it can't see.
@@ -93,7 +98,9 @@ fn survey(options: Options) -> Report {
     not_compared: repeated.unreadable.map(e => e.unquoted()),
     hidden_folders: buried.folders,
     buried_files: buried.files,
-    proposal: options.rebuilt.map(rates => proposal.propose(stack, followed, rates.percents)),
+    proposal: options.rebuilt.map(
+      rates => proposal.propose(stack, followed, rates.percents, options.installs else 0)
+    ),
   }
 }
 

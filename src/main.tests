@@ -92,6 +92,71 @@ test "--rebuilt needs one valid percentage for each layer" with scenarios {
   })
 }
 
+// A cleanup layer on a layer of dependencies.
+fn with_dependencies(scene: fn()) {
+  engine = "e".repeat(100)
+  library = "l".repeat(40)
+  cached = "c".repeat(30)
+  files: List<(Str, [u8])> = [
+    ("base/engine", engine),
+    ("base/demo", "demo"),
+    ("deps/lib", library),
+    ("deps/cache/deb", cached),
+    ("clean/.wh.cache", ""),
+    ("clean/.wh.demo", ""),
+  ]
+  with_files(files, scene)
+}
+
+const dependency_findings = """
+  Layer  Bytes  Visible  Buried  Folder
+      1    104      100       4  base
+      2     70       40      30  deps
+      3      0        0       0  clean
+    All    174      140      34
+
+  Buried files
+    Bytes  Layer  Hidden by  Path
+       30      2          3  /cache/deb
+        4      1          3  /demo
+
+
+  """
+
+test "every expected figure includes first installs" with scenarios {
+  with_dependencies(() => {
+    stdout = dependency_findings + """
+      Combine layers 2 to 3
+        Expected bytes per update  20  ->  14
+        Bytes in full              70  ->  40
+        Keep a marker that removes /demo
+
+      With that done
+        Expected bytes per update   40  ->   35
+        Bytes in full              174  ->  144
+
+      """
+    expect run_command("base deps clean --rebuilt 0,10,10 --installs 20 --unprivileged")
+      == CommandResult { stdout }
+  })
+}
+
+// Whether the command is refused, by a message that has `what` in its first line.
+fn is_refused(arguments: Str, what: Str) -> Bool {
+  result = run_command(arguments)
+  result.exit_code == 2 and result.stdout == "" and result.stderr.cut('\n').0.contains(what)
+}
+
+test "--installs needs one valid percentage, and a way to price the updates" with scenarios {
+  with_dependencies(() => {
+    for share in ["100.01", "-1", "0.001", "5,5", "few"] {
+      expect is_refused("base --rebuilt 1 --installs {share}", "--installs")
+    }
+
+    for share in ["0", "5"] { expect is_refused("base --installs {share}", "--installs") }
+  })
+}
+
 test "the largest findings are listed, with names made safe for a terminal" with scenarios {
   files: List<(Str, [u8])> = [("a/tmp/\u{1b}[2J", "123"), ("a/tmp/b", "12"), ("b/.wh.tmp", "")]
   with_files(files, () => {

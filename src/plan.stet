@@ -10,7 +10,7 @@ pub type Percent = Hundredths where 0 <= it <= 100
 const certain = 1_000_000_000_000_000_000
 const percent_units = 10_000
 
-// What some layers cost. `expected` is their bytes times the chance that an update needs them.
+// What some layers cost. `expected` is their bytes times the chance that a download needs them.
 pub data Cost { expected: i128 = 0, bytes: ByteCount = 0 }
 
 pub fn Cost.plus(self, other: Cost) -> Cost {
@@ -20,63 +20,71 @@ pub fn Cost.plus(self, other: Cost) -> Cost {
 // To the nearest byte.
 pub fn Cost.expected_bytes(self) -> ByteCount { Int((@expected + certain / 2) / certain) }
 
-// The chance that an update rebuilds none of these layers, rounded down.
-pub spec fn chance_unchanged(rebuilt: [Percent]) -> Int {
+// The chance that a download is an update that rebuilds none of these layers, rounded down.
+pub spec fn chance_unchanged(rebuilt: [Percent], installs: Percent) -> Int {
   claim 0 <= result <= certain
 
-  lowest = rebuilt.first() else return certain
-  chance_unchanged(rebuilt[1..]) * (percent_units - lowest.units) / percent_units
+  lowest = rebuilt.first() else return certain / percent_units * (percent_units - installs.units)
+  chance_unchanged(rebuilt[1..], installs) * (percent_units - lowest.units) / percent_units
 }
 
 // The same chance with no rounding is `ways_unchanged` out of `ways`.
-spec fn ways_unchanged(rebuilt: [Percent]) -> Int {
-  lowest = rebuilt.first() else return 1
-  ways_unchanged(rebuilt[1..]) * (10_000 - lowest.units)
+spec fn ways_unchanged(rebuilt: [Percent], installs: Percent) -> Int {
+  lowest = rebuilt.first() else return 10_000 - installs.units
+  ways_unchanged(rebuilt[1..], installs) * (10_000 - lowest.units)
 }
 
 spec fn ways(rebuilt: [Percent]) -> Int {
   claim result > 0
 
-  if rebuilt.is_empty() { 1 } else { ways(rebuilt[1..]) * 10_000 }
+  if rebuilt.is_empty() { 10_000 } else { ways(rebuilt[1..]) * 10_000 }
 }
 
 // Rounding moves a chance by at most one 10^18th for each layer.
-pub proof fn rounding_is_slight(rebuilt: [Percent]) {
-  claim chance_unchanged(rebuilt) * ways(rebuilt)
-    <= ways_unchanged(rebuilt) * 1_000_000_000_000_000_000
-    <= (chance_unchanged(rebuilt) + rebuilt.size) * ways(rebuilt)
+pub proof fn rounding_is_slight(rebuilt: [Percent], installs: Percent) {
+  claim chance_unchanged(rebuilt, installs) * ways(rebuilt)
+    <= ways_unchanged(rebuilt, installs) * 1_000_000_000_000_000_000
+    <= (chance_unchanged(rebuilt, installs) + rebuilt.size) * ways(rebuilt)
   decreases rebuilt.size
 
-  if rebuilt.size > 0 { rounding_is_slight(rebuilt[1..]) }
+  if rebuilt.size > 0 { rounding_is_slight(rebuilt[1..], installs) }
 }
 
-// A combined layer has to be downloaded whenever any of its parts is rebuilt.
-pub spec fn is_price(cost: Cost, bytes: Int, rebuilt: [Percent]) -> Bool {
-  cost.bytes == bytes and cost.expected == (certain - chance_unchanged(rebuilt)) * bytes
+// A combined layer has to be downloaded whenever any of its parts is rebuilt, and by every install.
+pub spec fn is_price(cost: Cost, bytes: Int, rebuilt: [Percent], installs: Percent) -> Bool {
+  cost.bytes == bytes and cost.expected == (certain - chance_unchanged(rebuilt, installs)) * bytes
 }
 
 // Prices each run of layers, whose size is at `sizes[top][low]`.
-pub fn price(sizes: [List<ByteCount>], rebuilt: [Percent]) -> List<List<Cost>> {
+pub fn price(sizes: [List<ByteCount>], rebuilt: [Percent], installs: Percent) -> List<List<Cost>> {
   require sizes.size == rebuilt.size
   claim result.size == sizes.size
-  claim every top, costs in result { are_prices_up_to(sizes[top], rebuilt[..top + 1], costs) }
+  claim every top, costs in result {
+    are_prices_up_to(sizes[top], rebuilt[..top + 1], installs, costs)
+  }
 
-  List.filled_by(sizes.size, top => prices_up_to(sizes[top], rebuilt[..top + 1]))
+  List.filled_by(sizes.size, top => prices_up_to(sizes[top], rebuilt[..top + 1], installs))
 }
 
-pub spec fn are_prices_up_to(sizes: [ByteCount], rebuilt: [Percent], costs: [Cost]) -> Bool {
+pub spec fn are_prices_up_to(
+  sizes: [ByteCount],
+  rebuilt: [Percent],
+  installs: Percent,
+  costs: [Cost],
+) -> Bool {
   costs.size == rebuilt.size == sizes.size
-    and every low, cost in costs { is_price(cost, sizes[low], rebuilt[low..]) }
+    and every low, cost in costs { is_price(cost, sizes[low], rebuilt[low..], installs) }
 }
 
 // Prices the runs that end with the last of these layers.
-fn prices_up_to(sizes: [ByteCount], rebuilt: [Percent]) -> List<Cost> {
+fn prices_up_to(sizes: [ByteCount], rebuilt: [Percent], installs: Percent) -> List<Cost> {
   require sizes.size == rebuilt.size
-  claim are_prices_up_to(sizes, rebuilt, result)
+  claim are_prices_up_to(sizes, rebuilt, installs, result)
 
-  var costs = List.filled(sizes.size, Cost {}), unchanged: i128 = certain
+  var costs = List.filled(sizes.size, Cost {})
+  var unchanged: i128 = certain / percent_units * (percent_units - installs.units)
   for low, bytes in reverse sizes {
-    invariant costs.size == sizes.size and unchanged == chance_unchanged(rebuilt[low..])
+    invariant costs.size == sizes.size and unchanged == chance_unchanged(rebuilt[low..], installs)
 
     unchanged = unchanged * (percent_units - rebuilt[low].units) / percent_units
     costs[low] = Cost { expected: (certain - unchanged) * bytes, bytes }

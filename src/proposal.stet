@@ -26,19 +26,29 @@ pub data Proposal { before: Download, after: Download, combinations: List<Combin
 
 // Whether this describes the best plan at the stack's true prices, by new layers that can be built
 // and that give the same final tree.
-pub spec fn Proposal.is_right_for(self, stack: Stack, rebuilt: [Percent]) -> Bool {
+pub spec fn Proposal.is_right_for(
+  self,
+  stack: Stack,
+  rebuilt: [Percent],
+  installs: Percent,
+) -> Bool {
   any costs: [List<Cost>], ends: [Size], restacked: [Layer] {
-    are_true_prices(stack, rebuilt, costs)
+    are_true_prices(stack, rebuilt, installs, costs)
       and plan.is_best(costs, ends)
       and can_replace(stack, ends, restacked)
       and describe(@combinations, stack.paths, ends, restacked)
   }
 }
 
-spec fn are_true_prices(stack: Stack, rebuilt: [Percent], costs: [List<Cost>]) -> Bool {
+spec fn are_true_prices(
+  stack: Stack,
+  rebuilt: [Percent],
+  installs: Percent,
+  costs: [List<Cost>],
+) -> Bool {
   costs.size == rebuilt.size == stack.layers.size and every top, row in costs {
     row.size == top + 1 and every low, cost in row {
-      plan.is_price(cost, stack.bytes_combined(low, top + 1), rebuilt[low..top + 1])
+      plan.is_price(cost, stack.bytes_combined(low, top + 1), rebuilt[low..top + 1], installs)
     }
   }
 }
@@ -75,16 +85,16 @@ spec fn describe(
     and describe(combinations[..combinations.size - 1], paths, ends[..at], restacked)
 }
 
-// `rebuilt` says how often each layer is rebuilt.
-pub fn propose(stack: Stack, followed: [Fate], rebuilt: [Percent]) -> Proposal {
+// `rebuilt` says how often each layer is rebuilt, and `installs` how many downloads take them all.
+pub fn propose(stack: Stack, followed: [Fate], rebuilt: [Percent], installs: Percent) -> Proposal {
   proved require fates.are_fates(stack, followed)
-  claim result.is_right_for(stack, rebuilt)
+  claim result.is_right_for(stack, rebuilt, installs)
 
-  costs = plan.price(fates.combined_sizes(stack, followed), rebuilt)
+  costs = plan.price(fates.combined_sizes(stack, followed), rebuilt, installs)
   best = plan.cheapest(costs)
   restacked = combine.restack(stack, followed, best.ends)
   combinations = list_combinations(stack, costs, best.ends, restacked)
-  prove are_true_prices(stack, rebuilt, costs)
+  prove are_true_prices(stack, rebuilt, installs, costs)
   Proposal { before: apart(costs, 0, costs.size), after: download(best.cost), combinations }
 }
 

@@ -237,12 +237,17 @@ def build(layers, combination, target):
     return markers
 
 
-def check_plan(layers, rates, proposal):
+def chance_rebuilt(rates, start, end):
+    return 1 - math.prod(1 - Fraction(rate) / 100 for rate in rates[start:end])
+
+
+def check_plan(layers, chance, installs, proposal):
+    """`chance(start, end)` is the share of updates that download that run of layers."""
+
     @functools.cache
     def price(start, end):
         size = sum(sizes_in(layers[start:end]).values())
-        unchanged = math.prod(1 - Fraction(rate) / 100 for rate in rates[start:end])
-        return (1 - unchanged) * size, size
+        return installs * size + (1 - installs) * chance(start, end) * size, size
 
     def rank(cuts):
         """The expected download counts first, then the full size, and then having more layers."""
@@ -398,11 +403,15 @@ def try_stack(seed):
     command = [os.environ["PROGRAM"], *layers, "--rebuilt", ",".join(rates), f"--large={large}"]
     if seed % 2 == 1 or "trusted attributes" in lacking:  # It makes no difference to these layers.
         command.append("--unprivileged")
+    installs = rng.choice([None, None, None, "0", "0.01", "12.5", "100"])
+    if installs:
+        command += ["--installs", installs]
     check_opaque_tops(command, layers)
     report = json.loads(subprocess.check_output(command + ["--json"]))
     check_buried(layers, large, report)
     check_repeats(layers, report)
-    check_plan(layers, rates, report["proposal"])
+    chance = functools.partial(chance_rebuilt, rates)
+    check_plan(layers, chance, Fraction(installs or 0) / 100, report["proposal"])
     check_combined_layers(layers, report["proposal"])
     check_text(command, rng.choice([0, 2, 100]), report)
     shutil.rmtree("stack")
