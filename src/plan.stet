@@ -5,10 +5,10 @@ import ./stack { ByteCount }
 pub type Hundredths = Decimal(2)
 pub type Percent = Hundredths where 0 <= it <= 100
 
-// A chance is counted in 10^18ths, which is exact for four layers and rounded for more. Floats
-// would turn ties into savings.
-const certain = 1_000_000_000_000_000_000
-const percent_units = 10_000
+// A chance from rebuild rates is counted in 10^18ths, which is exact for four layers and rounded
+// for more. Floats would turn ties into savings.
+pub const certain = 1_000_000_000_000_000_000
+pub const percent_units = 10_000
 
 // What some layers cost. `expected` is their bytes times the chance that a download needs them.
 pub data Cost { expected: i128 = 0, bytes: ByteCount = 0 }
@@ -17,8 +17,8 @@ pub fn Cost.plus(self, other: Cost) -> Cost {
   Cost { expected: @expected + other.expected, bytes: @bytes + other.bytes }
 }
 
-// To the nearest byte.
-pub fn Cost.expected_bytes(self) -> ByteCount { Int((@expected + certain / 2) / certain) }
+// To the nearest byte, with halves up. `one` is what a chance of one was counted as.
+pub fn Cost.expected_bytes(self, one: i128) -> ByteCount { Int((@expected + one / 2) / one) }
 
 // The chance that a download is an update that rebuilds none of these layers, rounded down.
 pub spec fn chance_unchanged(rebuilt: [Percent], installs: Percent) -> Int {

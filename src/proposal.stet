@@ -139,7 +139,7 @@ fn size_of_layer(stack: Stack, layer: Layer) -> ByteCount {
 }
 
 fn download(cost: Cost) -> Download {
-  Download { bytes: cost.bytes, expected_bytes: cost.expected_bytes() }
+  Download { bytes: cost.bytes, expected_bytes: cost.expected_bytes(plan.certain) }
 }
 
 // What the layers in `start..end` take if none of them is combined.

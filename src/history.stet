@@ -1,0 +1,55 @@
+// Prices layers by the updates that players would have made between past releases.
+import ./plan { Cost, Percent, percent_units }
+import ./releases { Release, Releases }
+import ./stack { ByteCount }
+
+// The shares of updates that come from one release back, two back, and so on.
+pub type Behind = List<Percent> where it.sum(share => share.units) == percent_units
+
+pub data History { releases: Releases, behind: Behind }
+
+// An update weighs its share in `behind`, so the updates to each release weigh 100% in all.
+fn History.total_weight(self) -> Int { (@releases.size - 1) * percent_units }
+
+// What a chance of one is counted as. That makes every chance a whole number, with no rounding.
+pub fn History.certain(self) -> i128 { i128(@total_weight()) * percent_units }
+
+// Prices each run of layers, whose size is at `sizes[top][low]`.
+pub fn History.price(self, sizes: [List<ByteCount>], installs: Percent) -> List<List<Cost>> {
+  weights = @weigh_updates(sizes.size)
+  List.filled_by(sizes.size, top => @prices_up_to(sizes[top], weights[top], installs))
+}
+
+// Prices the runs that end with one layer.
+fn History.prices_up_to(self, sizes: [ByteCount], weights: [Int], installs: Percent) -> List<Cost> {
+  var costs = List.filled(sizes.size, Cost {}), changed: i128 = 0
+  for low, bytes in reverse sizes {
+    changed += weights[low]
+    chance = i128(@total_weight()) * installs.units + changed * (percent_units - installs.units)
+    costs[low] = Cost { expected: chance * bytes, bytes }
+  }
+
+  costs
+}
+
+// Returns, at [top][low], the weight of the updates for which `low` is the highest layer up to
+// `top` that differs. So those that download the run from `low` to `top` add up to the row from
+// `low` on, and an update takes a step for each layer, and not for each run.
+fn History.weigh_updates(self, layer_count: Size) -> List<List<Int>> {
+  var weights = List.filled_by(layer_count, top => List.filled(top + 1, 0))
+  for to in 1..@releases.size {
+    for skipped, share in @behind {
+      add_update(edit weights, @releases[max(to - 1 - skipped, 0)], @releases[to], share.units)
+    }
+  }
+
+  weights
+}
+
+fn add_update(edit weights: List<List<Int>>, from: Release, to: Release, weight: Int) {
+  var highest: Size? = none
+  for top in 0..weights.size {
+    if from.words[top] != to.words[top] { highest = top }
+    if highest is some(low) { weights[top][low] += weight }
+  }
+}
