@@ -4,7 +4,9 @@ import ./releases { Release, Releases }
 import ./stack { ByteCount }
 
 // The shares of updates that come from one release back, two back, and so on.
-pub type Behind = List<Percent> where it.sum(share => share.units) == percent_units
+pub type Behind = List<Percent> where is_whole(it)
+
+pub fn is_whole(shares: [Percent]) -> Bool { shares.sum(share => share.units) == percent_units }
 
 pub data History { releases: Releases, behind: Behind }
 
@@ -13,6 +15,36 @@ fn History.total_weight(self) -> Int { (@releases.size - 1) * percent_units }
 
 // What a chance of one is counted as. That makes every chance a whole number, with no rounding.
 pub fn History.certain(self) -> i128 { i128(@total_weight()) * percent_units }
+
+// The release that a player updates from, who gets release `to` and has skipped some before it.
+spec fn source(to: Int, skipped: Int) -> Int { max(to - 1 - skipped, 0) }
+
+// Whether any layer in `start..end` differs between two releases, whatever came between them.
+spec fn History.differs(self, from: Int, to: Int, start: Int, end: Int) -> Bool {
+  any layer in start..end {
+    @releases.get(from)?.words.get(layer) != @releases.get(to)?.words.get(layer)
+  }
+}
+
+// The weight of the updates that download one layer in place of those in `start..end`.
+spec fn History.weight_changed(self, start: Int, end: Int) -> Int {
+  range_list(1, @releases.size).sum(to => range_list(0, @behind.size).sum(skipped => {
+    if @differs(source(to, skipped), to, start, end) { @behind[skipped].units } else { 0 }
+  }))
+}
+
+pub spec fn History.is_price(
+  self,
+  cost: Cost,
+  bytes: Int,
+  start: Int,
+  end: Int,
+  installs: Percent,
+) -> Bool {
+  chance =
+    @total_weight() * installs.units + @weight_changed(start, end) * (10_000 - installs.units)
+  cost.bytes == bytes and cost.expected == chance * bytes
+}
 
 // Prices each run of layers, whose size is at `sizes[top][low]`.
 pub fn History.price(self, sizes: [List<ByteCount>], installs: Percent) -> List<List<Cost>> {

@@ -6,9 +6,12 @@ import settings { SizeBase }
 import system
 import ./fates
 import ./findings
+import ./history { History, is_whole }
 import ./plan { Hundredths, Percent }
+import ./pricing { Pricing }
 import ./privileges
 import ./proposal
+import ./releases
 import ./repeats
 import ./report { Report }
 import ./scan
@@ -18,6 +21,10 @@ import ./stack { ByteCount, Stack }
 // another hides.
 data Options {
   layers: Layers,
+  // past releases, oldest first: on each line a name, then a word for each layer, such as a digest
+  history: cli.File?,
+  // the percentages of updates that come from one release back, two back and so on, as in 70,20,10
+  behind: Rates?,
   rebuilt: Rates?,  // for each layer, the percentage of updates that rebuild it, as in 2,12.5,100
   installs: Percent?,  // the percentage of downloads that are first installs, and take every layer
   // list a hidden folder from this size up, as in 500K or 2G
@@ -27,14 +34,20 @@ data Options {
   // take your word that no attribute which the survey can't see is one of overlayfs's
   unprivileged: Bool,
 }
-  where rebuilt is none or rebuilt?.percents.size == layers.size,
+  where history is none or rebuilt is none, "give --history or --rebuilt, but not both",
+    rebuilt is none or rebuilt?.percents.size == layers.size,
     "--rebuilt needs one percentage for each layer",
-    installs is none or rebuilt is not none, "--installs needs --rebuilt"
+    installs is none or history is not none or rebuilt is not none,
+    "--installs needs --history or --rebuilt",
+    behind is none or history is not none, "--behind needs --history",
+    behind is not some(shares) or is_whole(shares.percents), "--behind has to add up to 100"
 
 type Layers = List<cli.File> where it.size > 0
 
 Options is cli.Cli {
   layers as "LAYER",
+  history as "--history FILE",
+  behind as "--behind PERCENTS",
   rebuilt as "--rebuilt PERCENTS",
   installs as "--installs PERCENT",
   large as "--large SIZE"
@@ -65,20 +78,35 @@ Rates is Shown, FromText {
   }
 }
 
+// Returns none if the options don't ask for a plan.
+fn read_pricing(options: Options) -> Pricing? {
+  installs = options.installs else 0
+  if options.rebuilt is some(rates) { return Pricing { updates: :rates(rates.percents), installs } }
+
+  file = try options.history
+  past = History {
+    releases: releases.parse(file.text(), io.read_text(file.path()), options.layers.size),
+    behind: options.behind?.percents else [100],
+  }
+
+  Pricing { updates: :history(past), installs }
+}
+
 // Whether a report's rows, findings and proposal are right for `stack`.
-spec fn is_right(found: Report, stack: Stack, options: Options) -> Bool {
+spec fn is_right(found: Report, stack: Stack, priced_by: Pricing?) -> Bool {
   report.are_rows_of(stack, found.layers)
     and findings.are_buried(stack, found.buried_files, found.hidden_folders)
-    and match options.rebuilt {
+    and match priced_by {
       none => found.proposal is none
-      some(rates) => found.proposal is some(proposed)
-        and proposed.is_right_for(stack, rates.percents, options.installs else 0)
+      some(prices) => found.proposal is some(proposed) and proposed.is_right_for(stack, prices)
     }
 }
 
 fn survey(options: Options) -> Report {
   claim if succeeds {
-    any scan.read_stack(_, _) returned stack { is_right(result, stack, options) }
+    any read_pricing(_) returned priced_by {
+      any scan.read_stack(_, _) returned stack { is_right(result, stack, priced_by) }
+    }
   }
 
   // Only the user's word lets a survey go on past attributes that it can't see.
@@ -86,6 +114,7 @@ fn survey(options: Options) -> Report {
     privileges.check_trusted returned _ and file_trees.open_entry never failed
   }
 
+  priced_by = read_pricing(options)
   if not options.unprivileged { privileges.check_trusted() }
   folders = options.layers.map(layer => io.Folder.open_to_read(layer.path()))
   stack = scan.read_stack(folders, options.unprivileged)
@@ -98,9 +127,7 @@ fn survey(options: Options) -> Report {
     not_compared: repeated.unreadable.map(e => e.unquoted()),
     hidden_folders: buried.folders,
     buried_files: buried.files,
-    proposal: options.rebuilt.map(
-      rates => proposal.propose(stack, followed, rates.percents, options.installs else 0)
-    ),
+    proposal: priced_by.map(prices => proposal.propose(stack, followed, prices)),
   }
 }
 
@@ -121,6 +148,7 @@ fn main() -> u8 {
     return match failure {
       io.Error(e) => report_error(2, e.unquoted())
       privileges.Lack(lack) => report_error(2, lack.message())
+      releases.BadHistory(bad) => report_error(2, "{bad.file}: {bad.reason}")
       scan.Refused(refused) => report_error(2, "{refused.path}: {refused.reason}")
     }
   }

@@ -157,6 +157,122 @@ test "--installs needs one valid percentage, and a way to price the updates" wit
   })
 }
 
+test "a cleanup that always changes with its layer is priced by the history" with scenarios {
+  with_dependencies(() => {
+    write_file(
+      "releases",
+      "# name, then base deps clean\r\n1.0 b1 d1 c1\r\n1.1\tb1\td1\tc1\r\n\r\n  1.2  b1 d2 c2 \r\n"
+        + "1.3 b1 d2 c2\r\n  # 1.4 was withdrawn\r\n1.5 b1 d2 c2",
+    )
+    stdout = dependency_findings + """
+      Combine layers 2 to 3
+        Expected bytes per update  18  ->  10
+        Bytes in full              70  ->  40
+        Keep a marker that removes /demo
+
+      With that done
+        Expected bytes per update   18  ->   10
+        Bytes in full              174  ->  144
+
+      """
+    expect run_command("base deps clean --history releases --unprivileged")
+      == CommandResult { stdout }
+  })
+}
+
+test "an exact tie in a history goes to the smaller package" with scenarios {
+  first = "a".repeat(30)
+  second = "b".repeat(30)
+  with_files([("one/map", first), ("two/map", second)], () => {
+    write_file("releases", "r1 x y\nr2 y y\nr3 y x\nr4 y x\n")
+    stdout = """
+      Layer  Bytes  Visible  Buried  Folder
+          1     30        0      30  one
+          2     30       30       0  two
+        All     60       30      30
+
+      Buried files
+        Bytes  Layer  Hidden by  Path
+           30      1          2  /map
+
+      Combine layers 1 to 2
+        Expected bytes per update  20  ->  20
+        Bytes in full              60  ->  30
+
+      With that done
+        Expected bytes per update  20  ->  20
+        Bytes in full              60  ->  30
+
+      """
+    expect run_command("one two --history releases --unprivileged") == CommandResult { stdout }
+  })
+}
+
+test "--behind may reach past the history, and half a byte is rounded up" with scenarios {
+  map = "a".repeat(90)
+  files: List<(Str, [u8])> = [
+    ("one/map", map),
+    ("one/old", "oooooooooo"),
+    ("two/.wh.old", ""),
+    ("two/cfg", "cccc"),
+    ("releases", "r1 x 1\nr2 x 2\nr3 x 3\n"),
+  ]
+  with_files(files, () => {
+    stdout = """
+      Layer  Bytes  Visible  Buried  Folder
+          1    100       90      10  one
+          2      4        4       0  two
+        All    104       94      10
+
+      Buried files
+        Bytes  Layer  Hidden by  Path
+           10      1          2  /old
+
+      No layers are worth combining. An update is expected to download 17 bytes.
+
+      """
+    expect run_command(
+      "one two --history releases --behind 0,0,0,100 --installs 12.5 --unprivileged"
+    ) == CommandResult { stdout }
+  })
+}
+
+test "--history rules out --rebuilt, and --behind needs it and has to add up to 100"
+    with scenarios {
+  with_dependencies(() => {
+    write_file("releases", "1.0 1 1 1\n1.1 1 2 2\n")
+    planned = "base deps clean --history releases"
+    expect run_command("{planned} --behind 33.33,0,66.67").exit_code == 0
+    expect is_refused("{planned} --rebuilt 1,2,3", "--history or --rebuilt")
+    for shares in ["70,20", "70,30.01", "0", "100,100", "100,", "110,-10", "99.999,0.001", "all"] {
+      expect is_refused("{planned} --behind {shares} --unprivileged", "--behind")
+    }
+
+    expect is_refused("base --behind 100", "--behind needs --history")
+    expect is_refused("base --behind 100 --rebuilt 1", "--behind needs --history")
+  })
+}
+
+test "a history that can't be used is refused by its name, before any other fault" with scenarios {
+  with_dependencies(() => {
+    write_file("releases", "# name base deps clean\n1.0 1 1 1\n\n1.1 1 2\n1.2 1 2 2\n")
+    write_file("short", "1.0 1 1 1\n")
+    write_file("latin", concat(["1.0 1 1 1\n1.1 1 2 2\n# caf", [u8(0xe9)]]))
+    write_file("private", "1.0 1 1 1\n1.1 1 2 2\n")
+    make_private("private")
+    scenarios.remove_file("/proc/self/status")
+    layers = each("base deps clean --unprivileged", "base deps absent")
+    expect run_command("{layers} --history releases")
+      == refused("releases: line 4: expected 4 words, a name and one for each layer, but found 3")
+    expect run_command("{layers} --history short")
+      == refused("short: it has fewer than two releases")
+    expect run_command("{layers} --history latin") == refused("latin: it isn't UTF-8 text")
+    expect run_command("{layers} --history private") == refused("private: access is denied")
+    expect run_command("{layers} --history gone") == refused("gone: no such file or folder")
+    expect run_command("{layers} --history base") == refused("base: it's a folder")
+  })
+}
+
 test "the largest findings are listed, with names made safe for a terminal" with scenarios {
   files: List<(Str, [u8])> = [("a/tmp/\u{1b}[2J", "123"), ("a/tmp/b", "12"), ("b/.wh.tmp", "")]
   with_files(files, () => {
@@ -175,7 +291,7 @@ test "the largest findings are listed, with names made safe for a terminal" with
             3      1          2  /tmp/\u{fffd}[2J
         and 1 more
 
-      To see which layers are worth combining, give --rebuilt.
+      To see which layers are worth combining, give --history or --rebuilt.
 
       """
     expect not run_command("a b --large 1K").stdout.contains("Large folders")
@@ -392,7 +508,7 @@ test "--unprivileged gives the usual report" with scenarios {
         Bytes  Layer  Hidden by  Path
             5      1          2  /old
 
-      To see which layers are worth combining, give --rebuilt.
+      To see which layers are worth combining, give --history or --rebuilt.
 
       """
     expect run_command("--unprivileged base patch") == CommandResult { stdout }
@@ -411,7 +527,7 @@ test "a marker file in a top folder hides all the lower layers" with scenarios {
         Bytes  Layer  Hidden by  Path
             7      1          2  /server
 
-      To see which layers are worth combining, give --rebuilt.
+      To see which layers are worth combining, give --history or --rebuilt.
 
       """
     expect run_command(each("base patch", "base patch --unprivileged")) == CommandResult { stdout }

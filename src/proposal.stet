@@ -3,7 +3,8 @@ import ./combine { start_of }
 import ./fates { Fate }
 import ./layers { Change, Layer, are_trees, seen }
 import ./path_table { PathId, PathTable }
-import ./plan { Cost, Percent }
+import ./plan { Cost }
+import ./pricing { Pricing }
 import ./stack { ByteCount, Stack }
 
 pub data Download { bytes: ByteCount, expected_bytes: ByteCount }
@@ -26,29 +27,19 @@ pub data Proposal { before: Download, after: Download, combinations: List<Combin
 
 // Whether this describes the best plan at the stack's true prices, by new layers that can be built
 // and that give the same final tree.
-pub spec fn Proposal.is_right_for(
-  self,
-  stack: Stack,
-  rebuilt: [Percent],
-  installs: Percent,
-) -> Bool {
+pub spec fn Proposal.is_right_for(self, stack: Stack, pricing: Pricing) -> Bool {
   any costs: [List<Cost>], ends: [Size], restacked: [Layer] {
-    are_true_prices(stack, rebuilt, installs, costs)
+    are_true_prices(stack, pricing, costs)
       and plan.is_best(costs, ends)
       and can_replace(stack, ends, restacked)
       and describe(@combinations, stack.paths, ends, restacked)
   }
 }
 
-spec fn are_true_prices(
-  stack: Stack,
-  rebuilt: [Percent],
-  installs: Percent,
-  costs: [List<Cost>],
-) -> Bool {
-  costs.size == rebuilt.size == stack.layers.size and every top, row in costs {
+spec fn are_true_prices(stack: Stack, pricing: Pricing, costs: [List<Cost>]) -> Bool {
+  costs.size == stack.layers.size and every top, row in costs {
     row.size == top + 1 and every low, cost in row {
-      plan.is_price(cost, stack.bytes_combined(low, top + 1), rebuilt[low..top + 1], installs)
+      pricing.is_price(cost, stack.bytes_combined(low, top + 1), low, top + 1)
     }
   }
 }
@@ -85,21 +76,25 @@ spec fn describe(
     and describe(combinations[..combinations.size - 1], paths, ends[..at], restacked)
 }
 
-// `rebuilt` says how often each layer is rebuilt, and `installs` how many downloads take them all.
-pub fn propose(stack: Stack, followed: [Fate], rebuilt: [Percent], installs: Percent) -> Proposal {
+pub fn propose(stack: Stack, followed: [Fate], pricing: Pricing) -> Proposal {
   proved require fates.are_fates(stack, followed)
-  claim result.is_right_for(stack, rebuilt, installs)
+  claim result.is_right_for(stack, pricing)
 
-  costs = plan.price(fates.combined_sizes(stack, followed), rebuilt, installs)
+  costs = pricing.price(fates.combined_sizes(stack, followed))
   best = plan.cheapest(costs)
   restacked = combine.restack(stack, followed, best.ends)
-  combinations = list_combinations(stack, costs, best.ends, restacked)
-  prove are_true_prices(stack, rebuilt, installs, costs)
-  Proposal { before: apart(costs, 0, costs.size), after: download(best.cost), combinations }
+  combinations = list_combinations(stack, pricing, costs, best.ends, restacked)
+  prove are_true_prices(stack, pricing, costs)
+  Proposal {
+    before: apart(pricing, costs, 0, costs.size),
+    after: download(pricing, best.cost),
+    combinations,
+  }
 }
 
 fn list_combinations(
   stack: Stack,
+  pricing: Pricing,
   costs: [List<Cost>],
   ends: [Size],
   restacked: [Layer],
@@ -120,8 +115,8 @@ fn list_combinations(
       var combination = Combination {
         first: start + 1,
         last: end,
-        before: apart(costs, start, end),
-        after: download(cost),
+        before: apart(pricing, costs, start, end),
+        after: download(pricing, cost),
       }
 
       combination.list_contents(stack.paths, restacked[at])
@@ -138,15 +133,15 @@ fn size_of_layer(stack: Stack, layer: Layer) -> ByteCount {
   layer.nodes().keys().sum(node => stack.size_of(node))
 }
 
-fn download(cost: Cost) -> Download {
-  Download { bytes: cost.bytes, expected_bytes: cost.expected_bytes(plan.certain) }
+fn download(pricing: Pricing, cost: Cost) -> Download {
+  Download { bytes: cost.bytes, expected_bytes: cost.expected_bytes(pricing.certain()) }
 }
 
 // What the layers in `start..end` take if none of them is combined.
-fn apart(costs: [List<Cost>], start: Int, end: Int) -> Download {
+fn apart(pricing: Pricing, costs: [List<Cost>], start: Int, end: Int) -> Download {
   var total = Cost {}
   for layer in start..end { total = total.plus(costs[layer][layer]) }
-  download(total)
+  download(pricing, total)
 }
 
 // Whether this lists all of `layer`'s markers and entries, and nothing else.

@@ -62,7 +62,7 @@ pub fn Report.text(self, top: Size) -> Text {
   advice = if @proposal is some(proposed) {
     proposal_text(proposed)
   } else {
-    "To see which layers are worth combining, give --rebuilt.\n"
+    "To see which layers are worth combining, give --history or --rebuilt.\n"
   }
 
   sections: List<Text> = [
