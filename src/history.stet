@@ -10,6 +10,9 @@ pub fn is_whole(shares: [Percent]) -> Bool { shares.sum(share => share.units) ==
 
 pub data History { releases: Releases, behind: Behind }
 
+// What it takes to get a release from the one just before it, without a plan and with it.
+pub data ReleaseBytes { release: Text, before: ByteCount, after: ByteCount }
+
 // An update weighs its share in `behind`, so the updates to each release weigh 100% in all.
 fn History.total_weight(self) -> Int { (@releases.size - 1) * percent_units }
 
@@ -84,4 +87,33 @@ fn add_update(edit weights: List<List<Int>>, from: Release, to: Release, weight:
     if from.words[top] != to.words[top] { highest = top }
     if highest is some(low) { weights[top][low] += weight }
   }
+}
+
+// Compares the layers as they are with the groups in `ends`, for each release but the first.
+pub fn History.compare(self, costs: [List<Cost>], ends: [Size]) -> List<ReleaseBytes> {
+  apart = List<Size>.filled_by(costs.size, layer => layer + 1)
+  List.filled_by(@releases.size - 1, from => ReleaseBytes {
+    release: @releases[from + 1].name,
+    before: @bytes_to_update(costs, apart, from, from + 1),
+    after: @bytes_to_update(costs, ends, from, from + 1),
+  })
+}
+
+fn History.bytes_to_update(
+  self,
+  costs: [List<Cost>],
+  ends: [Size],
+  from: Size,
+  to: Size,
+) -> ByteCount {
+  var total: ByteCount = 0, start = 0
+  for end in ends {
+    if @releases[from].words[start..end] != @releases[to].words[start..end] {
+      total += costs[end - 1][start].bytes
+    }
+
+    start = end
+  }
+
+  total
 }

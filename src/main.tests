@@ -237,6 +237,95 @@ test "--behind may reach past the history, and half a byte is rounded up" with s
   })
 }
 
+test "the releases that would have been larger come by their growth, and then by age"
+    with scenarios {
+  server = "s".repeat(20)
+  object = "o".repeat(90)
+  archive = "g".repeat(60)
+  files: List<(Str, [u8])> = [
+    ("build/server", server),
+    ("build/obj", object),
+    ("strip/.wh.obj", ""),
+    ("strip/tool", "tttttt"),
+    ("maps/zip", archive),
+    ("maps/map", "mmmmmmmmmm"),
+    ("config/.wh.zip", ""),
+    ("config/cfg", "cc"),
+    (
+      "releases",
+      "1.8 1 1 1 1\n1.9 1 1 1 2\n1.10 2 2 1 2\n1.11 2 3 1 2\n1.12 2 3 2 3\n1.13 2 3 2 4\n",
+    ),
+  ]
+  with_files(files, () => {
+    stdout = """
+      Layer  Bytes  Visible  Buried  Folder
+          1    110       20      90  build
+          2      6        6       0  strip
+          3     70       10      60  maps
+          4      2        2       0  config
+        All    188       38     150
+
+      Buried files
+        Bytes  Layer  Hidden by  Path
+           90      1          2  /obj
+           60      3          4  /zip
+
+      Combine layers 1 to 2
+        Expected bytes per update   24  ->  10
+        Bytes in full              116  ->  26
+
+      Combine layers 3 to 4
+        Expected bytes per update  15  ->   7
+        Bytes in full              72  ->  12
+
+      With that done
+        Expected bytes per update   40  ->  18
+        Bytes in full              188  ->  38
+
+      Releases that would have been larger
+        Before  After  Release
+             6     26  1.11
+             2     12  1.9
+        and 1 more
+
+      """
+    expect run_command("build strip maps config --history releases --top 2 --unprivileged")
+      == CommandResult { stdout }
+  })
+}
+
+test "JSON ends with each release's download from the one before, whatever --behind says"
+    with scenarios {
+  with_dependencies(() => {
+    write_file("releases", "a 1 1 1\nb 1 2 2\nc 1 1 1\nd 1 1 3\n")
+    stdout = `{"layers":[{"layer":1,"folder":"base","bytes":104,"visible":100,"buried":4},`
+      + `{"layer":2,"folder":"deps","bytes":70,"visible":40,"buried":30},`
+      + `{"layer":3,"folder":"clean","bytes":0,"visible":0,"buried":0}],`
+      + `"repeated_files":[],"not_compared":[],"hidden_folders":[],`
+      + `"buried_files":[{"path":"cache/deb","bytes":30,"layer":2,"hidden_by":3},`
+      + `{"path":"demo","bytes":4,"layer":1,"hidden_by":3}],`
+      + `"proposal":{"before":{"bytes":174,"expected_bytes":42},`
+      + `"after":{"bytes":144,"expected_bytes":33},"combinations":[{"first":2,"last":3,`
+      + `"before":{"bytes":70,"expected_bytes":42},"after":{"bytes":40,"expected_bytes":33},`
+      + `"removals":["demo"],"opaque_folders":[],`
+      + `"entries":[{"path":"","layer":3},{"path":"lib","layer":2}]}],`
+      + `"releases":[{"release":"b","before":70,"after":40},{"release":"c","before":70,"after":40},`
+      + `{"release":"d","before":0,"after":40}]}}`
+      + "\n"
+    expect run_command("base deps clean --history releases --behind 50,30,20 --json --unprivileged")
+      == CommandResult { stdout }
+  })
+}
+
+test "a release's name is made safe for a terminal, and is kept as it is in JSON" with scenarios {
+  with_dependencies(() => {
+    write_file("releases", "a 1 1 1\n\u{1b}[2J\r\u{200e}é 1 1 2\n")
+    planned = "base deps clean --history releases --installs 90"
+    expect run_command(planned).stdout.ends_with("       0     40  \u{fffd}[2J\u{fffd}\u{fffd}é\n")
+    expect run_command("{planned} --json").stdout.contains(`"release":"\u001b[2J\r` + "\u{200e}é\"")
+  })
+}
+
 test "--history rules out --rebuilt, and --behind needs it and has to add up to 100"
     with scenarios {
   with_dependencies(() => {

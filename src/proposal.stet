@@ -1,6 +1,7 @@
 // Turns the cheapest plan into a description of the layers to make.
 import ./combine { start_of }
 import ./fates { Fate }
+import ./history { ReleaseBytes }
 import ./layers { Change, Layer, are_trees, seen }
 import ./path_table { PathId, PathTable }
 import ./plan { Cost }
@@ -23,7 +24,12 @@ pub data Combination {
   entries: List<Source> = [],  // all that it holds besides, with each folder before its contents
 }
 
-pub data Proposal { before: Download, after: Download, combinations: List<Combination> }
+pub data Proposal {
+  before: Download,
+  after: Download,
+  combinations: List<Combination>,
+  releases: List<ReleaseBytes>?,  // only with a history
+}
 
 // Whether this describes the best plan at the stack's true prices, by new layers that can be built
 // and that give the same final tree.
@@ -89,6 +95,7 @@ pub fn propose(stack: Stack, followed: [Fate], pricing: Pricing) -> Proposal {
     before: apart(pricing, costs, 0, costs.size),
     after: download(pricing, best.cost),
     combinations,
+    releases: if pricing.updates is :history(past) { past.compare(costs, best.ends) } else { none },
   }
 }
 

@@ -3,6 +3,7 @@ import json { Json }
 import printf
 import unicode
 import ./findings { Buried }
+import ./history { ReleaseBytes }
 import ./proposal { Combination, Download, Proposal }
 import ./repeats { Repeat }
 import ./stack { ByteCount, Stack }
@@ -71,6 +72,7 @@ pub fn Report.text(self, top: Size) -> Text {
     buried_list("Large folders added only to be hidden", @hidden_folders, top),
     buried_list("Buried files", @buried_files, top),
     advice,
+    larger_releases(@proposal?.releases else [], top),
   ]
   sections.filter(section => not section.is_empty()).join("\n")
 }
@@ -170,6 +172,24 @@ fn saving_table(before: Download, after: Download) -> Text {
     ["Bytes in full", before.bytes.with_commas(), "->", after.bytes.with_commas()],
   ]
   unicode.format_table(rows, [:left, :right, :left, :right])
+}
+
+fn larger_releases(releases: [ReleaseBytes], top: Size) -> Text {
+  // The sort is stable, so of those that grow alike, the oldest stays first.
+  larger = releases.filter(row => row.after > row.before).sorted_by(row => row.before - row.after)
+  if larger.is_empty() { return "" }
+
+  var rows: List<List<Text>> = [["Before", "After", "Release"]]
+  for row in larger.first_items(top) {
+    rows.push([
+      row.before.with_commas(),
+      row.after.with_commas(),
+      printf.replace_control_chars(row.release),
+    ])
+  }
+
+  listed = unicode.format_table(rows, [:right, :right])
+  "Releases that would have been larger\n" + indented(listed + count_of_rest(larger.size, top))
 }
 
 // Paths are shown from the top of the final tree. A name can hold escapes for the terminal.
