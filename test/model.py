@@ -237,27 +237,57 @@ def build(layers, combination, target):
     return markers
 
 
-def chance_rebuilt(rates, start, end):
-    return 1 - math.prod(1 - Fraction(rate) / 100 for rate in rates[start:end])
+@dataclass
+class Rates:
+    percents: list
+
+    def average_update(self, groups):
+        """`groups` has the start, the end and the size of each layer that's shipped."""
+        unchanged = [1 - Fraction(percent) / 100 for percent in self.percents]
+        return sum((1 - math.prod(unchanged[start:end])) * size for start, end, size in groups)
 
 
-def check_plan(layers, chance, installs, proposal):
-    """`chance(start, end)` is the share of updates that download that run of layers."""
+@dataclass
+class History:
+    names: list
+    words: list  # of each release
+    behind: list
 
+    def update(self, groups, old, new):
+        had, wanted = self.words[old], self.words[new]
+        return sum(size for start, end, size in groups if had[start:end] != wanted[start:end])
+
+    def average_update(self, groups):
+        """Goes through each release's players, and sees what they download."""
+        downloads = [
+            Fraction(percent) / 100 * self.update(groups, max(new - back, 0), new)
+            for new in range(1, len(self.names))
+            for back, percent in enumerate(self.behind, 1)
+        ]
+        return sum(downloads) / (len(self.names) - 1)
+
+
+def check_plan(layers, updates, installs, proposal):
     @functools.cache
-    def price(start, end):
-        size = sum(sizes_in(layers[start:end]).values())
-        return installs * size + (1 - installs) * chance(start, end) * size, size
+    def size_of(start, end):
+        return sum(sizes_in(layers[start:end]).values())
+
+    def groups(cuts):
+        return [(start, end, size_of(start, end)) for start, end in zip(cuts, cuts[1:])]
 
     def rank(cuts):
         """The expected download counts first, then the full size, and then having more layers."""
-        prices = [price(start, end) for start, end in zip(cuts, cuts[1:])]
-        return sum(expected for expected, _ in prices), sum(size for _, size in prices), -len(cuts)
+        full = sum(size for _, _, size in groups(cuts))
+        expected = installs * full + (1 - installs) * updates.average_update(groups(cuts))
+        return expected, full, -len(cuts)
 
     def check_download(download, cuts):
         expected, size, _ = rank(cuts)
         assert download["bytes"] == size
         assert abs(download["expected_bytes"] - expected) <= Fraction(1, 2)
+        if isinstance(updates, History):
+            assert download["expected_bytes"] == math.floor(expected + Fraction(1, 2))
+            seen["half bytes"] += expected.denominator == 2
 
     count = len(layers)
     chosen = list(range(count + 1))
@@ -275,15 +305,30 @@ def check_plan(layers, chance, installs, proposal):
     ranks = [rank([0, *cuts, count]) for cuts in inner]
     best = min(ranks)
     assert rank(chosen) == best
-    seen["ties for size to break"] += any(r[0] == best[0] and r[1] > best[1] for r in ranks)
-    seen["ties for layers to break"] += any(r[:2] == best[:2] and r != best for r in ranks)
+    kind = type(updates).__name__
+    seen[f"{kind} ties for size to break"] += any(r[0] == best[0] and r[1] > best[1] for r in ranks)
+    seen[f"{kind} ties for layers to break"] += any(r[:2] == best[:2] and r != best for r in ranks)
+
+    if isinstance(updates, History):
+        apart, combined = groups(range(count + 1)), groups(chosen)
+        assert proposal["releases"] == [
+            {
+                "release": name,
+                "before": updates.update(apart, old, old + 1),
+                "after": updates.update(combined, old, old + 1),
+            }
+            for old, name in enumerate(updates.names[1:])
+        ]
+    else:
+        assert "releases" not in proposal
 
 
 def check_combined_layers(layers, proposal):
+    os.mkdir("combined")
     restacked = list(layers)
     for combination in reversed(proposal["combinations"]):
         first, last = combination["first"], combination["last"]
-        target = f"stack/combined{first}"
+        target = f"combined/{first}"
         markers = build(layers, combination, target)
         assert combination["after"]["bytes"] == sum(sizes_in([target]).values())
         for marker in markers:  # Each one is needed.
@@ -293,6 +338,7 @@ def check_combined_layers(layers, proposal):
         restacked[first - 1 : last] = [target]
         seen.update({"combinations": 1, "markers": len(markers)})
     assert unpack(restacked) == unpack(layers)
+    shutil.rmtree("combined")
 
 
 def change_words(first, again):
@@ -351,6 +397,14 @@ def text_lines(report, top):
         size = proposal["before"]["expected_bytes"]
         yield f"No layers are worth combining. An update is expected to download {size:,} bytes."
 
+    releases = enumerate(proposal.get("releases", []))
+    larger = [(r["before"] - r["after"], age, r) for age, r in releases if r["after"] > r["before"]]
+    if larger:
+        yield from ["Releases that would have been larger", "Before After Release"]
+        form = "{before:,} {after:,} {release}"
+        yield from cut_short([form.format(**release) for _, _, release in sorted(larger)])
+        seen["several larger releases"] += len(larger) > 1
+
 
 def check_text(command, top, report):
     text = subprocess.check_output(command + [f"--top={top}"], text=True)
@@ -388,6 +442,29 @@ def make_layers(rng):
     return layers
 
 
+def make_history(rng, rates):
+    """Writes a history in which layers often change together, and sometimes change back."""
+    words = [["a"] * len(rates)]
+    for _ in range(rng.randint(1, 8)):
+        words.append(list(words[-1]))
+        for layer, rate in enumerate(rates):
+            if layer == 0 or rng.random() < 0.5:
+                luck = rng.random() * 100
+            if luck < float(rate):
+                words[-1][layer] = rng.choice(["a", "A", "#b", "ab"])
+    names = [f"{rng.randint(1, 3)}.{rng.randint(8, 11)}" for _ in words]
+    with open("stack/history", "w") as file:
+        for name, row in zip(names, words):
+            file.write(rng.choice(["", "", "", " ", "\n", " \t\r\n", "#\n", "\t# a comment\n"]))
+            file.write(rng.choice([" ", "\t", " \t "]).join([name, *row]))
+            file.write(rng.choice(["\n", "\r\n", " \n"]))
+    behind = rng.choice(["100", "100", "70,20,10", "0,100", "33.33,0,66.67", "0.01," * 9 + "99.91"])
+    options = ["--history", "stack/history"]
+    if behind != "100" or rng.random() < 0.5:
+        options += ["--behind", behind]
+    return History(names, words, behind.split(",")), options
+
+
 def try_stack(seed):
     rng = random.Random(seed)
     os.mkdir("stack")
@@ -400,20 +477,24 @@ def try_stack(seed):
             file.write("x" * 100_000)
         rates[0] = "0.01"
     large = rng.choice([0, 0, 11, 1000])
-    command = [os.environ["PROGRAM"], *layers, "--rebuilt", ",".join(rates), f"--large={large}"]
+    command = [os.environ["PROGRAM"], *layers, f"--large={large}"]
     if seed % 2 == 1 or "trusted attributes" in lacking:  # It makes no difference to these layers.
         command.append("--unprivileged")
     installs = rng.choice([None, None, None, "0", "0.01", "12.5", "100"])
     if installs:
         command += ["--installs", installs]
-    check_opaque_tops(command, layers)
-    report = json.loads(subprocess.check_output(command + ["--json"]))
-    check_buried(layers, large, report)
-    check_repeats(layers, report)
-    chance = functools.partial(chance_rebuilt, rates)
-    check_plan(layers, chance, Fraction(installs or 0) / 100, report["proposal"])
-    check_combined_layers(layers, report["proposal"])
-    check_text(command, rng.choice([0, 2, 100]), report)
+    by_rates = ["--rebuilt", ",".join(rates)]
+    check_opaque_tops(command + by_rates, layers)
+    findings = json.loads(subprocess.check_output(command + by_rates + ["--json"]))
+    del findings["proposal"]
+    check_buried(layers, large, findings)
+    check_repeats(layers, findings)
+    for updates, options in [(Rates(rates), by_rates), make_history(rng, rates)]:
+        report = json.loads(subprocess.check_output(command + options + ["--json"]))
+        assert report == {**findings, "proposal": report["proposal"]}
+        check_plan(layers, updates, Fraction(installs or 0) / 100, report["proposal"])
+        check_combined_layers(layers, report["proposal"])
+        check_text(command + options, rng.choice([0, 2, 100]), report)
     shutil.rmtree("stack")
 
 
@@ -441,7 +522,9 @@ for seed in range(1000):
 
 wanted = ["hidden folders", "emptied folders", "combinations", "markers"]
 wanted += ["repeats", "repeats with a new mode", "layers that overlap"]
-wanted += ["ties for size to break", "ties for layers to break"]
+for kind in ["Rates", "History"]:
+    wanted += [f"{kind} ties for size to break", f"{kind} ties for layers to break"]
+wanted += ["half bytes", "several larger releases"]
 if "overlay markers" not in lacking:
     wanted += ["opaque top folders"]
 if "owners" not in lacking:
