@@ -445,7 +445,7 @@ def make_layers(rng):
 def make_history(rng, rates):
     """Writes a history in which layers often change together, and sometimes change back."""
     words = [["a"] * len(rates)]
-    for _ in range(rng.randint(1, 8)):
+    for _ in range(rng.randint(1, 14)):
         words.append(list(words[-1]))
         for layer, rate in enumerate(rates):
             if layer == 0 or rng.random() < 0.5:
