@@ -1,5 +1,6 @@
 #!/usr/bin/env python3
 """Runs the program on large, deep and strange layers, on a real disk."""
+import hashlib
 import itertools
 import json
 import os
@@ -12,9 +13,9 @@ def put(path, size=0, folder=None):
     os.close(file)
 
 
-def survey(*arguments):
+def survey(*arguments, stdin=None):
     command = [os.environ["PROGRAM"], "--unprivileged", "--json", *arguments]
-    return json.loads(subprocess.check_output(command))
+    return json.loads(subprocess.check_output(command, input=stdin))
 
 
 def totals(report):
@@ -62,6 +63,35 @@ def a_large_layer_among_many_small_ones():
         assert to_plan < 4 * to_read, (position, top, to_plan, to_read)
 
 
+def a_long_history():
+    """2,000 releases of 100 layers, where each cleanup changes with its build, or none changes."""
+    layers = [f"many/{number}" for number in range(100)]
+    for is_busy in [True, False]:
+        with open("history", "w") as file:
+            for release in range(2000):
+                versions = [release // (1 + number // 2) * is_busy for number in range(100)]
+                digests = [hashlib.sha256(b"%d" % version).hexdigest() for version in versions]
+                print(release, *(f"sha256:{digest}" for digest in digests), file=file)
+        behind = ",".join(["2"] * 50)
+        report, seconds = timed_survey(*layers, "--history", "history", "--behind", behind)
+        assert seconds < 3, seconds
+
+        # Pair `n` has 100,000 bytes left once it's combined, and changes at every `n`th release.
+        changed = sum(
+            new // n != max(new - back, 0) // n
+            for new, back, n in itertools.product(range(1, 2000), range(1, 51), range(1, 51))
+        )
+        proposal, updates = report["proposal"], 1999 * 50
+        expected = (100_000 * changed * is_busy + updates // 2) // updates
+        assert proposal["after"] == {"bytes": 5_000_000, "expected_bytes": expected}
+        assert len(proposal["releases"]) == 1999
+
+
+def a_history_from_a_pipe():
+    report = survey("many/0", "--history", "/dev/stdin", stdin=b"1.0 a\n1.1 b\n1.2 b\n")
+    assert report["proposal"]["after"] == {"bytes": 100_000, "expected_bytes": 50_000}
+
+
 def a_path_that_is_too_long_to_open_by_name():
     for layer in ["deep1", "deep2"]:
         os.mkdir(layer)
@@ -100,6 +130,8 @@ def pipes_links_and_sparse_files():
 
 as_many_layers_as_overlayfs_allows()
 a_large_layer_among_many_small_ones()
+a_long_history()
+a_history_from_a_pipe()
 a_path_that_is_too_long_to_open_by_name()
 names_that_are_not_text()
 pipes_links_and_sparse_files()
