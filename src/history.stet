@@ -29,11 +29,24 @@ spec fn History.differs(self, from: Int, to: Int, start: Int, end: Int) -> Bool 
   }
 }
 
-// The weight of the updates that download one layer in place of those in `start..end`.
-spec fn History.weight_changed(self, start: Int, end: Int) -> Int {
-  range_list(1, @releases.size).sum(to => range_list(0, @behind.size).sum(skipped => {
-    if @differs(source(to, skipped), to, start, end) { @behind[skipped].units } else { 0 }
-  }))
+spec fn History.share(self, skipped: Int) -> Int { @behind.get(skipped)?.units else 0 }
+
+// Of the first `count` kinds of update to one release, the weight of those that download a layer in
+// place of those in `start..end`.
+spec fn History.weight_to(self, to: Int, count: Int, start: Int, end: Int) -> Int {
+  range_list(0, count)
+    .sum(skipped => if @differs(source(to, skipped), to, start, end) { @share(skipped) } else { 0 })
+}
+
+// The same for all the updates among the first `count` releases.
+spec fn History.weight_among(self, count: Int, start: Int, end: Int) -> Int {
+  range_list(1, count).sum(to => @weight_to(to, @behind.size, start, end))
+}
+
+// The chance that a download takes a layer in place of those in `start..end`, out of `certain`.
+spec fn History.chance(self, start: Int, end: Int, installs: Percent) -> Int {
+  (@releases.size - 1) * 10_000 * installs.units
+    + @weight_among(@releases.size, start, end) * (10_000 - installs.units)
 }
 
 pub spec fn History.is_price(
@@ -44,21 +57,51 @@ pub spec fn History.is_price(
   end: Int,
   installs: Percent,
 ) -> Bool {
-  chance =
-    @total_weight() * installs.units + @weight_changed(start, end) * (10_000 - installs.units)
-  cost.bytes == bytes and cost.expected == chance * bytes
+  cost.bytes == bytes and cost.expected == @chance(start, end, installs) * bytes
 }
 
 // Prices each run of layers, whose size is at `sizes[top][low]`.
 pub fn History.price(self, sizes: [List<ByteCount>], installs: Percent) -> List<List<Cost>> {
+  claim result.size == sizes.size
+  claim every top, costs in result { @are_prices_up_to(top, sizes[top], installs, costs) }
+
   weights = @weigh_updates(sizes.size)
-  List.filled_by(sizes.size, top => @prices_up_to(sizes[top], weights[top], installs))
+  List.filled_by(sizes.size, top => @prices_up_to(top, sizes[top], weights[top], installs))
 }
 
-// Prices the runs that end with one layer.
-fn History.prices_up_to(self, sizes: [ByteCount], weights: [Int], installs: Percent) -> List<Cost> {
+pub spec fn History.are_prices_up_to(
+  self,
+  top: Int,
+  sizes: [ByteCount],
+  installs: Percent,
+  costs: [Cost],
+) -> Bool {
+  costs.size == sizes.size == top + 1
+    and every low, cost in costs { @is_price(cost, sizes[low], low, top + 1, installs) }
+}
+
+// Prices the runs that end with the layer `top`.
+fn History.prices_up_to(
+  self,
+  top: Size,
+  sizes: [ByteCount],
+  weights: [Int],
+  installs: Percent,
+) -> List<Cost> {
+  require sizes.size == weights.size == top + 1
+  proved require every low in 0..=top {
+    weights[low..].sum() == @weight_among(@releases.size, low, top + 1)
+  }
+
+  claim @are_prices_up_to(top, sizes, installs, result)
+
   var costs = List.filled(sizes.size, Cost {}), changed: i128 = 0
   for low, bytes in reverse sizes {
+    invariant costs.size == sizes.size and changed == weights[low..].sum()
+    invariant every done in low..sizes.size {
+      @is_price(costs[done], sizes[done], done, top + 1, installs)
+    }
+
     changed += weights[low]
     chance = i128(@total_weight()) * installs.units + changed * (percent_units - installs.units)
     costs[low] = Cost { expected: chance * bytes, bytes }
@@ -67,24 +110,68 @@ fn History.prices_up_to(self, sizes: [ByteCount], weights: [Int], installs: Perc
   costs
 }
 
+spec fn is_triangle(weights: [List<Int>], layer_count: Int) -> Bool {
+  weights.size == layer_count and every top, row in weights { row.size == top + 1 }
+}
+
 // Returns, at [top][low], the weight of the updates for which `low` is the highest layer up to
 // `top` that differs. So those that download the run from `low` to `top` add up to the row from
 // `low` on, and an update takes a step for each layer, and not for each run.
 fn History.weigh_updates(self, layer_count: Size) -> List<List<Int>> {
+  claim is_triangle(result, layer_count)
+  claim every top, row in result {
+    every low in 0..=top {
+      row[low..].sum() == @weight_among(@releases.size, low, top + 1)
+    }
+  }
+
   var weights = List.filled_by(layer_count, top => List.filled(top + 1, 0))
   for to in 1..@releases.size {
+    invariant is_triangle(weights, layer_count) and every top, row in weights {
+      every low in 0..=top { row[low..].sum() == @weight_among(to, low, top + 1) }
+    }
+
     for skipped, share in @behind {
-      add_update(edit weights, @releases[max(to - 1 - skipped, 0)], @releases[to], share.units)
+      invariant is_triangle(weights, layer_count) and every top, row in weights {
+        every low in 0..=top {
+          row[low..].sum()
+            == @weight_among(to, low, top + 1) + @weight_to(to, skipped, low, top + 1)
+        }
+      }
+
+      @add_update(edit weights, max(to - 1 - skipped, 0), to, share.units)
     }
   }
 
   weights
 }
 
-fn add_update(edit weights: List<List<Int>>, from: Release, to: Release, weight: Int) {
+fn History.add_update(self, edit weights: List<List<Int>>, from: Size, to: Size, weight: Int) {
+  proved require is_triangle(weights, weights.size)
+  claim is_triangle(weights, (old weights).size)
+  claim every top, row in weights {
+    every low in 0..=top {
+      row[low..].sum()
+        == (old weights)[top][low..].sum()
+          + if @differs(from, to, low, top + 1) { weight } else { 0 }
+    }
+  }
+
   var highest: Size? = none
   for top in 0..weights.size {
-    if from.words[top] != to.words[top] { highest = top }
+    invariant is_triangle(weights, (old weights).size)
+    invariant (highest else -1) < top
+      and every low in 0..=top { @differs(from, to, low, top) == (low <= (highest else -1)) }
+    invariant every later in top..weights.size { weights[later] == (old weights)[later] }
+    invariant every done in 0..top {
+      every low in 0..=done {
+        weights[done][low..].sum()
+          == (old weights)[done][low..].sum()
+            + if @differs(from, to, low, done + 1) { weight } else { 0 }
+      }
+    }
+
+    if @releases[from].words[top] != @releases[to].words[top] { highest = top }
     if highest is some(low) { weights[top][low] += weight }
   }
 }
