@@ -1,4 +1,7 @@
 // Prices layers by the updates that players would have made between past releases.
+part proofs/players
+
+import ./combine { is_grouping, start_of }
 import ./plan { Cost, Percent, percent_units }
 import ./releases { Release, Releases }
 import ./stack { ByteCount }
@@ -30,6 +33,53 @@ spec fn History.differs(self, from: Int, to: Int, start: Int, end: Int) -> Bool 
 }
 
 spec fn History.share(self, skipped: Int) -> Int { @behind.get(skipped)?.units else 0 }
+
+// The bytes that one player downloads to update, if the layers are shipped as the groups in `ends`.
+spec fn History.update_size(self, costs: [List<Cost>], ends: [Size], from: Int, to: Int) -> Int {
+  end = ends.last() else return 0
+  start = start_of(ends, ends.size - 1)
+  @update_size(costs, ends[..ends.size - 1], from, to)
+    + if @differs(from, to, start, end) { plan.group_size(costs, start, end) } else { 0 }
+}
+
+// What the first `count` kinds of player download to get one release, if 10,000 update to it.
+spec fn History.updates_to(self, costs: [List<Cost>], ends: [Size], to: Int, count: Int) -> Int {
+  range_list(0, count)
+    .sum(skipped => @share(skipped) * @update_size(costs, ends, source(to, skipped), to))
+}
+
+// The same for all the updates among the first `count` releases.
+spec fn History.updates_among(self, costs: [List<Cost>], ends: [Size], count: Int) -> Int {
+  range_list(1, count).sum(to => @updates_to(costs, ends, to, @behind.size))
+}
+
+// What's downloaded in all if each release but the first has 10^8 players, of whom `installs` take
+// everything, and the rest update.
+spec fn History.downloaded(self, costs: [List<Cost>], ends: [Size], installs: Percent) -> Int {
+  (@releases.size - 1) * 10_000 * installs.units * plan.full_size(costs, ends)
+    + (10_000 - installs.units) * @updates_among(costs, ends, @releases.size)
+}
+
+// Whether `figure` is the average of those players' downloads, to the nearest byte with halves up.
+pub spec fn History.is_average(
+  self,
+  figure: Int,
+  costs: [List<Cost>],
+  ends: [Size],
+  installs: Percent,
+) -> Bool {
+  players = (@releases.size - 1) * 100_000_000
+  figure == (2 * @downloaded(costs, ends, installs) + players) / (2 * players)
+}
+
+// Whether no other way of combining neighbors would have had them download less.
+pub spec fn History.is_least(self, costs: [List<Cost>], ends: [Size], installs: Percent) -> Bool {
+  every other: [Size] {
+    if is_grouping(other, costs.size) {
+      @downloaded(costs, ends, installs) <= @downloaded(costs, other, installs)
+    }
+  }
+}
 
 // Of the first `count` kinds of update to one release, the weight of those that download a layer in
 // place of those in `start..end`.
@@ -176,9 +226,25 @@ fn History.add_update(self, edit weights: List<List<Int>>, from: Size, to: Size,
   }
 }
 
+pub spec fn History.is_comparison(
+  self,
+  rows: [ReleaseBytes],
+  costs: [List<Cost>],
+  ends: [Size],
+) -> Bool {
+  rows.size == @releases.size - 1 and every from, row in rows {
+    row.release == @releases[from + 1].name
+      and row.before == @update_size(costs, plan.each_alone(costs.size), from, from + 1)
+      and row.after == @update_size(costs, ends, from, from + 1)
+  }
+}
+
 // Compares the layers as they are with the groups in `ends`, for each release but the first.
 pub fn History.compare(self, costs: [List<Cost>], ends: [Size]) -> List<ReleaseBytes> {
+  claim @is_comparison(result, costs, ends)
+
   apart = List<Size>.filled_by(costs.size, layer => layer + 1)
+  prove apart == plan.each_alone(costs.size)
   List.filled_by(@releases.size - 1, from => ReleaseBytes {
     release: @releases[from + 1].name,
     before: @bytes_to_update(costs, apart, from, from + 1),
@@ -193,8 +259,12 @@ fn History.bytes_to_update(
   from: Size,
   to: Size,
 ) -> ByteCount {
+  claim result == @update_size(costs, ends, from, to)
+
   var total: ByteCount = 0, start = 0
-  for end in ends {
+  for at, end in ends {
+    invariant start == start_of(ends, at) and total == @update_size(costs, ends[..at], from, to)
+
     if @releases[from].words[start..end] != @releases[to].words[start..end] {
       total += costs[end - 1][start].bytes
     }

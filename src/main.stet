@@ -78,8 +78,21 @@ Rates is Shown, FromText {
   }
 }
 
-// Returns none if the options don't ask for a plan.
+// Whether there's a plan just if the options ask for one, and it's priced by their percentages.
+spec fn is_asked_for(priced_by: Pricing?, options: Options) -> Bool {
+  prices = priced_by else return options.history is none and options.rebuilt is none
+  prices.installs == (options.installs else 0) and match prices.updates {
+    :rates(percents) => options.rebuilt is some(rates) and percents == rates.percents
+    :history(past) => options.history is not none and match options.behind {
+      none => past.behind.size == 1
+      some(shares) => past.behind == shares.percents
+    }
+  }
+}
+
 fn read_pricing(options: Options) -> Pricing? {
+  claim if succeeds { is_asked_for(result, options) }
+
   installs = options.installs else 0
   if options.rebuilt is some(rates) { return Pricing { updates: :rates(rates.percents), installs } }
 

@@ -96,11 +96,19 @@ fn prices_up_to(sizes: [ByteCount], rebuilt: [Percent], installs: Percent) -> Li
 // A way to group the lowest layers, as in `is_grouping`.
 pub data Plan { ends: List<Size> = [], cost: Cost = Cost {} }
 
+// The grouping that combines nothing.
+pub spec fn each_alone(count: Size) -> [Size] {
+  claim result.size == count and every at, end in result { end == at + 1 }
+  decreases count
+
+  if count == 0 { [] } else { each_alone(count - 1) + [count] }
+}
+
 spec fn group_download(costs: [List<Cost>], start: Int, end: Int) -> Int {
   costs.get(end - 1)?.get(start)?.expected else 0
 }
 
-spec fn group_size(costs: [List<Cost>], start: Int, end: Int) -> Int {
+pub spec fn group_size(costs: [List<Cost>], start: Int, end: Int) -> Int {
   costs.get(end - 1)?.get(start)?.bytes else 0
 }
 

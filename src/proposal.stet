@@ -1,10 +1,10 @@
 // Turns the cheapest plan into a description of the layers to make.
 import ./combine { start_of }
 import ./fates { Fate }
-import ./history { ReleaseBytes }
+import ./history { History, ReleaseBytes }
 import ./layers { Change, Layer, are_trees, seen }
 import ./path_table { PathId, PathTable }
-import ./plan { Cost }
+import ./plan { Cost, Percent }
 import ./pricing { Pricing }
 import ./stack { ByteCount, Stack }
 
@@ -39,7 +39,27 @@ pub spec fn Proposal.is_right_for(self, stack: Stack, pricing: Pricing) -> Bool 
       and plan.is_best(costs, ends)
       and can_replace(stack, ends, restacked)
       and describe(@combinations, stack.paths, ends, restacked)
+      and match pricing.updates {
+        :rates(_) => @releases is none
+        :history(past) => @is_true_to(past, pricing.installs, costs, ends)
+      }
   }
+}
+
+// Whether the figures are what the players would have downloaded, and no grouping would serve them
+// better. This takes only the sizes from `costs`, and so doesn't rest on how a run is priced.
+spec fn Proposal.is_true_to(
+  self,
+  past: History,
+  installs: Percent,
+  costs: [List<Cost>],
+  ends: [Size],
+) -> Bool {
+  past.is_average(@before.expected_bytes, costs, plan.each_alone(costs.size), installs)
+    and past.is_average(@after.expected_bytes, costs, ends, installs)
+    and past.is_least(costs, ends, installs)
+    and @releases is some(rows)
+    and past.is_comparison(rows, costs, ends)
 }
 
 spec fn are_true_prices(stack: Stack, pricing: Pricing, costs: [List<Cost>]) -> Bool {
@@ -91,12 +111,24 @@ pub fn propose(stack: Stack, followed: [Fate], pricing: Pricing) -> Proposal {
   restacked = combine.restack(stack, followed, best.ends)
   combinations = list_combinations(stack, pricing, costs, best.ends, restacked)
   prove are_true_prices(stack, pricing, costs)
-  Proposal {
+  proposed = Proposal {
     before: apart(pricing, costs, 0, costs.size),
     after: download(pricing, best.cost),
     combinations,
     releases: if pricing.updates is :history(past) { past.compare(costs, best.ends) } else { none },
   }
+
+  prove if pricing.updates is :history(past) {
+    proposed.is_true_to(past, pricing.installs, costs, best.ends)
+  } by {
+    if pricing.updates is :history(past) {
+      history.best_is_least(past, costs, pricing.installs, best.ends)
+      history.rounds_to_average(past, costs, pricing.installs, best.ends)
+      history.rounds_to_average(past, costs, pricing.installs, plan.each_alone(costs.size))
+    }
+  }
+
+  proposed
 }
 
 fn list_combinations(
@@ -146,8 +178,20 @@ fn download(pricing: Pricing, cost: Cost) -> Download {
 
 // What the layers in `start..end` take if none of them is combined.
 fn apart(pricing: Pricing, costs: [List<Cost>], start: Int, end: Int) -> Download {
+  claim if start == 0 and Size.of(end) is some(count) {
+    result.expected_bytes
+      == (plan.download(costs, plan.each_alone(count)) + pricing.certain() / 2) / pricing.certain()
+  }
+
   var total = Cost {}
-  for layer in start..end { total = total.plus(costs[layer][layer]) }
+  for layer in start..end {
+    invariant if start == 0 {
+      total.expected == plan.download(costs, plan.each_alone(layer))
+    }
+
+    total = total.plus(costs[layer][layer])
+  }
+
   download(pricing, total)
 }
 
