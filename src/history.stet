@@ -244,7 +244,6 @@ pub fn History.compare(self, costs: [List<Cost>], ends: [Size]) -> List<ReleaseB
   claim @is_comparison(result, costs, ends)
 
   apart = List<Size>.filled_by(costs.size, layer => layer + 1)
-  prove apart == plan.each_alone(costs.size)
   List.filled_by(@releases.size - 1, from => ReleaseBytes {
     release: @releases[from + 1].name,
     before: @bytes_to_update(costs, apart, from, from + 1),

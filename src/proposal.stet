@@ -124,6 +124,8 @@ pub fn propose(stack: Stack, followed: [Fate], pricing: Pricing) -> Proposal {
     if pricing.updates is :history(past) {
       history.best_is_least(past, costs, pricing.installs, best.ends)
       history.rounds_to_average(past, costs, pricing.installs, best.ends)
+
+      // `before` is the average for the grouping that combines nothing.
       history.rounds_to_average(past, costs, pricing.installs, plan.each_alone(costs.size))
     }
   }
