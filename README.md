@@ -2,7 +2,8 @@
 
 `buried` surveys a stack of unpacked folder layers on Linux. It finds data that one layer ships and
 another hides, whole files repeated for a mode change, and large folders added only to be hidden.
-Given how often each layer is rebuilt, it says which neighbors to combine. It only reads.
+Given the history of your releases, or how often each layer is rebuilt, it says which neighbors to
+combine. It only reads.
 
 Build it with `stet build -o tmp/buried`, and put that on your PATH.
 
@@ -50,10 +51,50 @@ It prints:
       Expected bytes per update   8,300,020  ->   3,050,020
       Bytes in full              55,001,000  ->  43,001,000
 
+## Planning from a history
+`--rebuilt` takes layers to change independently, but a cleanup usually changes with the layer that
+it cleans. A history shows that. Give each release a line, oldest first, with its name and then a
+word for each layer from the bottom up, such as a digest:
+
+    cat > releases <<END
+    # name, then base build cleanup
+    1.0  os7 build1 clean1
+    1.1  os7 build2 clean2
+    1.2  os7 build3 clean2
+    1.3  os7 build4 clean3
+    1.4  os7 build4 clean3
+    END
+    buried base build cleanup --history releases --behind 70,20,10 --installs 5 --unprivileged
+
+For the layers above, the report now ends:
+
+    With that done
+      Expected bytes per update  14,007,550  ->   4,501,300
+      Bytes in full              55,001,000  ->  43,001,000
+
+Spaces or tabs separate the words, and lines may end in CRLF. Blank lines are skipped, and so are
+those whose first word starts with `#`. The file has to be UTF-8, with at least two releases.
+
+An update downloads a layer if its word differs between the two releases, whatever came between, and
+a combined layer if any part's word does. Every release but the first counts equally as an update's
+destination.
+
+**Layers are taken to have today's sizes in every release.** Above, the update to 1.1 is priced at
+today's 12,000,000 bytes for `build`, even if that layer was a tenth of the size then. So if your
+layers have changed much, leave out the older releases.
+
+A plan that saves on average can still make some releases larger, such as one that changes only a
+small layer that's now part of a large one. The text then ends with "Releases that would have been
+larger". In JSON, `proposal.releases` has `before` and `after` for every release but the first. Both
+give the download from the release just before, whatever `--behind` and `--installs` say.
+
 ## Using it
 | Option | Meaning |
 |-|-|
+| `--history FILE` | Plan from past releases, in place of `--rebuilt`. |
+| `--behind 70,20,10` | With a history, the percentages of updates that come from one release back, two back, and so on. They have to add up to 100, which is also the default. Where the history doesn't go back that far, they come from its first release. |
 | `--rebuilt 2,12.5,100` | For each layer, the percentage of updates that rebuild it. Layers are taken to be rebuilt independently, and a combined one whenever any of its parts is. |
+| `--installs 5` | The percentage of downloads that are first installs, which take every layer. The rest are updates, priced by `--history` or `--rebuilt`. The plan and every expected figure include them, even "Expected bytes per update". The default is 0. |
 | `--large 500K` | List a hidden folder from this size up. The default is 1M, which is 1,048,576 bytes. |
 | `--top 25` | List this many findings of each kind, in place of 10. |
 | `--json` | Print JSON, with every finding. Each combination has what's needed to build it: its `entries` (a path, and the layer to take it from), `removals` and `opaque_folders`. The top folder's path is `""`. |
@@ -73,17 +114,18 @@ the whole stack, and survey again when a lower layer changes. When you build one
 hard links, or it will be larger than it was priced at.
 
 The exit code is 0 for a full report, 1 if some files couldn't be read to check for repeats (the
-rest of the report holds), 2 for a wrong option, too little privilege, or a layer that can't be
-surveyed or is seen to change, and 3 if output was lost. A million files in 100 layers took about
-9 seconds and 460 MB, with a warm cache. The check for repeats reads the holes in sparse files too:
-two copies of 50 GB that were all hole took 22 seconds.
+rest of the report holds), 2 for a wrong option, a history that can't be used, too little
+privilege, or a layer that can't be surveyed or is seen to change, and 3 if output was lost. A
+million files in 100 layers took about 9 seconds and 460 MB, with a warm cache. A history of 2,000
+releases of 100 layers, with 50 percentages in `--behind`, adds about 0.2 seconds. The check for
+repeats reads the holes in sparse files too: two copies of 50 GB that were all hole took 22 seconds.
 
 ## Privileges
 Linux hides `trusted.` attributes from ordinary users, from root without CAP_SYS_ADMIN, and from
 root in a user namespace. The survey is then refused, whatever the layers hold, and so it is if it
 can't tell, as where there's no /proc. It also refuses a file that you may not open, since it can't
 read its attributes. `--unprivileged` lifts just those refusals, and the attributes that can be seen
-still count.
+still count. Symbolic links, devices, pipes and sockets are always taken to have no attributes.
 
 **`--unprivileged` is safe when the layers have no overlayfs attribute that's hidden from you,** as
 with unpacked container images, which mark removals with `.wh.` files. It isn't safe for the folders
@@ -93,19 +135,23 @@ combined layer, and an unseen `opaque` brings hidden files back. Survey those wi
 privileges.
 
 ## What's proved, and what's tested
-**Proved.** The proofs start from the layers as they were read, use the stacking rules in
-src/layers.stet, and end at the report, whose JSON is proved to say what it holds. They're about
-runs that finish, so they don't rule out a crash.
+**Proved.** The proofs start from the layers and the history as they were read, use the stacking
+rules in src/layers.stet, and end at the report, whose JSON is proved to say what it holds. They're
+about runs that finish, so they don't rule out a crash.
 - Each layer's bytes divide exactly into visible and buried.
 - A layer's buried bytes are just those of its files that the final tree has under no name at all.
   No buried file or hidden folder that's listed counts data that's visible by another hard link.
 - Every run of neighboring layers, chosen or not, is priced at the size that it would have if it
-  were combined, times the chance that any of its layers is rebuilt. That chance is rounded by at
-  most one 10^18th for each layer, which in 500 layers is under a byte up to a petabyte.
+  were combined, times the chance that a download is an install or changes any of its layers. With a
+  history, that chance is exact. With `--rebuilt`, it's rounded by at most one 10^18th for each
+  layer, which in 500 layers is under a byte up to a petabyte.
 - At those prices, no other grouping has a smaller expected download than the one proposed. A tie
   goes to the smaller package, and then to more layers.
-- The combined layers, with the markers that they keep, give an identical final tree, for the layers
-  as they are today.
+- With a history, the whole stack's expected download, before and after, is the average of what its
+  players would have downloaded, to the nearest byte with halves up. No other grouping would have
+  had them download less. Each release's `before` and `after` are what its update would have taken.
+- However the plan is priced, the combined layers, with the markers that they keep, give an
+  identical final tree, for the layers as they are today.
 - Each combined layer is a tree: it has a top folder, and all its other entries and markers are
   inside its own folders. Its `entries`, `removals` and `opaque_folders` list all of those by their
   paths, and nothing else.
@@ -128,6 +174,7 @@ that it was priced at. If either check failed, the program would stop with 101 a
   following symbolic links, and noticing that something couldn't be read or has changed. Tests fail
   each call to the disk in turn, and expect an error, a warning about a repeat, or the right report.
   They also change a file before each call.
+- Reading a history: its lines, words and comments, and refusing a bad one.
 - That without `--unprivileged`, who runs the survey never changes its totals or its proposal.
   test/privileges.py takes capabilities away from root, and tries each attribute on files and
   folders of several modes. No test runs as another user or in a user namespace.
@@ -137,10 +184,12 @@ that it was priced at. If either check failed, the program would stop with 101 a
 - That every buried file, hidden folder and repeat is listed, once and in order. So are `hidden_by`,
   which folder its bytes are listed under, and a repeat's modes and owners.
 - That needless markers are left out, and that `entries` has each folder before its contents.
-- The `before` and `after` figures, the text of the report, and writing it out.
+- The other `before` and `after` figures: the bytes in full, each combination's, and all of those
+  from `--rebuilt`.
+- The text of the report, including which releases it lists as larger, and writing it out.
 
 test/model.py compares the built program's whole report, as JSON and as text, with a slow model on
-1,000 random stacks that have both kinds of marker, several owners and layers that overlap. It tries
-every grouping with exact fractions, and builds the proposed layers from the JSON and unpacks them.
-Where it can't make owners, overlayfs's markers or `trusted.` attributes, it goes on without them
-and says so.
+1,000 random stacks that have both kinds of marker, several owners and layers that overlap. It plans
+each from rates and from a random history, tries every grouping with exact fractions, and builds the
+proposed layers from the JSON and unpacks them. Where it can't make owners, overlayfs's markers or
+`trusted.` attributes, it goes on without them and says so.

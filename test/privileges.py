@@ -114,14 +114,16 @@ def a_private_file_on_the_users_word():
     assert result.stderr == "buried: not checked for a repeat: patch/key: access is denied\n"
 
 
-def the_example_in_the_readme():
+def the_examples_in_the_readme():
     with open(os.path.join(os.path.dirname(__file__), "../README.md")) as readme:
         blocks = re.findall(r"\n\n((?:    .*\n+)+)", readme.read())
-    commands, output = (textwrap.dedent(block).rstrip() + "\n" for block in blocks[:2])
+    commands, output, more, ending = (textwrap.dedent(block).rstrip() + "\n" for block in blocks)
     for reader, umask in [(ROOT, "022"), (ORDINARY, "077"), (ORDINARY, "002")]:
-        start = f'umask {umask}; mkdir {umask}; cd {umask}; buried() {{ "$PROGRAM" "$@"; }}\n'
+        start = f'umask {umask}; mkdir -p {umask}; cd {umask}; buried() {{ "$PROGRAM" "$@"; }}\n'
         result = run_command(reader, ["sh", "-ec", start + commands])
         assert (result.returncode, result.stdout) == (0, output), result
+        result = run_command(reader, ["sh", "-ec", start + more])
+        assert result.returncode == 0 and result.stdout.endswith(ending), result
 
 
 def every_attribute_for_every_reader():
@@ -168,7 +170,7 @@ for case in [
     attributes_that_can_be_seen_still_count,
     a_metacopy_on_a_private_file,
     a_private_file_on_the_users_word,
-    the_example_in_the_readme,
+    the_examples_in_the_readme,
 ]:
     start_again()
     case()
