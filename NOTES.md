@@ -1,11 +1,15 @@
 # Notes
 
 ## Open questions
-None.
+- With `--under`, should a hidden file count as buried if it's still visible by a hard link outside
+  the folder? It would be if "the layers held only that folder", as the option's ticket says, but
+  rule 2 forbids it. The rule is kept, so such a file counts as visible.
 
 ## What must always hold
-1. Each layer's bytes divide exactly into visible and buried.
-2. Data that's still visible under another hard-linked name is never called buried.
+1. Each layer's bytes divide exactly into visible and buried. With `--under`, they're just those
+   that it ships in that folder.
+2. Data that's still visible under another hard-linked name is never called buried, even if that
+   name is outside the folder of `--under`.
 3. However a plan is priced, it leaves the final tree identical, and keeps any markers needed to
    hide lower layers.
 4. No other way of combining neighbors has a smaller expected download than the one proposed.
@@ -18,10 +22,12 @@ None.
    totals or its proposal.
 10. With a history, the expected download is exactly the average of what those players would have
     downloaded.
+11. `--under` never changes the proposal, and without it the report is on the whole tree.
 
 ## Other rules
 - Only the first fault is reported. The options are checked first, then the history, then whether
-  `trusted.` attributes are hidden, and only then is any layer opened.
+  `trusted.` attributes are hidden, and only then is any layer opened. The folder of `--under` is
+  looked for last, once every layer has been read in full.
 - `--unprivileged` only excuses a regular file that the user may not open. A private folder, or any
   other failure to read attributes, is an error either way, so its message doesn't offer that.
 - A layer's bytes are the lengths of its regular files, uncompressed and with holes included.
@@ -44,6 +50,9 @@ None.
   it empty. Only the outermost is listed, with its buried bytes, and only if it has some.
 - "Hidden by" is the layer that hides the last of a finding's buried names in its own layer. A file
   with several names there is listed once, by that one.
+- With `--under`, a file that has names both in and outside the folder counts in full. Only those in
+  the folder decide how it's listed, what it's "hidden by" and whether it's a repeat.
+- An empty PATH for `--under` is the whole tree, as `/` is. One with a `.` or `..` in it is refused.
 - With `--rebuilt`, the chance that a run of layers is downloaded is exact for up to four, and
   beyond that is rounded up by at most one 10^18th for each layer. `--installs` counts as one more
   layer. Plans are compared at those chances.
