@@ -63,6 +63,22 @@ pub fn Layer.nodes(self) -> Set<NodeId> {
   nodes
 }
 
+// The inodes that this layer ships under any name in `folder`.
+pub fn Layer.nodes_under(self, paths: PathTable, folder: PathId) -> Set<NodeId> {
+  claim every node: NodeId {
+    result.has(node) == any path: PathId {
+      paths.lies_under(path, folder) and @entry(path) is some(entry) and entry.node == node
+    }
+  }
+
+  var nodes = Set<NodeId>()
+  for path, change in @changes {
+    if change.entry() is some(entry) and paths.is_under(path, folder) { nodes.add(entry.node) }
+  }
+
+  nodes
+}
+
 pub fn Layer.erases_at(self, path: PathId) -> Bool {
   @changes.get(path) is some(change) and change.erases()
 }

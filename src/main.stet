@@ -7,6 +7,7 @@ import system
 import ./fates
 import ./findings
 import ./history { History, is_whole }
+import ./path_table { root }
 import ./plan { Hundredths, Percent }
 import ./pricing { Pricing }
 import ./privileges
@@ -107,7 +108,7 @@ fn read_pricing(options: Options) -> Pricing? {
 
 // Whether a report's rows, findings and proposal are right for `stack`.
 spec fn is_right(found: Report, stack: Stack, priced_by: Pricing?) -> Bool {
-  report.are_rows_of(stack, found.layers)
+  report.are_rows_of(stack, root, found.layers)
     and findings.are_buried(stack, found.buried_files, found.hidden_folders)
     and match priced_by {
       none => found.proposal is none
@@ -135,7 +136,7 @@ fn survey(options: Options) -> Report {
   buried = findings.find_buried(stack, followed, options.large.bytes)
   repeated = repeats.find_repeats(stack, followed, folders)
   Report {
-    layers: report.layer_rows(stack, folders.map(folder => folder.name)),
+    layers: report.layer_rows(stack, root, folders.map(folder => folder.name)),
     repeated_files: repeated.found,
     not_compared: repeated.unreadable.map(e => e.unquoted()),
     hidden_folders: buried.folders,

@@ -38,6 +38,37 @@ pub fn PathTable.parent(self, path: PathId) -> PathId? {
   try @parents.get(path)
 }
 
+// Returns the id of a path that's written from the top of the tree. Spare slashes are skipped, and
+// "." and ".." are names like any other.
+pub fn PathTable.find(self, written: Str) -> PathId? {
+  var path = root
+  for name in written.split('/') {
+    if not name.is_empty() { path = try @ids.get((path, name)) }
+  }
+
+  path
+}
+
+// Whether `path` is inside `folder`, at any depth. The root stands for the whole tree, and so takes
+// in itself too, which no other folder does.
+pub spec fn PathTable.lies_under(self, path: PathId, folder: PathId) -> Bool {
+  decreases path
+
+  folder == root
+    or (@parent(path) is some(holder) and (holder == folder or @lies_under(holder, folder)))
+}
+
+pub fn PathTable.is_under(self, path: PathId, folder: PathId) -> Bool {
+  claim result == @lies_under(path, folder)
+
+  if folder == root { return true }
+  var at = path
+  loop {
+    at = @parent(at) else return false
+    if at == folder { return true }
+  }
+}
+
 // A path as it's written from the top of the tree, as in "maps/desert.pak". The root is "".
 pub spec fn PathTable.spelling(self, path: PathId) -> [u8] { @names_to(path).join("/") }
 
@@ -70,4 +101,12 @@ test "a path keeps its id, and the same name in another folder gets its own" {
   expect paths.child(root, "maps") == maps and inner != maps
   expect paths.parent(inner) == maps and paths.parent(root) is none
   expect paths.spell(inner) == "maps/maps" and paths.spell(root) == ""
+}
+
+test "a path is found by its whole names, however many slashes it has" {
+  var paths = PathTable()
+  maps = paths.child(paths.child(root, "srv"), "maps")
+  expect paths.find(each("srv/maps", "/srv/maps", "//srv//maps/")) == maps
+  expect paths.find(each("", "/", "//")) == root
+  expect paths.find(each("maps", "srv/map", "srv/maps2", ".", "srv/./maps", "srv/maps/..")) is none
 }

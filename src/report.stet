@@ -4,6 +4,7 @@ import printf
 import unicode
 import ./findings { Buried }
 import ./history { ReleaseBytes }
+import ./path_table { PathId }
 import ./proposal { Combination, Download, Proposal }
 import ./repeats { Repeat }
 import ./stack { ByteCount, Stack }
@@ -29,20 +30,22 @@ pub data Report {
 
 Report is Json
 
-// Whether there's a row for each layer, which divides its bytes exactly into visible and buried.
-pub spec fn are_rows_of(stack: Stack, rows: [LayerRow]) -> Bool {
+// Whether there's a row for each layer, which has just the bytes that it ships in the folder
+// `under`, and divides them exactly into visible and buried.
+pub spec fn are_rows_of(stack: Stack, under: PathId, rows: [LayerRow]) -> Bool {
   rows.size == stack.layers.size and every at, row in rows {
     row.layer == at + 1
-      and row.bytes == stack.bytes_shipped(stack.layers[at])
-      and row.buried == tally.buried_bytes(stack, stack.layers[at].nodes().keys())
+      and row.bytes == stack.bytes_shipped(stack.layers[at], under)
+      and row.buried
+        == tally.buried_bytes(stack, stack.layers[at].nodes_under(stack.paths, under).keys())
       and row.visible == row.bytes - row.buried
   }
 }
 
-pub fn layer_rows(stack: Stack, folders: [Text]) -> List<LayerRow> {
-  claim are_rows_of(stack, result)
+pub fn layer_rows(stack: Stack, under: PathId, folders: [Text]) -> List<LayerRow> {
+  claim are_rows_of(stack, under, result)
 
-  tallies = tally.tally_layers(stack)
+  tallies = tally.tally_layers(stack, under)
   List.filled_by(tallies.size, at => LayerRow {
     layer: at + 1,
     folder: folders[at],

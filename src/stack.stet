@@ -25,6 +25,12 @@ fn is_in_place(change: Change, position: Int, nodes: [Node]) -> Bool {
   entry.layer == position and (change is :leaf(_) or node.size == 0)
 }
 
+// Returns the path that's written this way, if any layer has a folder there.
+pub fn Stack.find_folder(self, written: Str) -> PathId? {
+  path = try @paths.find(written)
+  if @layers.any(layer => layer.has_folder(path)) { path } else { none }
+}
+
 pub fn Stack.size_of(self, node: NodeId) -> ByteCount {
   claim result == @bytes_in(node)
 
@@ -33,9 +39,10 @@ pub fn Stack.size_of(self, node: NodeId) -> ByteCount {
 
 pub spec fn Stack.bytes_in(self, node: NodeId) -> Int { @nodes.get(node)?.size else 0 }
 
-// A file counts once in a layer, however many names it has there.
-pub spec fn Stack.bytes_shipped(self, layer: Layer) -> Int {
-  layer.nodes().keys().sum(node => @bytes_in(node))
+// The bytes that `layer` ships in the folder `under`. A file counts once, however many names it has
+// there.
+pub spec fn Stack.bytes_shipped(self, layer: Layer, under: PathId) -> Int {
+  layer.nodes_under(@paths, under).keys().sum(node => @bytes_in(node))
 }
 
 // The size of one layer in place of those in `start..end`. It has each file that they'd show under

@@ -6,8 +6,10 @@ import ./disks { hard_link, put, read_layers }
 with Fs, Disk, FileInfo, FileControl = FakeDisk.new()
 
 // The visible and the buried bytes of each layer.
-fn divided(layers: Str) -> List<(Int, Int)> {
-  tally_layers(read_layers(layers)).map(tally => (Int(tally.visible), Int(tally.buried)))
+fn divided(layers: Str, under: Str = "/") -> List<(Int, Int)> {
+  stack = read_layers(layers)
+  folder = stack.find_folder(under) else panic("no layer has that folder")
+  tally_layers(stack, folder).map(tally => (Int(tally.visible), Int(tally.buried)))
 }
 
 test "data is buried by a replacement, a marker, or a file in place of its folder" {
@@ -60,4 +62,27 @@ test "data isn't buried while a layer inside its own shows the same file" {
   put("base/dlc/pak", 100)
   put("cleanup/.wh.dlc")
   expect divided("base base/dlc cleanup") == [(100, 0), (100, 0), (0, 0)]
+}
+
+test "a folder's tally has all that's in it, but no namesake and no file in its place" {
+  put("a/srv/maps", 5000)
+  put("b/srv/maps/dust", 1)
+  put("b/srv/maps/old/nuke", 20)
+  put("b/srv/maps2/dust", 300)
+  put("b/maps/dust", 4000)
+  put("c/srv/maps/.wh.old")
+  put(each("d/.wh.srv", "d/srv", "d/srv/maps", "d/.wh..wh..opq"))
+  expect divided("a b c", under: "srv/maps") == [(0, 0), (1, 20), (0, 0)]
+  expect divided("a b c d", under: "srv/maps") == [(0, 0), (0, 21), (0, 0), (0, 0)]
+}
+
+test "a folder's data isn't buried while a hard link outside it is visible" {
+  put("a/maps/dust", 100)
+  hard_link("a/maps/dust", "a/maps/dust2")
+  put("b/.wh.maps")
+  put("c/.wh.kept")
+  linked_from = each("a", "b")
+  hard_link("a/maps/dust", "{linked_from}/kept")
+  expect divided("a b", under: "maps") == [(100, 0), (0, 0)]
+  expect divided("a b c", under: "maps") == [(0, 100), (0, 0), (0, 0)]
 }
