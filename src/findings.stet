@@ -1,7 +1,7 @@
 // Finds where the buried bytes are: in which files, and in which folders that were hidden whole.
 import ./fates { Fate }
 import ./layers { NodeId, flatten }
-import ./path_table { PathId }
+import ./path_table { PathId, root }
 import ./stack { ByteCount, Stack }
 import ./tally
 
@@ -18,51 +18,67 @@ type Place = (Size, PathId)
 // The buried data of one file or folder, so far.
 type Pile { nodes: Set<NodeId> = Set(), hidden_by: Size = 0 }
 
-// Whether nothing that's listed counts data that's still visible, under any name.
-pub spec fn are_buried(stack: Stack, files: [Buried], folders: [Buried]) -> Bool {
-  (every file in files { file.is_buried_file(stack) })
-    and every folder in folders { folder.counts_only_buried(stack) }
+// Whether all that's listed is data in the folder `under`, and none of it is still visible by any
+// name, in that folder or outside it.
+pub spec fn are_buried(stack: Stack, under: PathId, files: [Buried], folders: [Buried]) -> Bool {
+  (every file in files { file.is_buried_file(stack, under) })
+    and every folder in folders { folder.counts_only_buried(stack, under) }
 }
 
-spec fn Buried.is_buried_file(self, stack: Stack) -> Bool {
+spec fn Buried.is_buried_file(self, stack: Stack, under: PathId) -> Bool {
   any path: PathId {
     stack.layers.get(@layer - 1)?.entry(path) is some(entry)
+      and stack.paths.lies_under(path, under)
       and @path.bytes == stack.paths.spelling(path)
       and @bytes == stack.bytes_in(entry.node)
       and not tally.is_visible(stack, entry.node)
   }
 }
 
-spec fn Buried.counts_only_buried(self, stack: Stack) -> Bool {
+spec fn Buried.counts_only_buried(self, stack: Stack, under: PathId) -> Bool {
   any nodes: Set<NodeId> {
-    are_buried_in(stack, @layer - 1, nodes)
+    are_buried_in(stack, under, @layer - 1, nodes)
       and @bytes == nodes.keys().sum(node => stack.bytes_in(node))
   }
 }
 
-spec fn are_buried_in(stack: Stack, position: Int, nodes: Set<NodeId>) -> Bool {
+spec fn are_buried_in(stack: Stack, under: PathId, position: Int, nodes: Set<NodeId>) -> Bool {
   every node in nodes {
-    not tally.is_visible(stack, node)
-      and any path: PathId { stack.layers.get(position)?.entry(path)?.node == node }
+    not tally.is_visible(stack, node) and any path: PathId {
+      stack.paths.lies_under(path, under) and stack.layers.get(position)?.entry(path)?.node == node
+    }
   }
 }
 
-spec fn is_buried(stack: Stack, fate: Fate) -> Bool {
+spec fn is_buried(stack: Stack, under: PathId, fate: Fate) -> Bool {
   stack.layers.get(fate.entry.layer)?.entry(fate.path) == fate.entry
+    and stack.paths.lies_under(fate.path, under)
     and not tally.is_visible(stack, fate.entry.node)
 }
 
-// A folder is listed if it buries at least `large` bytes.
-pub fn find_buried(stack: Stack, followed: [Fate], large: ByteCount) -> Findings {
+// Lists what's buried in the folder `under`. A folder is listed if it buries at least `large`
+// bytes.
+pub fn find_buried(
+  stack: Stack,
+  followed: [Fate],
+  large: ByteCount,
+  under: PathId = root,
+) -> Findings {
   proved require fates.are_fates(stack, followed)
-  claim are_buried(stack, result.files, result.folders)
+  claim are_buried(stack, under, result.files, result.folders)
 
   visible = tally.visible_nodes(stack)
-  buried =
-    followed.filter(fate => stack.size_of(fate.entry.node) > 0 and not visible.has(fate.entry.node))
+  buried = followed.filter(fate => {
+    stack.size_of(fate.entry.node) > 0
+      and not visible.has(fate.entry.node)
+      and stack.paths.is_under(fate.path, under)
+  })
+
   Findings {
-    files: largest_first(buried_files(stack, buried)),
-    folders: largest_first(hidden_folders(stack, buried).filter(folder => folder.bytes >= large)),
+    files: largest_first(buried_files(stack, under, buried)),
+    folders: largest_first(
+      hidden_folders(stack, under, buried).filter(folder => folder.bytes >= large)
+    ),
   }
 }
 
@@ -76,13 +92,13 @@ fn hider(fate: Fate) -> Size {
 }
 
 // A file with several names is listed once, by the one that was hidden last.
-fn buried_files(stack: Stack, buried: [Fate]) -> List<Buried> {
-  proved require every fate in buried { is_buried(stack, fate) }
-  claim every file in result { file.is_buried_file(stack) }
+fn buried_files(stack: Stack, under: PathId, buried: [Fate]) -> List<Buried> {
+  proved require every fate in buried { is_buried(stack, under, fate) }
+  claim every file in result { file.is_buried_file(stack, under) }
 
   var last_names = Map<(Size, NodeId), Fate>()
   for fate in buried {
-    invariant every _, listed in last_names { is_buried(stack, listed) }
+    invariant every _, listed in last_names { is_buried(stack, under, listed) }
 
     edit last = last_names.get_or_insert((fate.entry.layer, fate.entry.node), fate)
     if hider(fate) > hider(last) { last = fate }
@@ -96,23 +112,25 @@ fn buried_files(stack: Stack, buried: [Fate]) -> List<Buried> {
   })
 }
 
-fn hidden_folders(stack: Stack, buried: [Fate]) -> List<Buried> {
-  proved require every fate in buried { is_buried(stack, fate) }
-  claim every folder in result { folder.counts_only_buried(stack) }
+fn hidden_folders(stack: Stack, under: PathId, buried: [Fate]) -> List<Buried> {
+  proved require every fate in buried { is_buried(stack, under, fate) }
+  claim every folder in result { folder.counts_only_buried(stack, under) }
 
   emptied = emptied_folders(stack)
   var piles = Map<Place, Pile>()
   for fate in buried {
-    invariant every place, piled in piles { are_buried_in(stack, place.0, piled.nodes) }
+    invariant every place, piled in piles { are_buried_in(stack, under, place.0, piled.nodes) }
 
     layer = fate.entry.layer
     holder = stack.paths.parent(removed_part(fate))
-    folder = (if holder is some(path) and emptied.has((layer, path)) {
+    hidden = (if holder is some(path) and emptied.has((layer, path)) {
       holder
     } else {
       fate.erased_folder
     }) else continue
 
+    // If what's hidden is around `under`, that stands in for it.
+    folder = if stack.paths.is_under(hidden, under) { hidden } else { under }
     edit pile = piles.get_or_insert((layer, folder), Pile {})
     pile.nodes.add(fate.entry.node)
     pile.hidden_by = max(pile.hidden_by, hider(fate))

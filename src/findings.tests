@@ -3,9 +3,10 @@ import ./disks { hard_link, put, read_layers }
 
 with Fs, Disk, FileInfo, FileControl = FakeDisk.new()
 
-fn findings_in(names: Str, large: ByteCount = 0) -> Findings {
+fn findings_in(names: Str, large: ByteCount = 0, under: Str = "/") -> Findings {
   stack = read_layers(names)
-  find_buried(stack, fates.follow(stack), large)
+  folder = stack.find_folder(under) else panic("no layer has that folder")
+  find_buried(stack, fates.follow(stack), large, folder)
 }
 
 fn in_first_layer(path: Str, bytes: ByteCount, hidden_by: Int = 2) -> Buried {
@@ -62,4 +63,30 @@ test "what's linked out of a hidden folder isn't buried with it" {
   }
 
   expect findings_in("a b c").files[0] == in_first_layer("server", 100, hidden_by: 3)
+}
+
+test "however a folder around it is hidden, the one that's asked for is listed with its own bytes" {
+  put("a/srv/game/maps/dust", 20)
+  put("a/srv/game/server", 300)
+  hiding =
+    each(".wh.srv", "srv", ".wh..wh..opq", "srv/.wh.game", "srv/game/.wh.maps srv/game/.wh.server")
+  for file in hiding.words() { put("b/{file}") }
+  expect findings_in("a b", large: 20, under: "srv/game/maps") == Findings {
+    files: [in_first_layer("srv/game/maps/dust", 20)],
+    folders: [in_first_layer("srv/game/maps", 20)],
+  }
+
+  expect findings_in("a b", large: 21, under: "srv/game/maps").folders.is_empty()
+}
+
+test "a file with a name outside the folder is listed by its name inside, unless it's visible" {
+  put("a/maps/dust", 100)
+  hard_link("a/maps/dust", "a/kept")
+  put("b/.wh.maps")
+  put("c/.wh.kept")
+  expect findings_in("a b", under: "maps") == Findings { files: [], folders: [] }
+  expect findings_in("a b c", under: "maps") == Findings {
+    files: [in_first_layer("maps/dust", 100)],
+    folders: [in_first_layer("maps", 100)],
+  }
 }

@@ -109,7 +109,7 @@ fn read_pricing(options: Options) -> Pricing? {
 // Whether a report's rows, findings and proposal are right for `stack`.
 spec fn is_right(found: Report, stack: Stack, priced_by: Pricing?) -> Bool {
   report.are_rows_of(stack, root, found.layers)
-    and findings.are_buried(stack, found.buried_files, found.hidden_folders)
+    and findings.are_buried(stack, root, found.buried_files, found.hidden_folders)
     and match priced_by {
       none => found.proposal is none
       some(prices) => found.proposal is some(proposed) and proposed.is_right_for(stack, prices)
