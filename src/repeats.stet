@@ -2,7 +2,7 @@
 import io
 import ./fates { Fate }
 import ./layers { Entry, NodeId }
-import ./path_table { PathId }
+import ./path_table { PathId, root }
 import ./stack { ByteCount, Node, Stack }
 
 const chunk_size = 1 << 18
@@ -27,9 +27,20 @@ spec fn Repeat.is_one_file(self, stack: Stack) -> Bool {
   }
 }
 
-// Compares each file with the nearest one below it that has the same path. `folders` are the
-// stack's layers. Fails if it finds that they've changed since they were scanned.
-pub fn find_repeats(stack: Stack, followed: [Fate], folders: [io.Folder]) -> Repeats {
+spec fn Repeat.lies_under(self, stack: Stack, under: PathId) -> Bool {
+  any path: PathId {
+    @path.bytes == stack.paths.spelling(path) and stack.paths.lies_under(path, under)
+  }
+}
+
+// Compares each file in the folder `under` with the nearest one below it that has the same path.
+// `folders` are the stack's layers. Fails if it finds that they've changed since they were scanned.
+pub fn find_repeats(
+  stack: Stack,
+  followed: [Fate],
+  folders: [io.Folder],
+  under: PathId = root,
+) -> Repeats {
   proved require fates.are_fates(stack, followed)
 
   // A file is only called repeated if those very copies are one file, or were found the same.
@@ -37,6 +48,12 @@ pub fn find_repeats(stack: Stack, followed: [Fate], folders: [io.Folder]) -> Rep
     every repeat in result.found {
       repeat.is_one_file(stack) or copies_match(_, repeat) returned true
     }
+  }
+
+  // No file outside the folder is compared or listed.
+  claim before copies_match(_, repeat) { repeat.lies_under(stack, under) }
+  claim if succeeds {
+    every repeat in result.found { repeat.lies_under(stack, under) }
   }
 
   var repeats = Repeats {}, latest = List<Entry?>.filled(stack.paths.size(), none)
@@ -48,7 +65,7 @@ pub fn find_repeats(stack: Stack, followed: [Fate], folders: [io.Folder]) -> Rep
 
     upper = fate.entry
     bytes = stack.size_of(upper.node)
-    if bytes == 0 { continue }
+    if bytes == 0 or not stack.paths.is_under(fate.path, under) { continue }
     lower = replace(edit latest[fate.path], upper) else continue
     if stack.size_of(lower.node) != bytes { continue }
 

@@ -5,9 +5,10 @@ import ./scan
 
 with Fs, Disk, FileInfo, FileControl = FakeDisk.new()
 
-fn repeats_in(names: Str) -> Repeats {
+fn repeats_in(names: Str, under: Str = "/") -> Repeats {
   stack = scan.read_stack(open_layers(names), allows_private_files: true)
-  find_repeats(stack, fates.follow(stack), open_layers(names))
+  folder = stack.paths.find(under) else panic("no layer has that path")
+  find_repeats(stack, fates.follow(stack), open_layers(names), folder)
 }
 
 fn owned_by_root(layer: Int, mode: Str) -> Version { Version { layer, mode, user: 0, group: 0 } }
@@ -54,6 +55,22 @@ test "a file that can't be read is reported, and the others are still compared" 
   repeats = repeats_in("a b")
   expect repeats.found.map(repeat => repeat.path) == ["server"]
   expect repeats.unreadable == [io.Error { path: "b/private", reason: :denied }]
+}
+
+test "files outside the folder, or in its place, are neither listed nor read" {
+  for file in ["a/maps/dust", "b/maps", "c/maps", "a/maps2/dust", "b/maps2/dust"] { put(file, 100) }
+  file_details.chmod("b/maps2/dust", each(0o644, 0))
+  expect repeats_in("a b c", under: "maps") == Repeats {}
+  expect Disk.read_at.calls.size == 0
+}
+
+test "a repeat with a name outside the folder is listed by its name inside" {
+  for layer in ["a", "b"] {
+    put("{layer}/maps/dust", 100)
+    for name in ["first", "spare"] { hard_link("{layer}/maps/dust", "{layer}/{name}") }
+  }
+
+  expect repeats_in("a b", under: "maps").found.map(repeat => repeat.path) == ["maps/dust"]
 }
 
 test "a file that has grown since the scan is an error" {
