@@ -7,7 +7,7 @@ import system
 import ./fates
 import ./findings
 import ./history { History, is_whole }
-import ./path_table { root }
+import ./path_table { PathId, root }
 import ./plan { Hundredths, Percent }
 import ./pricing { Pricing }
 import ./privileges
@@ -28,6 +28,7 @@ data Options {
   behind: Rates?,
   rebuilt: Rates?,  // for each layer, the percentage of updates that rebuild it, as in 2,12.5,100
   installs: Percent?,  // the percentage of downloads that are first installs, and take every layer
+  under: Text?,  // give the totals and findings of just this folder, as in /srv/maps
   // list a hidden folder from this size up, as in 500K or 2G
   large: Amount = Amount { bytes: 1 << 20 },
   top: Size = 10,  // how many findings to list of each kind
@@ -51,6 +52,7 @@ Options is cli.Cli {
   behind as "--behind PERCENTS",
   rebuilt as "--rebuilt PERCENTS",
   installs as "--installs PERCENT",
+  under as "--under PATH",
   large as "--large SIZE"
 }
 
@@ -106,10 +108,25 @@ fn read_pricing(options: Options) -> Pricing? {
   Pricing { updates: :history(past), installs }
 }
 
-// Whether a report's rows, findings and proposal are right for `stack`.
-spec fn is_right(found: Report, stack: Stack, priced_by: Pricing?) -> Bool {
-  report.are_rows_of(stack, root, found.layers)
-    and findings.are_buried(stack, root, found.buried_files, found.hidden_folders)
+// No layer has a folder at this path, which is as the user gave it.
+data NoFolder { path: Text }
+
+// Returns the folder to report on.
+fn choose_folder(stack: Stack, written: Text?) -> PathId {
+  path = written else return root
+  stack.find_folder(path) else fail NoFolder { path }
+}
+
+// Whether a report's rows and findings are right for the folder `under`, which it names unless it's
+// about the whole tree, and its proposal is right for all of `stack`.
+spec fn is_right(found: Report, stack: Stack, under: PathId, priced_by: Pricing?) -> Bool {
+  (if found.under is some(path) {
+    path.bytes == stack.paths.spelling(under)
+  } else {
+    under == root
+  })
+    and report.are_rows_of(stack, under, found.layers)
+    and findings.are_buried(stack, under, found.buried_files, found.hidden_folders)
     and match priced_by {
       none => found.proposal is none
       some(prices) => found.proposal is some(proposed) and proposed.is_right_for(stack, prices)
@@ -119,9 +136,13 @@ spec fn is_right(found: Report, stack: Stack, priced_by: Pricing?) -> Bool {
 fn survey(options: Options) -> Report {
   claim if succeeds {
     any read_pricing(_) returned priced_by {
-      any scan.read_stack(_, _) returned stack { is_right(result, stack, priced_by) }
+      any scan.read_stack(_, _) returned stack {
+        any choose_folder(_, _) returned under { is_right(result, stack, under, priced_by) }
+      }
     }
   }
+
+  claim if succeeds { (result.under is none) == (options.under is none) }
 
   // Only the user's word lets a survey go on past attributes that it can't see.
   claim if succeeds and not options.unprivileged {
@@ -132,11 +153,13 @@ fn survey(options: Options) -> Report {
   if not options.unprivileged { privileges.check_trusted() }
   folders = options.layers.map(layer => io.Folder.open_to_read(layer.path()))
   stack = scan.read_stack(folders, options.unprivileged)
+  under = choose_folder(stack, options.under)
   followed = fates.follow(stack)
-  buried = findings.find_buried(stack, followed, options.large.bytes)
-  repeated = repeats.find_repeats(stack, followed, folders)
+  buried = findings.find_buried(stack, followed, options.large.bytes, under)
+  repeated = repeats.find_repeats(stack, followed, folders, under)
   Report {
-    layers: report.layer_rows(stack, root, folders.map(folder => folder.name)),
+    under: options.under.map(_ => stack.paths.spell(under)),
+    layers: report.layer_rows(stack, under, folders.map(folder => folder.name)),
     repeated_files: repeated.found,
     not_compared: repeated.unreadable.map(e => e.unquoted()),
     hidden_folders: buried.folders,
@@ -161,6 +184,7 @@ fn main() -> u8 {
   found = survey(options) catch failure {
     return match failure {
       io.Error(e) => report_error(2, e.unquoted())
+      NoFolder(missing) => report_error(2, "{missing.path}: no layer has a folder at this path")
       privileges.Lack(lack) => report_error(2, lack.message())
       releases.BadHistory(bad) => report_error(2, "{bad.file}: {bad.reason}")
       scan.Refused(refused) => report_error(2, "{refused.path}: {refused.reason}")

@@ -660,3 +660,227 @@ test "--unprivileged doesn't excuse a bad marker or a missing layer" with scenar
     expect run_command("--unprivileged base absent") == refused("absent: no such file or folder")
   })
 }
+
+test "--under gives one folder's rows and findings, and --large and --top apply to those"
+    with scenarios {
+  files: List<(Str, [u8])> = [
+    ("base/srv/maps/dust", "dddddddddddddddddddddddddddddd"),
+    ("base/srv/maps/old/nuke", "nnnnnnnnnnnnnnnnnnnn"),
+    ("base/srv/maps/keep", "kkkkk"),
+    ("base/srv/maps2/x", "xxxxxxxxxxxxxxxxxxxxxxxxxxxxxxxxxxxxxxxx"),
+    ("base/srv/server", "ssssssssssssssssssssssssssssssssssssssssssssssssss"),
+    ("patch/srv/maps/dust", "dddddddddddddddddddddddddddddd"),
+    ("patch/srv/maps/.wh.old", ""),
+    ("patch/srv/.wh.maps2", ""),
+    ("patch/srv/server", "ssssssssssssssssssssssssssssssssssssssssssssssssss"),
+    ("config/etc/cfg", "cc"),
+  ]
+  with_files(files, () => {
+    stdout = """
+      Under /srv/maps
+      Layer  Bytes  Visible  Buried  Folder
+          1     55        5      50  base
+          2     30       30       0  patch
+          3      0        0       0  config
+        All     85       35      50
+
+      Whole files repeated (30 bytes)
+        Bytes  Layer  Again in  Change               Path
+           30      1         2  same mode and owner  /srv/maps/dust
+
+      Large folders added only to be hidden
+        Bytes  Layer  Hidden by  Path
+           20      1          2  /srv/maps/old
+
+      Buried files
+        Bytes  Layer  Hidden by  Path
+           30      1          2  /srv/maps/dust
+        and 1 more
+
+      To see which layers are worth combining, give --history or --rebuilt.
+
+      """
+    expect run_command("base patch config --under srv/maps --large 20 --top 1 --unprivileged")
+      == CommandResult { stdout }
+  })
+}
+
+// Maps, in a folder that's removed.
+fn with_removed_maps(scene: fn()) {
+  files: List<(Str, [u8])> = [
+    ("base/srv/maps/a", "aaaaaaaaaaaa"),
+    ("base/srv/maps/deep/b", "bbbbbbbb"),
+    ("base/srv/server", "ssssssssssssssssssssssssssssssssssssssssssssssssssssssssssssssssssssss"),
+    ("patch/.wh.srv", ""),
+    ("patch/new", "nnn"),
+  ]
+  with_files(files, scene)
+}
+
+test "where a folder around PATH is hidden, PATH is listed" with scenarios {
+  with_removed_maps(() => {
+    stdout = """
+      Under /srv/maps
+      Layer  Bytes  Visible  Buried  Folder
+          1     20        0      20  base
+          2      0        0       0  patch
+        All     20        0      20
+
+      Large folders added only to be hidden
+        Bytes  Layer  Hidden by  Path
+           20      1          2  /srv/maps
+
+      Buried files
+        Bytes  Layer  Hidden by  Path
+           12      1          2  /srv/maps/a
+            8      1          2  /srv/maps/deep/b
+
+      To see which layers are worth combining, give --history or --rebuilt.
+
+      """
+    expect run_command("base patch --under /srv//maps/ --large 20 --unprivileged")
+      == CommandResult { stdout }
+  })
+}
+
+test "JSON begins with PATH, which is only large by its own bytes" with scenarios {
+  with_removed_maps(() => {
+    stdout = `{"under":"srv/maps",`
+      + `"layers":[{"layer":1,"folder":"base","bytes":20,"visible":0,"buried":20},`
+      + `{"layer":2,"folder":"patch","bytes":0,"visible":0,"buried":0}],`
+      + `"repeated_files":[],"not_compared":[],"hidden_folders":[],`
+      + `"buried_files":[{"path":"srv/maps/a","bytes":12,"layer":1,"hidden_by":2},`
+      + `{"path":"srv/maps/deep/b","bytes":8,"layer":1,"hidden_by":2}]}`
+      + "\n"
+    expect run_command("base patch --under srv/maps --large 21 --json --unprivileged")
+      == CommandResult { stdout }
+  })
+}
+
+test "--under leaves the proposal as it is" with scenarios {
+  with_dependencies(() => {
+    stdout = """
+      Under /cache
+      Layer  Bytes  Visible  Buried  Folder
+          1      0        0       0  base
+          2     30        0      30  deps
+          3      0        0       0  clean
+        All     30        0      30
+
+      Buried files
+        Bytes  Layer  Hidden by  Path
+           30      2          3  /cache/deb
+
+      Combine layers 2 to 3
+        Expected bytes per update  70  ->  40
+        Bytes in full              70  ->  40
+        Keep a marker that removes /demo
+
+      With that done
+        Expected bytes per update   70  ->   40
+        Bytes in full              174  ->  144
+
+      """
+    expect run_command("base deps clean --under cache --rebuilt 0,100,100 --unprivileged")
+      == CommandResult { stdout }
+  })
+}
+
+test "a file at PATH isn't counted, but hides the folder" with scenarios {
+  files: List<(Str, [u8])> = [
+    ("one/data", "fffffffff"),
+    ("two/data/a", "aaaaaa"),
+    ("two/data/b", "bbbb"),
+    ("three/data/.wh..wh..opq", ""),
+    ("three/data/c", "ccccccc"),
+    ("four/data", "ggggggggggg"),
+  ]
+  with_files(files, () => {
+    stdout = """
+      Under /data
+      Layer  Bytes  Visible  Buried  Folder
+          1      0        0       0  one
+          2     10        0      10  two
+          3      7        0       7  three
+          4      0        0       0  four
+        All     17        0      17
+
+      Large folders added only to be hidden
+        Bytes  Layer  Hidden by  Path
+           10      2          3  /data
+            7      3          4  /data
+
+      Buried files
+        Bytes  Layer  Hidden by  Path
+            7      3          4  /data/c
+            6      2          3  /data/a
+            4      2          3  /data/b
+
+      To see which layers are worth combining, give --history or --rebuilt.
+
+      """
+    expect run_command("one two three four --under data --large 0 --unprivileged")
+      == CommandResult { stdout }
+  })
+}
+
+test "--under / is the whole tree" with scenarios {
+  with_dependencies(() => {
+    stdout =
+      `{"under":"","layers":[{"layer":1,"folder":"base","bytes":104,"visible":100,"buried":4},`
+        + `{"layer":2,"folder":"deps","bytes":70,"visible":40,"buried":30},`
+        + `{"layer":3,"folder":"clean","bytes":0,"visible":0,"buried":0}],`
+        + `"repeated_files":[],"not_compared":[],"hidden_folders":[],`
+        + `"buried_files":[{"path":"cache/deb","bytes":30,"layer":2,"hidden_by":3},`
+        + `{"path":"demo","bytes":4,"layer":1,"hidden_by":3}]}`
+        + "\n"
+    expect run_command("base deps clean --under / --json --unprivileged")
+      == CommandResult { stdout }
+  })
+}
+
+test "a PATH where no layer has a folder is refused as it was given" with scenarios {
+  with_removed_maps(() => {
+    write_file("patch/.wh.never", "")
+    main_host().edit_disk(disk => {
+      with Fs, Disk, FileInfo, FileControl = edit disk {
+        file_details.make_symlink("srv", "base/link") catch e { panic("{e}") }
+      }
+    })
+
+    path = each("srv/map", "/srv/server", "//never/", "link", "link/maps", ".", "srv/maps/..")
+    expect run_command("base patch --under {path} --unprivileged")
+      == refused("{path}: no layer has a folder at this path")
+  })
+}
+
+test "any other fault is reported ahead of a missing folder, and even from outside PATH"
+    with scenarios {
+  with_files([("base/maps/dust", "1"), ("odd/.wh.a", "1"), ("keys/key", "1")], () => {
+    make_private("keys/key")
+    faulty =
+      each("base absent", "base odd", "base keys", "base --history gone", "base --installs 5")
+    refusal = run_command(faulty)
+    expect refusal.exit_code == 2
+    for path in ["nowhere", "maps"] { expect run_command("{faulty} --under {path}") == refusal }
+  })
+}
+
+test "only a file in the folder warns that it wasn't checked for a repeat" with scenarios {
+  with_files([("a/keys/key", "12"), ("b/keys/key", "12"), ("b/maps/dust", "1")], () => {
+    make_private("b/keys/key")
+    outside = run_command("a b --under maps --unprivileged")
+    expect outside.exit_code == 0 and outside.stderr == ""
+    inside = run_command("a b --under keys --unprivileged")
+    expect inside.exit_code == 1
+    expect inside.stderr == "buried: not checked for a repeat: b/keys/key: access is denied\n"
+  })
+}
+
+test "PATH is made safe for a terminal, and is kept as it is in JSON" with scenarios {
+  with_files([("a/\u{1b}c/dust", "1")], () => {
+    expect run_command("a --under \u{1b}c").stdout.starts_with("Under /\u{fffd}c\nLayer")
+    expect run_command("a --under \u{1b}c --json").stdout.starts_with(`{"under":"\u001bc",`)
+    expect run_command("a --under=").stdout.starts_with("Under /\nLayer")
+  })
+}

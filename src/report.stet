@@ -20,6 +20,7 @@ pub data LayerRow {
 }
 
 pub data Report {
+  under: Text?,  // the folder that the rows and the findings are about, if one was asked for
   layers: List<LayerRow>,
   repeated_files: List<Repeat>,
   not_compared: List<Text>,  // why some files couldn't be checked for repeats
@@ -69,8 +70,9 @@ pub fn Report.text(self, top: Size) -> Text {
     "To see which layers are worth combining, give --history or --rebuilt.\n"
   }
 
+  heading = if @under is some(folder) { "Under {printable(folder)}\n" } else { "" }
   sections: List<Text> = [
-    layer_table(@layers),
+    heading + layer_table(@layers),
     repeat_list(@repeated_files, top),
     buried_list("Large folders added only to be hidden", @hidden_folders, top),
     buried_list("Buried files", @buried_files, top),
