@@ -35,6 +35,8 @@ def as_many_layers_as_overlayfs_allows():
     assert len(report["hidden_folders"]) == 250
     groups = [(group["first"], group["last"]) for group in report["proposal"]["combinations"]]
     assert groups == [(first, first + 1) for first in range(1, 500, 2)]
+    part = survey(*layers, "--rebuilt", ",".join(["10"] * 500), "--under", "build10")
+    assert totals(part) == (0, 100_000) and part["proposal"] == report["proposal"]
 
 
 def timed_survey(*arguments):
@@ -105,6 +107,8 @@ def a_path_that_is_too_long_to_open_by_name():
         os.close(folder)
     report = survey("deep1", "deep2")
     assert totals(report) == (7, 7) and len(report["repeated_files"]) == 1
+    innermost = "/".join(["d" * 50] * 300)
+    assert survey("deep1", "deep2", "--under", innermost) == {"under": innermost, **report}
 
 
 def names_that_are_not_text():
@@ -116,6 +120,11 @@ def names_that_are_not_text():
     put(b"odd2/.wh.\xff")
     report = survey("odd1", "odd2")
     assert totals(report) == (15, 205) and len(report["repeated_files"]) == 1
+    for name, size in [(b"\xfb", 3), (b"\xfc", 40)]:
+        os.mkdir(b"odd1/" + name)
+        put(b"odd1/" + name + b"/file", size)
+    report = survey("odd1", "odd2", "--under", b"\xfb")
+    assert totals(report) == (3, 0) and report["under"] == "\U0010fefb"
 
 
 def pipes_links_and_sparse_files():

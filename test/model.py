@@ -130,6 +130,18 @@ def files_in(tree, path=""):
         yield from files_in(child, os.path.join(path, name))
 
 
+def subtree(tree, path):
+    for name in filter(None, path.split("/")):
+        tree = tree and tree.children.get(name)
+    return tree
+
+
+def folder_in(layer, path):
+    """Returns the folder that a layer has at `path`, or None."""
+    tree = subtree(unpack([layer]), path)
+    return tree if tree and stat.S_ISDIR(tree.mode) else None
+
+
 def sources_in(tree):
     return tree.sources.union(*(sources_in(child) for child in tree.children.values()))
 
@@ -156,14 +168,16 @@ def largest_first(findings):
     return sorted(findings, key=lambda found: (-found["bytes"], found["layer"], found["path"]))
 
 
-def check_buried(layers, large, report):
+def check_buried(layers, large, report, under=""):
     visible, final = sizes_in(layers), unpack(layers)
     showing = [sources_in(unpack(layers[:count])) for count in range(1, len(layers) + 1)]
     files, folders = [], []
     assert len(report["layers"]) == len(layers)
     for number, (layer, row) in enumerate(zip(layers, report["layers"]), 1):
-        tree, sizes = unpack([layer]), sizes_in([layer])
-        buried = {path: file for path, file in files_in(tree) if file.inode not in visible}
+        tree = folder_in(layer, under)
+        shipped = dict(files_in(tree, under)) if tree else {}
+        sizes = {file.inode: file.size for file in shipped.values()}
+        buried = {path: file for path, file in shipped.items() if file.inode not in visible}
 
         def finding(path, names):
             """Describes the buried files that have these names."""
@@ -184,7 +198,7 @@ def check_buried(layers, large, report):
             hider = finding("", names)["hidden_by"]
             choices = [finding(name, [name]) for name in names]
             files.append([choice for choice in choices if choice["hidden_by"] == hider])
-        for folder in hidden_folders(tree, final):
+        for folder in hidden_folders(tree, subtree(final, under), under) if tree else []:
             names = [path for path in buried if path.startswith(os.path.join(folder, ""))]
             if names and finding(folder, names)["bytes"] >= large:
                 folders.append(finding(folder, names))
@@ -193,13 +207,13 @@ def check_buried(layers, large, report):
     assert len(listed) == len(files) and listed == largest_first(listed)
     assert all(any(choice in listed for choice in choices) for choices in files)
     assert report["hidden_folders"] == largest_first(folders)
-    seen["hidden folders"] += len(folders)
 
 
-def check_repeats(layers, report):
+def check_repeats(layers, report, under=""):
     latest, expected = {}, {}  # A file with several names may be listed by any of them.
     for number, layer in enumerate(layers, 1):
-        for path, file in files_in(unpack([layer])):
+        tree = folder_in(layer, under)
+        for path, file in files_in(tree, under) if tree else []:
             with open(f"{layer}/{path}") as opened:
                 contents = opened.read()
             mode, (user, group) = f"{stat.S_IMODE(file.mode):04o}", file.owner
@@ -213,7 +227,11 @@ def check_repeats(layers, report):
     assert len(listed) == len(expected)
     assert all(any(repeat in listed for repeat in choices) for choices in expected.values())
     assert listed == sorted(listed, key=lambda r: (-r["bytes"], r["again"]["layer"], r["path"]))
-    for repeat in listed:
+
+
+def count_findings(report):
+    seen["hidden folders"] += len(report["hidden_folders"])
+    for repeat in report["repeated_files"]:
         seen["repeats"] += 1
         for part in ["mode", "user", "group"]:
             seen[f"repeats with a new {part}"] += repeat["first"][part] != repeat["again"][part]
@@ -361,6 +379,8 @@ def text_lines(report, top):
     def cut_short(rows):
         return rows[:top] + [f"and {len(rows) - top} more"] * (len(rows) > top)
 
+    if "under" in report:
+        yield f"Under /{report['under']}"
     yield "Layer Bytes Visible Buried Folder"
     for row in report["layers"]:
         yield "{layer} {bytes:,} {visible:,} {buried:,} {folder}".format(**row)
@@ -410,6 +430,42 @@ def check_text(command, top, report):
     text = subprocess.check_output(command + [f"--top={top}"], text=True)
     lines = [" ".join(line.split()) for line in text.splitlines() if line]
     assert lines == list(text_lines(report, top))
+
+
+def check_one_folder(rng, command, layers, large, whole):
+    """Asks for a folder that may not be there. `whole` is the command's report on everything."""
+    files = [path for layer in layers for path, _ in files_in(unpack([layer]))]
+    names = rng.choice(files).split("/") if files else []
+    if len(names) > 1 and rng.random() < 0.8:
+        names = names[: rng.randint(1, len(names) - 1)]
+    else:
+        names = rng.choices(NAMES + [".."], k=rng.randint(0, 2))
+    under, slashes = "/".join(names), rng.choice(["/", "//"])
+    written = rng.choice(["", slashes]) + slashes.join(names) + rng.choice(["", slashes])
+    command = command + ["--under", written]
+    result = subprocess.run(command + ["--json"], capture_output=True, text=True)
+    if not any(folder_in(layer, under) for layer in layers):
+        assert (result.returncode, result.stdout) == (2, "")
+        assert result.stderr.startswith(f"buried: {written}: ")
+        seen["missing folders"] += 1
+        return
+
+    assert (result.returncode, result.stderr) == (0, "")
+    report = json.loads(result.stdout)
+    assert list(report) == ["under", *whole] and report["under"] == under
+    assert report["proposal"] == whole["proposal"]
+    assert under or report == {"under": "", **whole}
+    check_buried(layers, large, report, under)
+    check_repeats(layers, report, under)
+    check_text(command, rng.choice([0, 2, 100]), report)
+
+    left = subtree(unpack(layers), under)
+    seen["files kept by a link outside"] += not left and any(r["visible"] for r in report["layers"])
+    seen["files in a folder's place"] += under in files
+    seen["repeats in one folder"] += under != "" and report["repeated_files"] != []
+    around = [found["path"] for found in whole["hidden_folders"] if found["path"] != under]
+    if any(found["path"] == under for found in report["hidden_folders"]):
+        seen["hidden from around"] += any(under.startswith(os.path.join(p, "")) for p in around)
 
 
 def check_opaque_tops(command, layers):
@@ -489,12 +545,15 @@ def try_stack(seed):
     del findings["proposal"]
     check_buried(layers, large, findings)
     check_repeats(layers, findings)
+    count_findings(findings)
     for updates, options in [(Rates(rates), by_rates), make_history(rng, rates)]:
         report = json.loads(subprocess.check_output(command + options + ["--json"]))
         assert report == {**findings, "proposal": report["proposal"]}
         check_plan(layers, updates, Fraction(installs or 0) / 100, report["proposal"])
         check_combined_layers(layers, report["proposal"])
         check_text(command + options, rng.choice([0, 2, 100]), report)
+    for _ in range(3):
+        check_one_folder(rng, command + options, layers, large, report)
     shutil.rmtree("stack")
 
 
@@ -525,6 +584,8 @@ wanted += ["repeats", "repeats with a new mode", "layers that overlap"]
 for kind in ["Rates", "History"]:
     wanted += [f"{kind} ties for size to break", f"{kind} ties for layers to break"]
 wanted += ["half bytes", "several larger releases"]
+wanted += ["missing folders", "files kept by a link outside", "files in a folder's place"]
+wanted += ["repeats in one folder", "hidden from around"]
 if "overlay markers" not in lacking:
     wanted += ["opaque top folders"]
 if "owners" not in lacking:
