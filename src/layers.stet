@@ -73,6 +73,15 @@ pub fn Layer.nodes_under(self, paths: PathTable, folder: PathId) -> Set<NodeId> 
 
   var nodes = Set<NodeId>()
   for path, change in @changes {
+    invariant every node: NodeId {
+      nodes.has(node) == any done: PathId {
+        not _rest.has(done)
+          and paths.lies_under(done, folder)
+          and @entry(done) is some(entry)
+          and entry.node == node
+      }
+    }
+
     if change.entry() is some(entry) and paths.is_under(path, folder) { nodes.add(entry.node) }
   }
 
