@@ -88,6 +88,42 @@ small layer that's now part of a large one. The text then ends with "Releases th
 larger". In JSON, `proposal.releases` has `before` and `after` for every release but the first. Both
 give the download from the release just before, whatever `--behind` and `--installs` say.
 
+## Looking at one folder
+`--under` limits the rows and the findings to one folder, with all that's in it at any depth. For
+the layers above:
+
+    buried base build cleanup --under /objects --unprivileged
+
+It prints:
+
+    Under /objects
+    Layer      Bytes  Visible     Buried  Folder
+        1          0        0          0  base
+        2  9,000,000        0  9,000,000  build
+        3          0        0          0  cleanup
+      All  9,000,000        0  9,000,000
+
+    Large folders added only to be hidden
+          Bytes  Layer  Hidden by  Path
+      9,000,000      2          3  /objects
+
+    Buried files
+          Bytes  Layer  Hidden by  Path
+      9,000,000      2          3  /objects/game.o
+
+    To see which layers are worth combining, give --history or --rebuilt.
+
+- The path starts at the top of the tree, and its names match whole. Slashes at either end, or
+  doubled, make no difference, so `/` is the whole tree. Symbolic links, `.` and `..` aren't
+  followed, and the path is refused if no layer has a folder there.
+- A file that's at the path itself, in place of the folder, isn't counted. Where a folder around the
+  path is hidden, the path is listed as the hidden folder, with its own buried bytes. `--large` and
+  `--top` apply to what's left.
+- **A file that's still visible by a hard link outside the folder counts as visible,** since the
+  final tree still needs its data.
+- Files outside the folder aren't checked for repeats. But the layers are still read in full, so a
+  fault anywhere in them is refused, and the proposal is the same as without the option.
+
 ## Using it
 | Option | Meaning |
 |-|-|
@@ -95,6 +131,7 @@ give the download from the release just before, whatever `--behind` and `--insta
 | `--behind 70,20,10` | With a history, the percentages of updates that come from one release back, two back, and so on. They have to add up to 100, which is also the default. Where the history doesn't go back that far, they come from its first release. |
 | `--rebuilt 2,12.5,100` | For each layer, the percentage of updates that rebuild it. Layers are taken to be rebuilt independently, and a combined one whenever any of its parts is. |
 | `--installs 5` | The percentage of downloads that are first installs, which take every layer. The rest are updates, priced by `--history` or `--rebuilt`. The plan and every expected figure include them, even "Expected bytes per update". The default is 0. |
+| `--under /srv/maps` | Give the rows and findings of just this folder. JSON then begins with `"under":"srv/maps"`. |
 | `--large 500K` | List a hidden folder from this size up. The default is 1M, which is 1,048,576 bytes. |
 | `--top 25` | List this many findings of each kind, in place of 10. |
 | `--json` | Print JSON, with every finding. Each combination has what's needed to build it: its `entries` (a path, and the layer to take it from), `removals` and `opaque_folders`. The top folder's path is `""`. |
@@ -115,10 +152,11 @@ hard links, or it will be larger than it was priced at.
 
 The exit code is 0 for a full report, 1 if some files couldn't be read to check for repeats (the
 rest of the report holds), 2 for a wrong option, a history that can't be used, too little
-privilege, or a layer that can't be surveyed or is seen to change, and 3 if output was lost. A
-million files in 100 layers took about 9 seconds and 460 MB, with a warm cache. A history of 2,000
-releases of 100 layers, with 50 percentages in `--behind`, adds about 0.2 seconds. The check for
-repeats reads the holes in sparse files too: two copies of 50 GB that were all hole took 22 seconds.
+privilege, a layer that can't be surveyed or is seen to change, or an `--under` that names no
+folder, and 3 if output was lost. A million files in 100 layers took about 9 seconds and 460 MB,
+with a warm cache. A history of 2,000 releases of 100 layers, with 50 percentages in `--behind`,
+adds about 0.2 seconds. The check for repeats reads the holes in sparse files too: two copies of
+50 GB that were all hole took 22 seconds.
 
 ## Privileges
 Linux hides `trusted.` attributes from ordinary users, from root without CAP_SYS_ADMIN, and from
@@ -141,6 +179,10 @@ about runs that finish, so they don't rule out a crash.
 - Each layer's bytes divide exactly into visible and buried.
 - A layer's buried bytes are just those of its files that the final tree has under no name at all.
   No buried file or hidden folder that's listed counts data that's visible by another hard link.
+- With `--under`, both of those hold for just the files that each layer ships in the folder that the
+  report names, and a hard link that's visible outside it still counts. No file outside it is
+  listed, counted in a hidden folder or compared for a repeat. What's proved of the proposal, below,
+  is still about the whole layers.
 - Every run of neighboring layers, chosen or not, is priced at the size that it would have if it
   were combined, times the chance that a download is an install or changes any of its layers. With a
   history, that chance is exact. With `--rebuilt`, it's rounded by at most one 10^18th for each
@@ -174,6 +216,8 @@ that it was priced at. If either check failed, the program would stop with 101 a
   following symbolic links, and noticing that something couldn't be read or has changed. Tests fail
   each call to the disk in turn, and expect an error, a warning about a repeat, or the right report.
   They also change a file before each call.
+- Finding the folder that `--under` names, and refusing a path where there's none. That the proposal
+  is the very same as without the option.
 - Reading a history: its lines, words and comments, and refusing a bad one.
 - That without `--unprivileged`, who runs the survey never changes its totals or its proposal.
   test/privileges.py takes capabilities away from root, and tries each attribute on files and
@@ -191,5 +235,6 @@ that it was priced at. If either check failed, the program would stop with 101 a
 test/model.py compares the built program's whole report, as JSON and as text, with a slow model on
 1,000 random stacks that have both kinds of marker, several owners and layers that overlap. It plans
 each from rates and from a random history, tries every grouping with exact fractions, and builds the
-proposed layers from the JSON and unpacks them. Where it can't make owners, overlayfs's markers or
-`trusted.` attributes, it goes on without them and says so.
+proposed layers from the JSON and unpacks them. It also tries `--under` with three random paths.
+Where it can't make owners, overlayfs's markers or `trusted.` attributes, it goes on without them
+and says so.

@@ -117,13 +117,16 @@ def a_private_file_on_the_users_word():
 def the_examples_in_the_readme():
     with open(os.path.join(os.path.dirname(__file__), "../README.md")) as readme:
         blocks = re.findall(r"\n\n((?:    .*\n+)+)", readme.read())
-    commands, output, more, ending = (textwrap.dedent(block).rstrip() + "\n" for block in blocks)
+    blocks = [textwrap.dedent(block).rstrip() + "\n" for block in blocks]
+    commands, output, more, ending, under, one_folder = blocks
     for reader, umask in [(ROOT, "022"), (ORDINARY, "077"), (ORDINARY, "002")]:
         start = f'umask {umask}; mkdir -p {umask}; cd {umask}; buried() {{ "$PROGRAM" "$@"; }}\n'
         result = run_command(reader, ["sh", "-ec", start + commands])
         assert (result.returncode, result.stdout) == (0, output), result
         result = run_command(reader, ["sh", "-ec", start + more])
         assert result.returncode == 0 and result.stdout.endswith(ending), result
+        result = run_command(reader, ["sh", "-ec", start + under])
+        assert (result.returncode, result.stdout) == (0, one_folder), result
 
 
 def every_attribute_for_every_reader():
