@@ -127,6 +127,7 @@ spec fn is_right(found: Report, stack: Stack, under: PathId, priced_by: Pricing?
   })
     and report.are_rows_of(stack, under, found.layers)
     and findings.are_buried(stack, under, found.buried_files, found.hidden_folders)
+    and (every repeat in found.repeated_files { repeat.lies_under(stack, under) })
     and match priced_by {
       none => found.proposal is none
       some(prices) => found.proposal is some(proposed) and proposed.is_right_for(stack, prices)
@@ -143,6 +144,9 @@ fn survey(options: Options) -> Report {
   }
 
   claim if succeeds { (result.under is none) == (options.under is none) }
+
+  // Only the chosen folder is checked for repeats.
+  claim before repeats.find_repeats(_, _, _, checked) { choose_folder(_, _) returned checked }
 
   // Only the user's word lets a survey go on past attributes that it can't see.
   claim if succeeds and not options.unprivileged {

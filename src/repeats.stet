@@ -27,7 +27,7 @@ spec fn Repeat.is_one_file(self, stack: Stack) -> Bool {
   }
 }
 
-spec fn Repeat.lies_under(self, stack: Stack, under: PathId) -> Bool {
+pub spec fn Repeat.lies_under(self, stack: Stack, under: PathId) -> Bool {
   any path: PathId {
     @path.bytes == stack.paths.spelling(path) and stack.paths.lies_under(path, under)
   }
