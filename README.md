@@ -173,37 +173,42 @@ combined layer, and an unseen `opaque` brings hidden files back. Survey those wi
 privileges.
 
 ## What's proved, and what's tested
-**Proved.** The proofs start from the layers and the history as they were read, use the stacking
-rules in src/layers.stet, and end at the report, whose JSON is proved to say what it holds. They're
-about runs that finish, so they don't rule out a crash.
+**Proved.** The proofs start from the layers and the history as the program read them, and use the
+stacking rules in src/layers.stet. They cover the JSON report, but not its layout as text. They
+don't rule out a crash.
+
+The totals and findings:
 - Each layer's bytes divide exactly into visible and buried.
 - A layer's buried bytes are just those of its files that the final tree has under no name at all.
   No buried file or hidden folder that's listed counts data that's visible by another hard link.
-- With `--under`, both of those hold for just the files that each layer ships in the folder that the
-  report names, and a hard link that's visible outside it still counts. No file outside it is
-  listed, counted in a hidden folder or compared for a repeat. What's proved of the proposal, below,
-  is still about the whole layers.
-- Every run of neighboring layers, chosen or not, is priced at the size that it would have if it
-  were combined, times the chance that a download is an install or changes any of its layers. With a
-  history, that chance is exact. With `--rebuilt`, it's rounded by at most one 10^18th for each
-  layer, which in 500 layers is under a byte up to a petabyte.
+- With `--under`, both of those hold for the files that each layer ships in that folder, and a hard
+  link outside it still keeps a file visible. No file outside it is listed, counted in a hidden
+  folder or compared for a repeat.
+- The check for repeats only accepts two copies that are hard links to one file, or that it has
+  compared to the end. If neither changes meanwhile, they have the same bytes. Choosing the copies,
+  and passing the repeats on to the report, are only tested.
+
+The proposal, which is always for the whole layers, as they are today and at today's sizes:
+- Every run of neighboring layers, chosen or not, is priced at its size once combined, times the
+  chance that a download needs it. With a history, that chance is exact. With `--rebuilt`, it's
+  rounded by at most one 10^18th for each layer: under a byte, for 500 layers and a petabyte.
 - At those prices, no other grouping has a smaller expected download than the one proposed. A tie
   goes to the smaller package, and then to more layers.
-- With a history, the whole stack's expected download, before and after, is the average of what its
-  players would have downloaded, to the nearest byte with halves up. No other grouping would have
-  had them download less. Each release's `before` and `after` are what its update would have taken.
-- However the plan is priced, the combined layers, with the markers that they keep, give an
-  identical final tree, for the layers as they are today.
+- With a history, the whole stack's expected download, before and after, is the average of what the
+  players that `--behind` and `--installs` describe would have downloaded, to the nearest byte with
+  halves up. No other grouping would have had them download less. Each release's `before` and
+  `after` are what an update from the release just before it would have taken.
+- The combined layers, with the markers that they keep, give an identical final tree.
 - Each combined layer is a tree: it has a top folder, and all its other entries and markers are
   inside its own folders. Its `entries`, `removals` and `opaque_folders` list all of those by their
   paths, and nothing else.
-- A file is only called repeated if both copies are hard links to one file, or have been compared to
-  the end. If neither changes meanwhile, they have the same bytes. That proof ends at the list of
-  repeats.
-- If the walk through a layer reports a failure, no report is printed.
-- Without `--unprivileged`, a report is only made if the check for hidden `trusted.` attributes has
-  passed, and nothing that the survey opened for its attributes failed to open. That the check gives
-  the right answer, and that every file and folder is opened, are only tested.
+
+The refusals:
+- If listing a layer gives an error, no report is printed. It isn't proved that a listing with no
+  error is complete.
+- Without `--unprivileged`, no report is printed if the check for hidden `trusted.` attributes
+  fails, or if opening a file or folder for its attributes gives an error. That the check gives the
+  right answer, and that every file and folder is opened, are only tested.
 
 **Checked by the compiler.** The program only reads files.
 
@@ -215,7 +220,9 @@ that it was priced at. If either check failed, the program would stop with 101 a
 - Reading the options and the disk: markers, sizes, modes, owners, which names are hard links, not
   following symbolic links, and noticing that something couldn't be read or has changed. Tests fail
   each call to the disk in turn, and expect an error, a warning about a repeat, or the right report.
-  They also change a file before each call.
+  They also change a file before each call. **Not every change is noticed, so leave the layers alone
+  during a survey.** A folder that's renamed meanwhile can be left out of the totals and of a
+  combined layer, with no warning.
 - Finding the folder that `--under` names, and refusing a path where there's none. That the proposal
   is the very same as without the option.
 - Reading a history: its lines, words and comments, and refusing a bad one.
@@ -225,8 +232,8 @@ that it was priced at. If either check failed, the program would stop with 101 a
 - Refusing a top folder that has `overlay.opaque`.
 - That the stacking rules are those of real layers. overlayfs's markers are tested on real files,
   but not against a mounted overlay.
-- That every buried file, hidden folder and repeat is listed, once and in order. So are `hidden_by`,
-  which folder its bytes are listed under, and a repeat's modes and owners.
+- That every buried file, hidden folder and repeat is listed, once and in order. So are "Hidden by",
+  each hidden folder's path and size, and a repeat's size, modes and owners.
 - That needless markers are left out, and that `entries` has each folder before its contents.
 - The other `before` and `after` figures: the bytes in full, each combination's, and all of those
   from `--rebuilt`.
