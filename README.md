@@ -174,8 +174,8 @@ privileges.
 
 ## What's proved, and what's tested
 **Proved.** The proofs start from the layers and the history as the program read them, and use the
-stacking rules in src/layers.stet. They cover the JSON report, but not its layout as text. They
-don't rule out a crash.
+stacking rules in src/layers.stet. The rules below hold for the JSON report, and the text that's
+made from the same figures is only tested. The proofs don't rule out a crash.
 
 The totals and findings:
 - Each layer's bytes divide exactly into visible and buried.
