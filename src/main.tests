@@ -388,13 +388,15 @@ test "the largest findings are listed, with names made safe for a terminal" with
   })
 }
 
-fn make_private(path: Path) {
+fn set_mode(path: Path, mode: Int) {
   main_host().edit_disk(disk => {
     with Fs, Disk, FileInfo, FileControl = edit disk {
-      file_details.chmod(path, 0) catch e { panic("{e}") }
+      file_details.chmod(path, mode) catch e { panic("{e}") }
     }
   })
 }
+
+fn make_private(path: Path) { set_mode(path, 0) }
 
 test "a repeat that can't be checked gives a warning and exit code 1, after the report"
     with scenarios {
@@ -515,6 +517,68 @@ test "whenever a file changes, there's an error, or the whole report of a state 
     } else {
       expect right.has(during) or during == run_command("a b")
     }
+  })
+}
+
+// Moves a file or a folder, as another program might. It replaces a file or an empty folder.
+fn move(from: Path, to: Path) {
+  main_host().edit_disk(disk => {
+    with Fs, Disk, FileInfo, FileControl = edit disk {
+      if Fs.rename(:path(from), :path(to)) is :failed(reason) { panic("{reason}") }
+    }
+  })
+}
+
+// Makes `change` just before one of the survey's file operations, and tries each of the first
+// `operations`, which have to be all of them.
+fn expect_real_report(arguments: Str, operations: Int, change: concurrent fn()) {
+  before = run_command(arguments)
+  expect before.exit_code == 0
+  operation = each(1..=operations)
+  (during, changed) =
+    sim.pause_at_file_operation(operation, 1m, () => run_command(arguments), _ => change())
+
+  if operation == operations { expect changed is none }
+  if changed is none {
+    expect during == before
+  } else if during.exit_code == 2 {
+    expect during.stdout == "" and during.stderr.starts_with("buried: ")
+  } else {
+    expect during == before or during == run_command(arguments)
+  }
+}
+
+test "a folder that's renamed or moved during a survey isn't lost" with scenarios {
+  files: List<(Str, [u8])> = [
+    ("base/demo", "12345"),
+    ("patch/.wh.demo", ""),
+    ("patch/assets/1", ""),
+    ("patch/maps/dust", "1234567"),
+    ("patch/readme", "123456789"),
+    ("patch/sounds/1", ""),
+  ]
+  with_files(files, () => {
+    to = each("maps2", "assets/maps", "sounds/maps")
+    expect_real_report("base patch --rebuilt 100,100 --json", 120, () => {
+      move("patch/maps", "patch/{to}")
+    })
+  })
+}
+
+test "a layer that's deleted during a survey doesn't get a row of 0" with scenarios {
+  with_files([("base/demo", "12345"), ("patch/readme", "123")], () => {
+    expect_real_report("base patch", 60, () => main_host().edit_disk(disk => {
+      _ = disk.files.swap_remove("patch/readme")
+      _ = disk.folders.swap_remove("patch")
+    }))
+  })
+}
+
+test "a file that's replaced during a survey isn't called a repeat with its old mode"
+    with scenarios {
+  with_files([("a/f", "AAAA"), ("b/f", "BBBB"), ("new", "AAAA")], () => {
+    set_mode("new", 0o700)
+    expect_real_report("a b", 60, () => move("new", "b/f"))
   })
 }
 
