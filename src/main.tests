@@ -521,10 +521,12 @@ test "whenever a file changes, there's an error, or the whole report of a state 
 }
 
 // Moves a file or a folder, as another program might. It replaces a file or an empty folder.
-fn move(from: Path, to: Path) {
+fn move(from: Str, to: Str) {
+  here: Path = "."
+  (some(old_path), some(new_path)) = (here.inside(from), here.inside(to)) else panic("a bad path")
   main_host().edit_disk(disk => {
     with Fs, Disk, FileInfo, FileControl = edit disk {
-      if Fs.rename(:path(from), :path(to)) is :failed(reason) { panic("{reason}") }
+      if Fs.rename(:path(old_path), :path(new_path)) is :failed(reason) { panic("{reason}") }
     }
   })
 }
@@ -579,6 +581,76 @@ test "a file that's replaced during a survey isn't called a repeat with its old 
   with_files([("a/f", "AAAA"), ("b/f", "BBBB"), ("new", "AAAA")], () => {
     set_mode("new", 0o700)
     expect_real_report("a b", 60, () => move("new", "b/f"))
+  })
+}
+
+// Changes to the layers live/a and live/b, each of which takes one rename.
+fn one_step_changes() -> List<(Text, Text)> {
+  files: List<Text> = ["a/cfg", "a/maps/dust", "b/.wh.old", "b/cfg", "b/maps/dust"]
+  folders: List<Text> = ["a", "a/maps", "b", "b/maps"]
+  var changes = List<(Text, Text)>()
+  for path in files + folders {
+    changes.push(("live/{path}", "removed"))
+
+    // These new names come before and after all the others in a folder.
+    for folder in folders.filter(folder => not "{folder}/".starts_with("{path}/")) {
+      for name in ["!", "~"] { changes.push(("live/{path}", "live/{folder}/{name}")) }
+    }
+  }
+
+  for file in files {
+    for other in files.filter(other => other != file) {
+      changes.push(("live/{other}", "live/{file}"))
+    }
+
+    for spare in ["next/a/old", "next/b/cfg", "link"] { changes.push((spare, "live/{file}")) }
+  }
+
+  changes
+}
+
+fn with_live_layers(scene: fn()) {
+  files: List<(Str, [u8])> = [
+    ("live/a/cfg", "AAAA"),
+    ("live/a/maps/dust", "dd"),
+    ("live/b/.wh.old", ""),
+    ("live/b/cfg", "BBBB"),
+    ("live/b/maps/dust", "dd"),
+    ("next/a/old", ""),
+    ("next/b/cfg", "AAAA"),
+  ]
+  with_files(files, () => {
+    set_mode("next/b/cfg", 0o700)
+    main_host().edit_disk(disk => {
+      with Fs, Disk, FileInfo, FileControl = edit disk {
+        file_details.make_symlink("cfg", "link") catch e { panic("{e}") }
+      }
+    })
+
+    scene()
+  })
+}
+
+const live_survey = "live/a live/b --rebuilt 100,100 --json"
+
+test "whatever is renamed, moved, removed or replaced, and whenever, no report is of unreal layers"
+    with scenarios {
+  set_time_limit(120s)
+  with_live_layers(() => {
+    (from, to) = each(one_step_changes())
+    expect_real_report(live_survey, 130, () => move(from, to))
+  })
+}
+
+test "nor is one if anything in the layers, or around them, is exchanged for a folder or a file"
+    with scenarios {
+  with_live_layers(() => {
+    path = each("live", "live/a", "live/a/cfg", "live/a/maps", "live/b", "live/b/maps")
+    spare = each("next", "next/b/cfg")
+    expect_real_report(live_survey, 130, () => {
+      move(path, "removed")
+      move(spare, path)
+    })
   })
 }
 
