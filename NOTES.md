@@ -23,11 +23,13 @@
 10. With a history, the expected download is exactly the average of what those players would have
     downloaded.
 11. `--under` never changes the proposal, and without it the report is on the whole tree.
+12. If one file or folder is renamed, moved, removed or replaced during a survey, there's exit code
+    2 and no output, or the right report for the layers just before or just after that change.
 
 ## Other rules
 - Only the first fault is reported. The options are checked first, then the history, then whether
   `trusted.` attributes are hidden, and only then is any layer opened. The folder of `--under` is
-  looked for last, once every layer has been read in full.
+  looked for once every layer has been read in full, and the check for changes comes last.
 - `--unprivileged` only excuses a regular file that the user may not open. A private folder, or any
   other failure to read attributes, is an error either way, so its message doesn't offer that.
 - A layer's bytes are the lengths of its regular files, uncompressed and with holes included.
@@ -41,8 +43,9 @@
 - A layer is refused if it has a `.wh.` name that isn't an empty file or names nothing (including
   aufs's `.wh..wh.` bookkeeping), or overlayfs's `redirect` or `metacopy`, which show lower data
   under an upper entry. So is a stack of 8 EiB or more.
-- Layers are expected to stay as they are during a survey. A change that's noticed is an error, but
-  not every change is noticed.
+- A change that's noticed during a survey is an error, even if it's outside the folder of `--under`
+  or would make no difference to the report. The survey doesn't start again by itself.
+- A layer that was deleted before the survey is missing, even if it's still the working folder.
 - A repeat is a file with the same bytes as the nearest lower file at its path, empty ones aside.
   It's listed whether its mode, its owner or neither changed, and even if the first isn't buried.
 - A layer's folder counts as hidden if a higher layer removes it, replaces it or makes it opaque, or

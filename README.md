@@ -158,6 +158,24 @@ with a warm cache. A history of 2,000 releases of 100 layers, with 50 percentage
 adds about 0.2 seconds. The check for repeats reads the holes in sparse files too: two copies of
 50 GB that were all hole took 22 seconds.
 
+## Layers that change during a survey
+When it has read all that it needs, the survey opens each layer by its name again, and walks it a
+second time. If anything is new, gone or different, it exits with 2 and prints no report. So if one
+file or folder is renamed, moved, removed or replaced at any moment, you get that, or else the right
+report for the layers just before or just after the change.
+
+The walks compare each entry's path, device, inode number, size, mode, owner and time of last change
+(its ctime), by a 64-bit digest. Making or removing a hard link to a file counts as a change, even
+from outside the layers. **These changes can still go unnoticed:**
+- One that leaves all of those as they were, such as a write through a memory mapping. So can a
+  write, a new attribute or a change that's undone again, if it comes within one tick of the disk's
+  clock after the change before it. A tick is usually a few milliseconds, but is 2 seconds on FAT.
+- One that another machine makes, while a network disk still answers from its cache.
+- One that's made once the second walk has gone by. The report is then of the layers before it.
+- Any change to the history, which is read just once, before the layers.
+
+A job of many steps, such as a copy that's still running, can be surveyed half done if it pauses.
+
 ## Privileges
 Linux hides `trusted.` attributes from ordinary users, from root without CAP_SYS_ADMIN, and from
 root in a user namespace. The survey is then refused, whatever the layers hold, and so it is if it
@@ -206,6 +224,8 @@ The proposal, which is always for the whole layers, as they are today and at tod
 The refusals:
 - If listing a layer gives an error, no report is printed. It isn't proved that a listing with no
   error is complete.
+- No report is printed unless the check for changes has passed, and that check comes after the
+  listing and the check for repeats. What it notices is only tested.
 - Without `--unprivileged`, no report is printed if the check for hidden `trusted.` attributes
   fails, or if opening a file or folder for its attributes gives an error. That the check gives the
   right answer, and that every file and folder is opened, are only tested.
@@ -218,11 +238,10 @@ that it was priced at. If either check failed, the program would stop with 101 a
 
 **Only tested.**
 - Reading the options and the disk: markers, sizes, modes, owners, which names are hard links, not
-  following symbolic links, and noticing that something couldn't be read or has changed. Tests fail
-  each call to the disk in turn, and expect an error, a warning about a repeat, or the right report.
-  They also change a file before each call. **Not every change is noticed, so leave the layers alone
-  during a survey.** A folder that's renamed meanwhile can be left out of the totals and of a
-  combined layer, with no warning.
+  following symbolic links, and noticing that something couldn't be read. Tests fail each call to
+  the disk in turn, and expect an error, a warning about a repeat, or the right report.
+- That the second walk notices a change. Tests rename, move, remove and replace each file and folder
+  of two layers before each call to the disk, and test/changes.py changes layers on a real disk.
 - Finding the folder that `--under` names, and refusing a path where there's none. That the proposal
   is the very same as without the option.
 - Reading a history: its lines, words and comments, and refusing a bad one.

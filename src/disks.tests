@@ -23,4 +23,4 @@ pub fn open_layers(names: Str) -> List<io.Folder> {
   names.words().map(name => here.subfolder(name))
 }
 
-pub fn read_layers(names: Str) -> Stack { scan.read_stack(open_layers(names)) }
+pub fn read_layers(names: Str) -> Stack { scan.read_stack(open_layers(names)).stack }

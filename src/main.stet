@@ -15,7 +15,8 @@ import ./proposal
 import ./releases
 import ./repeats
 import ./report { Report }
-import ./scan
+import ./scan { Scan }
+import ./snapshots { Snapshot }
 import ./stack { ByteCount, Stack }
 
 // Surveys a stack of folder layers, given from the bottom up, for data that one layer ships and
@@ -117,6 +118,10 @@ fn choose_folder(stack: Stack, written: Text?) -> PathId {
   stack.find_folder(path) else fail NoFolder { path }
 }
 
+fn check_unchanged(layers: [cli.File], snapshots: [Snapshot]) {
+  for at, layer in layers { snapshots[at].check(io.Folder.open_to_read(layer.path())) }
+}
+
 // Whether a report's rows and findings are right for the folder `under`, which it names unless it's
 // about the whole tree, and its proposal is right for all of `stack`.
 spec fn is_right(found: Report, stack: Stack, under: PathId, priced_by: Pricing?) -> Bool {
@@ -137,8 +142,8 @@ spec fn is_right(found: Report, stack: Stack, under: PathId, priced_by: Pricing?
 fn survey(options: Options) -> Report {
   claim if succeeds {
     any read_pricing(_) returned priced_by {
-      any scan.read_stack(_, _) returned stack {
-        any choose_folder(_, _) returned under { is_right(result, stack, under, priced_by) }
+      any scan.read_stack(_, _) returned scanned {
+        any choose_folder(_, _) returned under { is_right(result, scanned.stack, under, priced_by) }
       }
     }
   }
@@ -148,6 +153,12 @@ fn survey(options: Options) -> Report {
   // Only the chosen folder is checked for repeats.
   claim before repeats.find_repeats(_, _, _, checked) { choose_folder(_, _) returned checked }
 
+  // There's no report unless the layers are found unchanged, after all else has been read from
+  // them.
+  claim if succeeds { check_unchanged returned _ }
+  claim before scan.read_stack(_, _) { check_unchanged never called }
+  claim before repeats.find_repeats(_, _, _, _) { check_unchanged never called }
+
   // Only the user's word lets a survey go on past attributes that it can't see.
   claim if succeeds and not options.unprivileged {
     privileges.check_trusted returned _ and file_trees.open_entry never failed
@@ -156,11 +167,12 @@ fn survey(options: Options) -> Report {
   priced_by = read_pricing(options)
   if not options.unprivileged { privileges.check_trusted() }
   folders = options.layers.map(layer => io.Folder.open_to_read(layer.path()))
-  stack = scan.read_stack(folders, options.unprivileged)
+  Scan { stack, snapshots } = scan.read_stack(folders, options.unprivileged)
   under = choose_folder(stack, options.under)
   followed = fates.follow(stack)
-  buried = findings.find_buried(stack, followed, options.large.bytes, under)
   repeated = repeats.find_repeats(stack, followed, folders, under)
+  check_unchanged(options.layers, snapshots)
+  buried = findings.find_buried(stack, followed, options.large.bytes, under)
   Report {
     under: options.under.map(_ => stack.paths.spell(under)),
     layers: report.layer_rows(stack, under, folders.map(folder => folder.name)),

@@ -500,7 +500,7 @@ test "whenever a file changes, there's an error, or the whole report of a state 
   with_files([("a/bin/server", "123"), ("b/bin/server", "123")], () => {
     layer = each("a", "b")
     how = each(Meddling.all)
-    operation = each(1..=60)
+    operation = each(1..=90)
     var right: List<CommandResult> = [run_command("a b")]
     if how is not :cut | :grown {  // The others begin by removing the file.
       meddle(layer, :removed)
@@ -511,9 +511,13 @@ test "whenever a file changes, there's an error, or the whole report of a state 
     (during, meddled) =
       sim.pause_at_file_operation(operation, 1m, () => run_command("a b"), _ => meddle(layer, how))
 
-    if operation == 60 { expect meddled is none }  // So no operation was left out.
+    if operation == 90 { expect meddled is none }  // So no operation was left out.
     if during.exit_code == 2 {
-      expect during.stdout == "" and during.stderr.starts_with("buried: {layer}/bin")
+      // The second walk names just the layer if it finds fewer entries, or a changed top folder.
+      names_layer = how is :removed | :folder_made_file
+        and during == refused("{layer}: it has changed since it was read")
+      expect during.stdout == ""
+      expect names_layer or during.stderr.starts_with("buried: {layer}/bin")
     } else {
       expect right.has(during) or during == run_command("a b")
     }

@@ -6,7 +6,7 @@ import ./scan
 with Fs, Disk, FileInfo, FileControl = FakeDisk.new()
 
 fn repeats_in(names: Str, under: Str = "/") -> Repeats {
-  stack = scan.read_stack(open_layers(names), allows_private_files: true)
+  stack = scan.read_stack(open_layers(names), allows_private_files: true).stack
   folder = stack.paths.find(under) else panic("no layer has that path")
   find_repeats(stack, fates.follow(stack), open_layers(names), folder)
 }

@@ -8,16 +8,21 @@ import ./layers { Entry, Layer, NodeId }
 import ./markers { Attribute }
 import ./path_table { PathId, PathTable, root }
 import ./privileges { Lack }
+import ./snapshots { Snapshot }
 import ./stack { ByteCount, Node, Stack }
 
 // A layer that could be read, but can't be surveyed.
 pub data Refused { path: Text, reason: Text }
+
+// The stack, and for each of its layers, what it takes to tell whether that has changed since.
+pub data Scan { stack: Stack, snapshots: List<Snapshot> }
 
 type Scanner {
   allows_private_files: Bool = false,
   paths: PathTable = PathTable(),
   nodes: List<Node> = [],
   layers: List<Layer> = [],
+  snapshots: List<Snapshot> = [],
   files: Map<(Int, Int), NodeId> = Map(),  // all but the folders, by device and inode
   bytes: ByteCount = 0,                    // the size of the layers so far
 }
@@ -25,6 +30,7 @@ type Scanner {
 // What has been found so far in one layer.
 type Listing {
   position: Size,
+  snapshot: Snapshot,
   folders: List<PathId> = [],  // from the top down to where the walk is
   layer: Layer = Layer {},
   erased: List<PathId> = [],  // what the markers hide
@@ -32,7 +38,7 @@ type Listing {
 
 // Reads the layers in `folders`, from the bottom up. If `allows_private_files`, a file that this
 // user may not open is taken to have no attributes.
-pub fn read_stack(folders: [io.Folder], allows_private_files: Bool = false) -> Stack {
+pub fn read_stack(folders: [io.Folder], allows_private_files: Bool = false) -> Scan {
   // If anything in a layer can't be read or makes no sense, there's no stack to report on.
   claim if succeeds {
     file_trees.walk_in never failed and Scanner.visit never failed
@@ -42,13 +48,13 @@ pub fn read_stack(folders: [io.Folder], allows_private_files: Bool = false) -> S
 
   var scanner = Scanner { allows_private_files }
   for folder in folders { scanner.add_layer(folder) }
-  Scanner { paths, nodes, layers, .. } = take scanner
-  Stack { paths, nodes, layers }
+  Scanner { paths, nodes, layers, snapshots, .. } = take scanner
+  Scan { stack: Stack { paths, nodes, layers }, snapshots }
 }
 
 fn Scanner.add_layer(edit self, top: io.Folder) {
-  var listing = Listing { position: @layers.size }
   metadata = file_details.metadata_of(top)
+  var listing = Listing { position: @layers.size, snapshot: Snapshot(metadata) }
   attributes = overlay_attributes(top.handle) catch reason { fail top.error("", reason) }
   if markers.is_opaque(attributes) {
     fail Refused { path: top.name, reason: markers.Refusal.opaque_top.message }
@@ -73,9 +79,10 @@ fn Scanner.add_layer(edit self, top: io.Folder) {
     :enter
   })
 
-  layer = listing.finish()
+  (layer, snapshot) = listing.finish()
   @count_bytes(layer, top.name)
   @layers.push(layer)
+  @snapshots.push(snapshot)
 }
 
 fn Scanner.visit(edit self, edit listing: Listing, found: WalkEntry) {
@@ -92,6 +99,7 @@ fn Scanner.add_found(edit self, edit listing: Listing, found: WalkEntry, kind: F
   metadata = file_trees.metadata_of(found) else fail file_trees.error_at(found, :changed)
   if (metadata.kind is :folder) != (kind is :folder) { fail file_trees.error_at(found, :changed) }
 
+  listing.snapshot.add(found.relative_path, metadata)
   listing.folders.truncate(found.depth)
   folder = listing.folders[found.depth - 1]
   name = system.decode_file_name(found.name)
@@ -178,12 +186,12 @@ fn Listing.add(edit self, path: PathId, node: NodeId, kind: FileKind, attributes
 }
 
 // Applies the markers. They only hide lower layers, so the layer's own entries stay.
-fn Listing.finish(take self) -> Layer {
+fn Listing.finish(take self) -> (Layer, Snapshot) {
   var layer = take @layer
   for path in @erased {
     edit change = layer.changes.get_or_insert(path, :removal)
     if change is :folder(entry) { change = :opaque_folder(entry) }
   }
 
-  layer
+  (layer, take @snapshot)
 }

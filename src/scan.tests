@@ -41,7 +41,7 @@ test "whichever call to the disk fails, there's an error or else the right total
   var errors = 0
   for calls_that_work in 0..1000 {
     Fs.failing_calls = [calls_that_work]
-    stack = read_stack(folders) catch io.Error(_) {
+    stack = read_stack(folders).stack catch io.Error(_) {
       errors += 1
       continue
     }
