@@ -1024,3 +1024,87 @@ test "PATH is made safe for a terminal, and is kept as it is in JSON" with scena
     expect run_command("a --under=").stdout.starts_with("Under /\nLayer")
   })
 }
+
+fn hard_link(from: Path, at: Path) {
+  main_host().edit_disk(disk => {
+    with Fs, Disk, FileInfo, FileControl = edit disk {
+      file_details.make_hard_link(from, at) catch e { panic("{e}") }
+    }
+  })
+}
+
+test "a hard link across layers saves nothing, but one within a layer does" with scenarios {
+  settings = "s".repeat(1000)
+  with_files([("base/eu.cfg", settings), ("patch/empty", "")], () => {
+    hard_link("base/eu.cfg", "patch/us.cfg")
+    expect run_command("base patch --rebuilt 100,100").stdout
+      .ends_with("No layers are worth combining. An update is expected to download 2,000 bytes.\n")
+
+    write_file("base/old", "0123456789")
+    write_file("patch/.wh.old", "")
+    hard_link("base/eu.cfg", "base/uk.cfg")
+    expect run_command("base patch --rebuilt 100,100").stdout.contains("""
+      Combine layers 1 to 2
+        Expected bytes per update  2,010  ->  2,000
+        Bytes in full              2,010  ->  2,000
+      """)
+  })
+}
+
+test "a file that's linked over itself is shipped once by a combined layer" with scenarios {
+  with_files([("a/f", "123456"), ("b/empty", "")], () => {
+    hard_link("a/f", "b/f")
+    expect run_command("a b --rebuilt 100,100").stdout.contains("""
+      Combine layers 1 to 2
+        Expected bytes per update  12  ->  6
+      """)
+  })
+}
+
+const forty_bytes = "xxxxxxxxxxxxxxxxxxxxxxxxxxxxxxxxxxxxxxxx"
+
+test "a file that two overlapping layers ship stays two files" with scenarios {
+  with_files([("base/eu/cfg", forty_bytes)], () => {
+    stdout = """
+      Layer  Bytes  Visible  Buried  Folder
+          1     40       40       0  base
+          2     40       40       0  base/eu
+        All     80       80       0
+
+      No layers are worth combining. An update is expected to download 80 bytes.
+
+      """
+    expect run_command("base base/eu --rebuilt 100,100 --unprivileged") == CommandResult { stdout }
+  })
+}
+
+test "a history prices such a file twice too" with scenarios {
+  files: List<(Str, [u8])> = [
+    ("base/eu/cfg", forty_bytes),
+    ("base/old", "xxxxxxxxxx"),
+    ("base/eu/.wh.old", ""),
+    ("releases", "r1 1 1\nr2 2 2\nr3 2 2\n"),
+  ]
+  with_files(files, () => {
+    stdout = """
+      Layer  Bytes  Visible  Buried  Folder
+          1     50       40      10  base
+          2     40       40       0  base/eu
+        All     90       80      10
+
+      Buried files
+        Bytes  Layer  Hidden by  Path
+           10      1          2  /old
+
+      Combine layers 1 to 2
+        Expected bytes per update  45  ->  40
+        Bytes in full              90  ->  80
+
+      With that done
+        Expected bytes per update  45  ->  40
+        Bytes in full              90  ->  80
+
+      """
+    expect run_command("base base/eu --history releases --unprivileged") == CommandResult { stdout }
+  })
+}
