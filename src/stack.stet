@@ -46,14 +46,22 @@ pub spec fn Stack.bytes_shipped(self, layer: Layer, under: PathId) -> Int {
 }
 
 // The size of one layer in place of those in `start..end`. It has each file that they'd show under
-// any name if they were unpacked alone.
+// any name if they were unpacked alone. Each layer is downloaded by itself, so an inode that two of
+// them show is two files to a player, and has to stay two.
 pub spec fn Stack.bytes_combined(self, start: Int, end: Int) -> Int {
-  range_list(0, @nodes.size)
-    .sum(node => if @shows(start, end, node) { @nodes[node].size } else { 0 })
+  range_list(start, end).sum(layer => @bytes_taken(start, end, layer))
 }
 
-pub spec fn Stack.shows(self, start: Int, end: Int, node: Int) -> Bool {
+// The part of that size which comes from `layer`.
+pub spec fn Stack.bytes_taken(self, start: Int, end: Int, layer: Int) -> Int {
+  range_list(0, @nodes.size)
+    .sum(node => if @shows(start, end, layer, node) { @nodes[node].size } else { 0 })
+}
+
+pub spec fn Stack.shows(self, start: Int, end: Int, layer: Int, node: Int) -> Bool {
   0 <= start <= end <= @layers.size and any path: PathId {
-    seen(@paths, @layers[start..end], path, none) is some(entry) and entry.node == node
+    seen(@paths, @layers[start..end], path, none) is some(entry)
+      and entry.layer == layer
+      and entry.node == node
   }
 }

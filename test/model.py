@@ -19,16 +19,19 @@ from fractions import Fraction
 
 OPAQUE = ".wh..wh..opq"
 NAMES = ["a", "a.b", "c"]  # so few that layers often collide
+originals = {}  # for each inode of a combined layer, the one that it was copied from
 
 
 @dataclass
 class Tree:
-    inode: int  # 0 for a folder, which can't be linked into a combined layer
+    original: int  # the inode that it is or was copied from, or 0 for a folder
     mode: int
     owner: tuple
     size: int
     children: dict
     sources: set = field(compare=False)  # what it was unpacked from: several folders can merge
+    layer: int = field(compare=False)  # where it came from in the layers that were unpacked
+    inode: int = field(compare=False)
 
 
 def attribute_name(rng, key):
@@ -95,13 +98,14 @@ def is_whiteout(path):
     return stat.S_ISCHR(info.st_mode) and info.st_rdev == 0
 
 
-def unpack_over(lower, path):
+def unpack_over(lower, path, layer):
     """Returns the tree that's seen once `path` is laid over the tree `lower`."""
     info = os.lstat(path)
     owner = (info.st_uid, info.st_gid)
     if not stat.S_ISDIR(info.st_mode):
         size = info.st_size * stat.S_ISREG(info.st_mode)
-        return Tree(info.st_ino, info.st_mode, owner, size, {}, {path})
+        original = originals.get(info.st_ino, info.st_ino)
+        return Tree(original, info.st_mode, owner, size, {}, {path}, layer, info.st_ino)
     names = os.listdir(path)
     is_opaque = OPAQUE in names or attribute(path, "opaque") == b"y"
     merges = lower and stat.S_ISDIR(lower.mode) and not is_opaque
@@ -111,14 +115,14 @@ def unpack_over(lower, path):
         if is_whiteout(f"{path}/{name}"):
             children.pop(name, None)
         elif not name.startswith(".wh."):
-            children[name] = unpack_over(children.get(name), f"{path}/{name}")
-    return Tree(0, info.st_mode, owner, 0, children, sources | {path})
+            children[name] = unpack_over(children.get(name), f"{path}/{name}", layer)
+    return Tree(0, info.st_mode, owner, 0, children, sources | {path}, layer, info.st_ino)
 
 
 def unpack(layers):
     tree = None
-    for layer in layers:
-        tree = unpack_over(tree, layer)
+    for position, layer in enumerate(layers):
+        tree = unpack_over(tree, layer, position)
     return tree
 
 
@@ -148,6 +152,17 @@ def sources_in(tree):
 
 def sizes_in(layers):
     return {file.inode: file.size for _, file in files_in(unpack(layers))}
+
+
+def players_files(layers):
+    """Returns the size of each file that a player ends up with, by the set of its names.
+
+    Each layer is downloaded by itself, so no hard link leads from one to another.
+    """
+    names = {}
+    for path, file in files_in(unpack(layers)):
+        names.setdefault((file.layer, file.inode, file.size), set()).add(path)
+    return {frozenset(paths): size for (_, _, size), paths in names.items()}
 
 
 def hidden_folders(tree, final, path=""):
@@ -238,7 +253,8 @@ def count_findings(report):
 
 
 def build(layers, combination, target):
-    """Makes a combined layer out of hard links, and returns its markers."""
+    """Makes a combined layer as README.md says to, and returns its markers."""
+    copies = {}
     for entry in combination["entries"]:
         assert combination["first"] <= entry["layer"] <= combination["last"]
         source, path = f"{layers[entry['layer'] - 1]}/{entry['path']}", f"{target}/{entry['path']}"
@@ -246,8 +262,15 @@ def build(layers, combination, target):
         if stat.S_ISDIR(info.st_mode):
             os.mkdir(path, stat.S_IMODE(info.st_mode))
             os.chown(path, info.st_uid, info.st_gid)
-        else:
+        elif not stat.S_ISREG(info.st_mode):
             os.link(source, path, follow_symlinks=False)
+        elif (first := copies.setdefault((entry["layer"], info.st_ino), path)) != path:
+            os.link(first, path)
+        else:
+            shutil.copyfile(source, path)
+            os.chown(path, info.st_uid, info.st_gid)
+            os.chmod(path, stat.S_IMODE(info.st_mode))
+            originals[os.stat(path).st_ino] = info.st_ino
     markers = [f"{target}/{folder}/{OPAQUE}" for folder in combination["opaque_folders"]]
     markers += ["{}/{}/.wh.{}".format(target, *os.path.split(p)) for p in combination["removals"]]
     for marker in markers:
@@ -288,7 +311,7 @@ class History:
 def check_plan(layers, updates, installs, proposal):
     @functools.cache
     def size_of(start, end):
-        return sum(sizes_in(layers[start:end]).values())
+        return sum(players_files(layers[start:end]).values())
 
     def groups(cuts):
         return [(start, end, size_of(start, end)) for start, end in zip(cuts, cuts[1:])]
@@ -348,7 +371,10 @@ def check_combined_layers(layers, proposal):
         first, last = combination["first"], combination["last"]
         target = f"combined/{first}"
         markers = build(layers, combination, target)
-        assert combination["after"]["bytes"] == sum(sizes_in([target]).values())
+        assert combination["after"]["bytes"] == sum(players_files([target]).values())
+        seen["links kept"] += any(len(names) > 1 for names in players_files([target]))
+        inodes = sizes_in(layers[first - 1 : last])
+        seen["links across layers"] += len(players_files([target])) > len(inodes)
         for marker in markers:  # Each one is needed.
             os.remove(marker)
             assert unpack(layers[: first - 1] + [target]) != unpack(layers[:last])
@@ -356,7 +382,9 @@ def check_combined_layers(layers, proposal):
         restacked[first - 1 : last] = [target]
         seen.update({"combinations": 1, "markers": len(markers)})
     assert unpack(restacked) == unpack(layers)
+    assert players_files(restacked) == players_files(layers)  # No files are joined or parted.
     shutil.rmtree("combined")
+    originals.clear()
 
 
 def change_words(first, again):
@@ -583,6 +611,7 @@ wanted = ["hidden folders", "emptied folders", "combinations", "markers"]
 wanted += ["repeats", "repeats with a new mode", "layers that overlap"]
 for kind in ["Rates", "History"]:
     wanted += [f"{kind} ties for size to break", f"{kind} ties for layers to break"]
+wanted += ["links kept", "links across layers"]
 wanted += ["half bytes", "several larger releases"]
 wanted += ["missing folders", "files kept by a link outside", "files in a folder's place"]
 wanted += ["repeats in one folder", "hidden from around"]

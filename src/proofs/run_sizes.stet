@@ -41,7 +41,7 @@ proof fn named_bytes_are_shown(stack: Stack, fates: [Fate], low: Int, top: Int) 
   claim bytes_named(stack, fates, low, top) == stack.bytes_combined(low, top + 1)
 
   prove every fate in fates {
-    if fate.survives(low, top) { stack.shows(low, top + 1, fate.entry.node) }
+    if fate.survives(low, top) { stack.shows(low, top + 1, fate.entry.layer, fate.entry.node) }
   } by {
     seen_unless_hidden(stack, low, top + 1, fate.path, fate.entry)
   }
@@ -54,8 +54,8 @@ proof fn named_bytes_are_shown(stack: Stack, fates: [Fate], low: Int, top: Int) 
     seen_unless_hidden(stack, low, top + 1, path, entry)
   }
 
-  prove every node in 0..stack.nodes.size {
-    if stack.shows(low, top + 1, node) and stack.nodes[node].size > 0 {
+  prove every layer in low..=top, node in 0..stack.nodes.size {
+    if stack.shows(low, top + 1, layer, node) and stack.nodes[node].size > 0 {
       is_named(fates, low, top, node)
     }
   }
