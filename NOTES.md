@@ -11,7 +11,8 @@
 2. Data that's still visible under another hard-linked name is never called buried, even if that
    name is outside the folder of `--under`.
 3. However a plan is priced, it leaves the final tree identical, and keeps any markers needed to
-   hide lower layers.
+   hide lower layers. It never joins files that players get separately today: in a combined layer,
+   names are one file only if they're hard-linked and taken from the same layer.
 4. No other way of combining neighbors has a smaller expected download than the one proposed.
 5. A file is only called repeated if both copies have the same bytes.
 6. The survey changes nothing, and follows no symbolic link inside a layer.
@@ -37,7 +38,7 @@
 - A file that's hard-linked across layers counts in each, since each is downloaded by itself.
 - A marker only hides lower layers, so an entry beside it in the same layer stays.
 - Layers may overlap, as when a folder is named twice or lies inside another layer. A file that's in
-  both is one file, just as if it were hard-linked.
+  both is treated as if it were hard-linked across them.
 - A symbolic link to a folder is an entry like any other, and a higher layer's folder replaces it.
   A layer that's named on the command line may itself be a link.
 - A layer is refused if it has a `.wh.` name that isn't an empty file or names nothing (including

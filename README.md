@@ -147,8 +147,12 @@ Attributes may start with `user.` or `trusted.`. A layer is refused if its top f
 in a top folder hides all the lower layers, so use that when `opaque_folders` has `""`.
 
 A combined layer keeps only the markers that hide something in the layers that you named. So name
-the whole stack, and survey again when a lower layer changes. When you build one, keep its files'
-hard links, or it will be larger than it was priced at.
+the whole stack, and survey again when a lower layer changes.
+
+**When you build a combined layer, keep just the hard links between names that are taken from the
+same layer.** Without those it will be larger than it was priced at. Copy the others, even where the
+layers overlap. Players get them as separate files today, and a link would make a write to one
+change both.
 
 The exit code is 0 for a full report, 1 if some files couldn't be read to check for repeats (the
 rest of the report holds), 2 for a wrong option, a history that can't be used, too little
@@ -210,13 +214,15 @@ The proposal, which is always for the whole layers, as they are today and at tod
 - Every run of neighboring layers, chosen or not, is priced at its size once combined, times the
   chance that a download needs it. With a history, that chance is exact. With `--rebuilt`, it's
   rounded by at most one 10^18th for each layer: under a byte, for 500 layers and a petabyte.
+- In that size, names count as one file just if they're hard-linked and taken from the same layer.
 - At those prices, no other grouping has a smaller expected download than the one proposed. A tie
   goes to the smaller package, and then to more layers.
 - With a history, the whole stack's expected download, before and after, is the average of what the
   players that `--behind` and `--installs` describe would have downloaded, to the nearest byte with
   halves up. No other grouping would have had them download less. Each release's `before` and
   `after` are what an update from the release just before it would have taken.
-- The combined layers, with the markers that they keep, give an identical final tree.
+- The combined layers, with the markers that they keep, give an identical final tree. Each path has
+  the same file, taken from the same layer.
 - Each combined layer is a tree: it has a top folder, and all its other entries and markers are
   inside its own folders. Its `entries`, `removals` and `opaque_folders` list all of those by their
   paths, and nothing else.
@@ -261,6 +267,6 @@ that it was priced at. If either check failed, the program would stop with 101 a
 test/model.py compares the built program's whole report, as JSON and as text, with a slow model on
 1,000 random stacks that have both kinds of marker, several owners and layers that overlap. It plans
 each from rates and from a random history, tries every grouping with exact fractions, and builds the
-proposed layers from the JSON and unpacks them. It also tries `--under` with three random paths.
-Where it can't make owners, overlayfs's markers or `trusted.` attributes, it goes on without them
-and says so.
+proposed layers from the JSON and unpacks them, to see that no files are joined or parted. It also
+tries `--under` with three random paths. Where it can't make owners, overlayfs's markers or
+`trusted.` attributes, it goes on without them and says so.

@@ -220,32 +220,39 @@ fn sizes_up_to(stack: Stack, fates: [Fate], top: Size) -> List<ByteCount> {
   proved require are_fates(stack, fates) and top < stack.layers.size
   claim are_sizes_up_to(stack, top, result)
 
-  var sizes = List<ByteCount>.filled(top + 1, 0), is_counted = List.filled(stack.nodes.size, false)
+  var sizes = List<ByteCount>.filled(top + 1, 0)
 
-  // The fates run from the top down, so a file is counted in the highest layer that still names it.
+  // A file counts once in each layer that still names it. The fates run from the top down, so it's
+  // enough to remember the last layer that it was counted in.
+  var counted_in = List<Size>.filled(stack.nodes.size, top + 1)
   for at, fate in fates {
-    invariant every id, counted in is_counted { counted == is_named(fates[..at], 0, top, id) }
-    invariant every low in 0..=top {
-      sizes[low..].sum() == bytes_named(stack, fates[..at], low, top)
+    invariant every id, lowest in counted_in {
+      (lowest > top or is_named(fates[..at], lowest, top, id)) and every done in fates[..at] {
+        if done.entry.node == id and done.survives(top) { lowest <= done.entry.layer }
+      }
     }
 
-    prove every low in 0..=top {
-      bytes_named(stack, fates[..at + 1], low, top)
-        == bytes_named(stack, fates[..at], low, top)
-          + bytes_added(stack, fates[..at], fate, low, top)
+    invariant every position, size in sizes {
+      size == bytes_named(stack, fates[..at], position, top)
+    }
+
+    prove every position in 0..=top {
+      bytes_named(stack, fates[..at + 1], position, top)
+        == bytes_named(stack, fates[..at], position, top)
+          + bytes_added(stack, fates[..at], fate, position, top)
     } by {
-      one_more_name(stack, fates, at, low, top)
+      one_more_name(stack, fates, at, position, top)
     }
 
     Entry { layer, node } = fate.entry
     is_hidden = fate.hidden_by is some(hider) and hider <= top
-    if layer > top or is_hidden or is_counted[node] { continue }
-    is_counted[node] = true
+    if layer > top or is_hidden or counted_in[node] == layer { continue }
+    counted_in[node] = layer
     sizes[layer] += stack.size_of(node)
   }
 
   prove every low in 0..=top { sizes[low..].sum() == stack.bytes_combined(low, top + 1) } by {
-    named_bytes_are_shown(stack, fates, low, top)
+    layers_add_up(stack, fates, sizes, low, top + 1)
   }
 
   spec by_layer = sizes

@@ -22,11 +22,12 @@ test "a run of layers only sheds what its own layers hide" {
   expect combined_sizes(stack, follow(stack)) == [[1], [21, 20], [300, 300, 300]]
 }
 
-test "a file that's linked into several layers counts once in a run" {
+test "a file that's linked into several layers counts once for each that still names it" {
   put("a/one", 5)
   put("b/.wh.one")
   hard_link("a/one", "c/two")
   hard_link("a/one", "d/three")
+  hard_link("a/one", "d/four")
   stack = read_layers("a b c d")
-  expect combined_sizes(stack, follow(stack)) == [[5], [0, 0], [5, 5, 5], [5, 5, 5, 5]]
+  expect combined_sizes(stack, follow(stack)) == [[5], [0, 0], [5, 5, 5], [10, 10, 10, 5]]
 }

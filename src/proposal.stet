@@ -170,8 +170,10 @@ fn list_combinations(
   combinations
 }
 
+// Names are one file only if they have the same inode and are taken from the same layer.
 fn size_of_layer(stack: Stack, layer: Layer) -> ByteCount {
-  layer.nodes().keys().sum(node => stack.size_of(node))
+  files = Set.of(layer.changes.filter_map((_, change) => change.entry()))
+  files.keys().sum(entry => stack.size_of(entry.node))
 }
 
 fn download(pricing: Pricing, cost: Cost) -> Download {

@@ -518,6 +518,9 @@ def make_layers(rng):
     for number in range(rng.randint(1, 6)):
         fill_at_random(rng, f"stack/{number}", 0, files, kinds)
         layers.append(f"stack/{number}")
+    if files and rng.random() < 0.2:  # A tool that removes duplicates has linked the layers.
+        for number, layer in enumerate(layers):
+            os.link(rng.choice(files[:2]), f"{layer}/linked{number}")
     if rng.random() < 0.2:  # One more layer is the same folder as another, or lies inside it.
         folder = rng.choice(sorted(folder for folder, _, _ in os.walk("stack"))[1:])
         os.symlink(os.path.abspath(folder), "stack/again")
