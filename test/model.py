@@ -8,6 +8,7 @@ import functools
 import itertools
 import json
 import math
+import multiprocessing
 import os
 import random
 import shutil
@@ -602,13 +603,22 @@ def what_this_disk_lacks():
             yield feature
 
 
-os.umask(0o022)
-lacking, seen = set(what_this_disk_lacks()), Counter()
-for seed in range(1000):
+def try_seed(seed):
+    """Tries one stack in a folder of its own, and returns the cases that it had."""
+    seen.clear()
+    os.mkdir(f"{home}/{seed}")
+    os.chdir(f"{home}/{seed}")
     try:
         try_stack(seed)
     except AssertionError as error:
         raise AssertionError(f"the model disagrees for seed {seed}") from error
+    return Counter(seen)
+
+
+os.umask(0o022)
+home, lacking, seen = os.getcwd(), set(what_this_disk_lacks()), Counter()
+with multiprocessing.get_context("fork").Pool(4) as pool:
+    seen = sum(pool.imap(try_seed, range(1000)), Counter())
 
 wanted = ["hidden folders", "emptied folders", "combinations", "markers"]
 wanted += ["repeats", "repeats with a new mode", "layers that overlap"]
