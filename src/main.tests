@@ -1108,3 +1108,123 @@ test "a history prices such a file twice too" with scenarios {
     expect run_command("base base/eu --history releases --unprivileged") == CommandResult { stdout }
   })
 }
+
+fn with_sized_files(sizes: [(Str, Size)], scene: fn()) {
+  with_files([], () => {
+    for (path, size) in sizes { write_file(path, "x".repeat(size)) }
+    scene()
+  })
+}
+
+test "a cleaned cache is listed even if empty files stay in it" with scenarios {
+  sizes: List<(Str, Size)> = [
+    ("deps/lib", 40),
+    ("deps/cache/a.deb", 30),
+    ("deps/cache/b.deb", 20),
+    ("deps/cache/lock", 0),
+    ("deps/cache/partial/keep", 0),
+    ("clean/cache/.wh.a.deb", 0),
+    ("clean/cache/.wh.b.deb", 0),
+  ]
+  with_sized_files(sizes, () => {
+    stdout = """
+      Layer  Bytes  Visible  Buried  Folder
+          1     90       40      50  deps
+          2      0        0       0  clean
+        All     90       40      50
+
+      Large folders added only to be hidden
+        Bytes  Layer  Hidden by  Path
+           50      1          2  /cache
+
+      Buried files
+        Bytes  Layer  Hidden by  Path
+           30      1          2  /cache/a.deb
+           20      1          2  /cache/b.deb
+
+      To see which layers are worth combining, give --history or --rebuilt.
+
+      """
+    expect run_command("deps clean --large 50 --unprivileged") == CommandResult { stdout }
+  })
+}
+
+// Of these folders, only apt loses two names and all its bytes.
+fn with_cleaned_folders(scene: fn()) {
+  sizes: List<(Str, Size)> = [
+    ("deps/apt/pkg.bin", 6),
+    ("deps/apt/src.bin", 4),
+    ("deps/apt/log", 2),
+    ("deps/apt/archives/a.deb", 30),
+    ("deps/apt/archives/lock", 0),
+    ("deps/logs/a", 9),
+    ("deps/logs/b", 8),
+    ("deps/logs/deep/keep", 1),
+    ("deps/tmp/big", 70),
+    ("deps/tmp/lock", 0),
+    ("clean/apt/.wh.pkg.bin", 0),
+    ("clean/apt/.wh.src.bin", 0),
+    ("clean/apt/archives/.wh.a.deb", 0),
+    ("clean/logs/.wh.a", 0),
+    ("clean/logs/.wh.b", 0),
+    ("clean/tmp/.wh.big", 0),
+    ("trim/apt/log", 0),
+  ]
+  with_sized_files(sizes, scene)
+}
+
+test "just the outermost cleaned folder is listed, with all its buried bytes" with scenarios {
+  with_cleaned_folders(() => {
+    stdout = """
+      Layer  Bytes  Visible  Buried  Folder
+          1    130        1     129  deps
+          2      0        0       0  clean
+          3      0        0       0  trim
+        All    130        1     129
+
+      Large folders added only to be hidden
+        Bytes  Layer  Hidden by  Path
+           42      1          3  /apt
+
+      Buried files
+        Bytes  Layer  Hidden by  Path
+           70      1          2  /tmp/big
+           30      1          2  /apt/archives/a.deb
+            9      1          2  /logs/a
+            8      1          2  /logs/b
+            6      1          2  /apt/pkg.bin
+            4      1          2  /apt/src.bin
+            2      1          3  /apt/log
+
+      To see which layers are worth combining, give --history or --rebuilt.
+
+      """
+    expect run_command("deps clean trim --large 0 --unprivileged") == CommandResult { stdout }
+  })
+}
+
+test "where a folder around PATH is cleaned, PATH is listed" with scenarios {
+  with_cleaned_folders(() => {
+    stdout = """
+      Under /apt/archives
+      Layer  Bytes  Visible  Buried  Folder
+          1     30        0      30  deps
+          2      0        0       0  clean
+          3      0        0       0  trim
+        All     30        0      30
+
+      Large folders added only to be hidden
+        Bytes  Layer  Hidden by  Path
+           30      1          2  /apt/archives
+
+      Buried files
+        Bytes  Layer  Hidden by  Path
+           30      1          2  /apt/archives/a.deb
+
+      To see which layers are worth combining, give --history or --rebuilt.
+
+      """
+    expect run_command("deps clean trim --large 0 --under apt/archives --unprivileged")
+      == CommandResult { stdout }
+  })
+}
