@@ -87,6 +87,22 @@ def fill_at_random(rng, folder, depth, files, kinds):
         add_marker(rng, folder, name, rng.choice(kinds))
 
 
+def clean_at_random(rng, folder, tree, kinds):
+    """Makes a folder that takes most of the bytes out of `tree`, and leaves some empty things."""
+    os.mkdir(folder)
+    for name, child in sorted(tree.children.items()):
+        choice = rng.random()
+        if choice < 0.65:
+            add_marker(rng, folder, name, rng.choice(kinds))
+        elif stat.S_ISDIR(child.mode):
+            clean_at_random(rng, f"{folder}/{name}", child, kinds)
+        elif choice < 0.9:
+            open(f"{folder}/{name}", "w").close()
+    if rng.random() < 0.3:
+        with open(f"{folder}/lock", "w") as file:
+            file.write(rng.choice(["", "", "x"]))
+
+
 def attribute(path, key):
     names = [name for name in os.listxattr(path) if name.endswith(f".overlay.{key}")]
     return os.getxattr(path, names[0]) if names else None
@@ -172,8 +188,9 @@ def hidden_folders(tree, final, path=""):
         return
     if final is None or not tree.sources <= final.sources:
         yield path
-    elif len(tree.children) > 1 and not final.children:
+    elif len(tree.children.keys() - final.children.keys()) >= 2 and not any(files_in(final)):
         seen["emptied folders"] += 1
+        seen["emptied folders with something left"] += any(final.children) and any(files_in(tree))
         yield path
     else:
         for name, child in tree.children.items():
@@ -214,7 +231,9 @@ def check_buried(layers, large, report, under=""):
             hider = finding("", names)["hidden_by"]
             choices = [finding(name, [name]) for name in names]
             files.append([choice for choice in choices if choice["hidden_by"] == hider])
-        for folder in hidden_folders(tree, subtree(final, under), under) if tree else []:
+        for folder in hidden_folders(unpack([layer]), final):
+            if under.startswith(os.path.join(folder, "")):
+                folder = under
             names = [path for path in buried if path.startswith(os.path.join(folder, ""))]
             if names and finding(folder, names)["bytes"] >= large:
                 folders.append(finding(folder, names))
@@ -517,7 +536,10 @@ def make_layers(rng):
     if "overlay markers" in lacking:
         kinds = ["image"]
     for number in range(rng.randint(1, 6)):
-        fill_at_random(rng, f"stack/{number}", 0, files, kinds)
+        if layers and rng.random() < 0.15:
+            clean_at_random(rng, f"stack/{number}", unpack(layers), kinds)
+        else:
+            fill_at_random(rng, f"stack/{number}", 0, files, kinds)
         layers.append(f"stack/{number}")
     if files and rng.random() < 0.2:  # A tool that removes duplicates has linked the layers.
         for number, layer in enumerate(layers):
@@ -624,7 +646,7 @@ wanted = ["hidden folders", "emptied folders", "combinations", "markers"]
 wanted += ["repeats", "repeats with a new mode", "layers that overlap"]
 for kind in ["Rates", "History"]:
     wanted += [f"{kind} ties for size to break", f"{kind} ties for layers to break"]
-wanted += ["links kept", "links across layers"]
+wanted += ["emptied folders with something left", "links kept", "links across layers"]
 wanted += ["half bytes", "several larger releases"]
 wanted += ["missing folders", "files kept by a link outside", "files in a folder's place"]
 wanted += ["repeats in one folder", "hidden from around"]
