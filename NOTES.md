@@ -49,9 +49,9 @@
 - A layer that was deleted before the survey is missing, even if it's still the working folder.
 - A repeat is a file with the same bytes as the nearest lower file at its path, empty ones aside.
   It's listed whether its mode, its owner or neither changed, and even if the first isn't buried.
-- A layer's folder counts as hidden if a higher layer removes it, replaces it or makes it opaque, or
-  if higher layers remove several things that this layer put in it, with bytes or without, and leave
-  it empty. Only the outermost is listed, with its buried bytes, and only if it has some.
+- A name that's replaced, or removed and made again, isn't gone from its folder. One that had no
+  bytes counts like any other, and a marker isn't a name. A hidden folder is only listed if it has
+  some buried bytes.
 - "Hidden by" is the layer that hides the last of a finding's buried names in its own layer. A file
   with several names there is listed once, by that one.
 - With `--under`, a file that has names both in and outside the folder counts in full. Only those in

@@ -51,6 +51,12 @@ It prints:
       Expected bytes per update   8,300,020  ->   3,050,020
       Bytes in full              55,001,000  ->  43,001,000
 
+A layer's folder counts as hidden if a higher layer removes it, replaces it or makes it opaque. So
+does one that's cleaned piece by piece: two or more of the names which that layer put directly in it
+are gone from the final tree, and the final tree has no bytes in it, at any depth. An empty `lock`
+may stay, but **one byte left keeps such a folder off the list.** Only the outermost hidden folder
+is listed, with all its buried bytes.
+
 ## Planning from a history
 `--rebuilt` takes layers to change independently, but a cleanup usually changes with the layer that
 it cleans. A history shows that. Give each release a line, oldest first, with its name and then a

@@ -1,7 +1,7 @@
 // Finds where the buried bytes are: in which files, and in which folders that were hidden whole.
 import ./fates { Fate }
 import ./layers { NodeId, flatten }
-import ./path_table { PathId, root }
+import ./path_table { PathId, PathTable, root }
 import ./stack { ByteCount, Stack }
 import ./tally
 
@@ -122,12 +122,7 @@ fn hidden_folders(stack: Stack, under: PathId, buried: [Fate]) -> List<Buried> {
     invariant every place, piled in piles { are_buried_in(stack, under, place.0, piled.nodes) }
 
     layer = fate.entry.layer
-    holder = stack.paths.parent(removed_part(fate))
-    hidden = (if holder is some(path) and emptied.has((layer, path)) {
-      holder
-    } else {
-      fate.erased_folder
-    }) else continue
+    hidden = outermost_hidden(stack.paths, emptied, fate) else continue
 
     // If what's hidden is around `under`, that stands in for it.
     folder = if stack.paths.is_under(hidden, under) { hidden } else { under }
@@ -144,26 +139,41 @@ fn hidden_folders(stack: Stack, under: PathId, buried: [Fate]) -> List<Buried> {
   })
 }
 
-// The largest thing around a file that was hidden at one stroke, which may be just the file.
-fn removed_part(fate: Fate) -> PathId { fate.erased_folder else fate.path }
+// The outermost folder around a file that was erased at one stroke, or emptied piece by piece.
+fn outermost_hidden(paths: PathTable, emptied: Set<Place>, fate: Fate) -> PathId? {
+  var hidden = fate.erased_folder, at = fate.erased_folder else fate.path
+  while paths.parent(at) is some(folder) {
+    if emptied.has((fate.entry.layer, folder)) { hidden = folder }
+    at = folder
+  }
 
-// The folders that had several things in them and ended up empty, as after `rm -r cache/*`. Those
-// things needn't all have bytes.
+  hidden
+}
+
+// The folders that lost several of their layer's names and have no bytes left at any depth, as
+// after `rm -r cache/*.deb`. The names needn't all have had bytes.
 fn emptied_folders(stack: Stack) -> Set<Place> {
-  var is_occupied = List.filled(stack.paths.size(), false)
+  var is_left = List.filled(stack.paths.size(), false)
+  var holds_bytes = List.filled(stack.paths.size(), false)
   for path, change in flatten(stack.paths, stack.layers).changes {
-    if change.entry() is not none and stack.paths.parent(path) is some(folder) {
-      is_occupied[folder] = true
+    entry = change.entry() else continue
+    is_left[path] = true
+    if stack.size_of(entry.node) == 0 { continue }
+
+    var at = path
+    while stack.paths.parent(at) is some(folder) and not holds_bytes[folder] {
+      holds_bytes[folder] = true
+      at = folder
     }
   }
 
-  var has_one = Set<Place>(), emptied = Set<Place>()
+  var lost_one = Set<Place>(), emptied = Set<Place>()
   for position, layer in stack.layers {
     for path, change in layer.changes {
       folder = stack.paths.parent(path) else continue
-      if change is :removal or is_occupied[folder] { continue }
+      if change is :removal or is_left[path] or holds_bytes[folder] { continue }
       place = (position, folder)
-      if has_one.has(place) { emptied.add(place) } else { has_one.add(place) }
+      if lost_one.has(place) { emptied.add(place) } else { lost_one.add(place) }
     }
   }
 

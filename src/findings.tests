@@ -25,11 +25,13 @@ test "a hidden folder is listed once, with all that's inside it, if it's large" 
   expect findings_in("a b", large: 101).folders.is_empty()
 }
 
-test "a folder that's emptied piece by piece is hidden too, unless something is left in it" {
+test "a folder that's emptied piece by piece is hidden too, unless a byte is left in it" {
   for file in ["a/cache/one", "a/cache/two/inner"] { put(file, 50) }
-  for file in ["b/cache/.wh.one", "c/cache/.wh.two", "d/cache/new"] { put(file) }
-  expect findings_in("a b c").folders == [in_first_layer("cache", 100, hidden_by: 3)]
-  expect findings_in("a b c d").folders == [in_first_layer("cache/two", 50, hidden_by: 3)]
+  for file in ["b/cache/.wh.one", "c/cache/.wh.two", "d/cache/lock"] { put(file) }
+  put(each("e/cache/new", "e/cache/partial/deep/new"), 1)
+  expect findings_in(each("a b c", "a b c d")).folders
+    == [in_first_layer("cache", 100, hidden_by: 3)]
+  expect findings_in("a b c e").folders == [in_first_layer("cache/two", 50, hidden_by: 3)]
 }
 
 test "a folder is emptied even if only one of the things in it had any bytes" {
@@ -48,6 +50,12 @@ test "a folder isn't emptied by losing its only file" {
 test "a folder whose files are only replaced isn't hidden" {
   for file in ["a/maps/one", "a/maps/two", "b/maps/one", "b/maps/two"] { put(file, 50) }
   expect findings_in("a b").folders.is_empty()
+}
+
+test "a name that's made again isn't gone, even if it's empty now" {
+  for file in ["a/logs/one", "a/logs/two"] { put(file, 50) }
+  for file in ["b/logs/.wh.one", "b/logs/.wh.two", "c/logs/two"] { put(file) }
+  expect findings_in("a b c").folders.is_empty()
 }
 
 test "what's linked out of a hidden folder isn't buried with it" {
