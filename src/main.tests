@@ -1228,3 +1228,27 @@ test "where a folder around PATH is cleaned, PATH is listed" with scenarios {
       == CommandResult { stdout }
   })
 }
+
+test "invisible characters in a history aren't changes" with scenarios {
+  with_sized_files([("base/engine", 100), ("patch/cfg", 10)], () => {
+    (history, bytes) = each(
+      ("r1 1 1\r\nr2 1 1\r", 0),
+      ("\u{feff}# base patch\nr1 1 1\n\u{feff}# base patch\nr2 1 1\n", 0),
+      (
+        "\u{feff}# base patch\r\nr1 1 1\r\r\n\u{feff}# base patch\nr2 1 1\n\u{feff}\nr3 1 2\r\n\r",
+        5,
+      ),
+    )
+    write_file("releases", history)
+    stdout = """
+      Layer  Bytes  Visible  Buried  Folder
+          1    100      100       0  base
+          2     10       10       0  patch
+        All    110      110       0
+
+      No layers are worth combining. An update is expected to download {bytes} bytes.
+
+      """
+    expect run_command("base patch --history releases --unprivileged") == CommandResult { stdout }
+  })
+}
