@@ -35,3 +35,43 @@ test "a history needs two releases" {
   expect refusal(each("", "\n\n", "1.0 a b\n", "1.0 a b\n# 1.1 a b\n"))
     == "log: it has fewer than two releases"
 }
+
+table Gap | text: Str {
+  space   | " "
+  tab     | "\t"
+  cr      | "\r"
+}
+
+type MarkCount = Int where 0 <= it <= 2
+type SkippedLine = absent | blank | comment
+
+// How one release is written, with all that an editor or `cat` may put around its words.
+data Spacing {
+  byte_order_marks: MarkCount,
+  indent: List<Gap>,
+  between: (Gap, List<Gap>),
+  trailing: List<Gap>,
+  line_before: SkippedLine,
+}
+
+fn spaces(gaps: [Gap]) -> Text { gaps.map(gap => gap.text).join("") }
+
+fn Spacing.write(self, words: [Str]) -> Text {
+  start = "\u{feff}".repeat(@byte_order_marks) + spaces(@indent)
+  skipped: Text = match @line_before {
+    :absent => ""
+    :blank => "{start}\n"
+    :comment => "{start}# base patch\n"
+  }
+
+  skipped + start + words.join(@between.0.text + spaces(@between.1)) + spaces(@trailing)
+}
+
+test "whatever can't be seen around the words, the releases are the same" (
+  first: Spacing,
+  second: Spacing,
+  ends_with_newline: Bool,
+) {
+  text = first.write(["1.0", "a", "b"]) + "\n" + second.write(["1.1", "a", "c"])
+  expect rows(if ends_with_newline { text + "\n" } else { text }) == ["1.0|a|b", "1.1|a|c"]
+}
