@@ -62,8 +62,9 @@
   layer. Plans are compared at those chances.
 - With a history, plans are compared exactly. Each printed figure is rounded by itself, to the
   nearest byte with halves up, so the parts may not add up to the total.
-- In a history, only spaces and tabs separate words, which are compared byte for byte. A `#` after a
-  line's first word starts no comment. A byte order mark at the start of the file is dropped.
+- In a history, only spaces, tabs and CRs separate words, which are compared byte for byte. A `#`
+  after a line's first word starts no comment. Several byte order marks at the start of a line are
+  all dropped, but one anywhere else is part of a word.
 - A release's name is only a label: two may be the same, and the order is that of the lines.
 - `--behind 100` without `--history` is refused, and so is `--installs 0` with nothing to price the
   updates, though those are the defaults.

@@ -78,8 +78,12 @@ For the layers above, the report now ends:
       Expected bytes per update  14,007,550  ->   4,501,300
       Bytes in full              55,001,000  ->  43,001,000
 
-Spaces or tabs separate the words, and lines may end in CRLF. Blank lines are skipped, and so are
-those whose first word starts with `#`. The file has to be UTF-8, with at least two releases.
+Spaces, tabs or CRs separate the words, and only LF ends a line. A byte order mark is dropped at the
+start of any line. Blank lines are skipped, and so are those whose first word starts with `#`. The
+file has to be UTF-8, with at least two releases.
+
+**A heading without `#` is read as a release, and a last word that was cut short is read as a
+change.** Neither gives a warning, so check the file's first and last lines.
 
 An update downloads a layer if its word differs between the two releases, whatever came between, and
 a combined layer if any part's word does. Every release but the first counts equally as an update's

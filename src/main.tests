@@ -319,10 +319,10 @@ test "JSON ends with each release's download from the one before, whatever --beh
 
 test "a release's name is made safe for a terminal, and is kept as it is in JSON" with scenarios {
   with_dependencies(() => {
-    write_file("releases", "a 1 1 1\n\u{1b}[2J\r\u{200e}é 1 1 2\n")
+    write_file("releases", "a 1 1 1\n\u{1b}[2J\u{8}\u{200e}é 1 1 2\n")
     planned = "base deps clean --history releases --installs 90"
     expect run_command(planned).stdout.ends_with("       0     40  \u{fffd}[2J\u{fffd}\u{fffd}é\n")
-    expect run_command("{planned} --json").stdout.contains(`"release":"\u001b[2J\r` + "\u{200e}é\"")
+    expect run_command("{planned} --json").stdout.contains(`"release":"\u001b[2J\b` + "\u{200e}é\"")
   })
 }
 

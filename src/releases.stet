@@ -8,7 +8,7 @@ pub type Releases = List<Release> where it.size >= 2
 
 pub data BadHistory { file: Text, reason: Text }
 
-const separators = ascii_set(" \t")
+const separators = ascii_set(" \t\r")
 
 // `file` is the name to give in a failure.
 pub fn parse(file: Str, text: Str, layer_count: Size) -> Releases {
@@ -18,7 +18,7 @@ pub fn parse(file: Str, text: Str, layer_count: Size) -> Releases {
 
   var releases = List<Release>()
   for at, line in text.lines() {
-    words = line.split_in(separators).filter(word => not word.is_empty())
+    words = without_byte_order_marks(line).split_in(separators).filter(word => not word.is_empty())
     name = words.first() else continue
     if name.starts_with("#") { continue }
     if words.size != layer_count + 1 {
@@ -31,4 +31,11 @@ pub fn parse(file: Str, text: Str, layer_count: Size) -> Releases {
   }
 
   Releases.of(releases) else fail BadHistory { file, reason: "it has fewer than two releases" }
+}
+
+// Joining files puts their marks at the start of a line, and an empty file's beside the next one's.
+fn without_byte_order_marks(line: Str) -> Str {
+  var rest = line
+  while rest.strip_prefix("\u{feff}") is some(after) { rest = after }
+  rest
 }

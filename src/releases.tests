@@ -13,8 +13,13 @@ test "any run of spaces and tabs separates words, and a line may end in CR LF or
 }
 
 test "no other character separates words" {
-  expect rows("1\u{a0}0 a\u{c}a b\n1.1 a\ra b\u{b}b\n")
-    == ["1\u{a0}0|a\u{c}a|b", "1.1|a\ra|b\u{b}b"]
+  expect rows("1\u{a0}0 a\u{c}a b\n1.1 \u{feff}a b\u{b}b\n")
+    == ["1\u{a0}0|a\u{c}a|b", "1.1|\u{feff}a|b\u{b}b"]
+}
+
+test "a CR doesn't end a line" {
+  expect refusal("1.0 a b\r1.1 a c\r")
+    == "log: line 1: expected 3 words, a name and one for each layer, but found 6"
 }
 
 test "blank lines and comments are skipped, but only a first word can start a comment" {
