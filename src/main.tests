@@ -1252,3 +1252,21 @@ test "invisible characters in a history aren't changes" with scenarios {
     expect run_command("base patch --history releases --unprivileged") == CommandResult { stdout }
   })
 }
+
+// Two layers have a file of this name, and the second can't be read.
+fn survey_unreadable(name: Str) -> CommandResult {
+  for layer in ["base", "patch"] { write_file("{layer}/{name}", "abc") }
+  make_private("patch/{name}")
+  run_command("base patch --unprivileged --json")
+}
+
+test "not_compared has a name as JSON spells it, and standard error has it escaped" with scenarios {
+  with_files([], () => {
+    (name, in_json, escaped) =
+      each(("caf\u{10fee9}", "caf\u{10fee9}", `caf\x{e9}`), ("a\nb", `a\nb`, `a\u{a}b`))
+    result = survey_unreadable(name)
+    expect result.exit_code == 1
+    expect result.stderr == "buried: not checked for a repeat: patch/{escaped}: access is denied\n"
+    expect result.stdout.contains(`"not_compared":["patch/` + in_json + `: access is denied"]`)
+  })
+}
