@@ -5,6 +5,7 @@ It stays root, and takes capabilities away. With none, Linux treats it as it doe
 """
 import ctypes
 import itertools
+import json
 import os
 import re
 import shutil
@@ -114,6 +115,25 @@ def a_private_file_on_the_users_word():
     assert result.stderr == "buried: not checked for a repeat: patch/key: access is denied\n"
 
 
+def private_files_with_every_kind_of_name():
+    """Each is named in not_compared just as its layer and its path are elsewhere in the JSON."""
+    names = [b"a%cz" % byte for byte in range(1, 256) if byte != ord("/")]
+    names += [name.encode() for name in ["\u200e", "\x85", "\U0010fee9", "\\x{e9}", "a: b (c)"]]
+    names.append(b"/".join([b"long" * 50] * 15))
+    upper = b"patch/\xe9\n"
+    for name in names:
+        for layer in [b"base", upper]:
+            put(layer + b"/" + name, 3)
+        os.chmod(upper + b"/" + name, 0)
+    result = run(ORDINARY, "base", upper, "--unprivileged", "--json")
+    assert result.returncode == 1 and result.stderr.count("\n") == len(names), result.stderr
+    report = json.loads(result.stdout)
+    folder, paths = report["layers"][1]["folder"], [file["path"] for file in report["buried_files"]]
+    assert len(paths) == len(names)
+    expected = [f"{folder}/{path}: access is denied" for path in paths]
+    assert sorted(report["not_compared"]) == sorted(expected)
+
+
 def the_examples_in_the_readme():
     with open(os.path.join(os.path.dirname(__file__), "../README.md")) as readme:
         blocks = re.findall(r"\n\n((?:    .*\n+)+)", readme.read())
@@ -173,6 +193,7 @@ for case in [
     attributes_that_can_be_seen_still_count,
     a_metacopy_on_a_private_file,
     a_private_file_on_the_users_word,
+    private_files_with_every_kind_of_name,
     the_examples_in_the_readme,
 ]:
     start_again()
