@@ -73,5 +73,6 @@
 - Of plans with the same expected download, the smaller package wins, and then the one with more
   layers. So layers are never combined for no gain.
 - A layer that isn't combined is left exactly as it is, with all its markers.
-- In JSON, a name's byte `b` that isn't valid UTF-8 is written as the character U+10FE00 + `b`. In
-  text, such bytes and control characters are shown as U+FFFD.
+- In JSON, a name's byte `b` that isn't valid UTF-8 is written as the character U+10FE00 + `b`, in
+  `not_compared` too. In text, such bytes and control characters are shown as U+FFFD, and on
+  standard error they're escaped, as in `\x{e9}`.

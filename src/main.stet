@@ -139,16 +139,21 @@ spec fn is_right(found: Report, stack: Stack, under: PathId, priced_by: Pricing?
     }
 }
 
-fn survey(options: Options) -> Report {
+// Standard error escapes a name, where JSON keeps it, so the errors come beside the report.
+data Survey { found: Report, unreadable: List<io.Error> }
+
+fn survey(options: Options) -> Survey {
   claim if succeeds {
     any read_pricing(_) returned priced_by {
       any scan.read_stack(_, _) returned scanned {
-        any choose_folder(_, _) returned under { is_right(result, scanned.stack, under, priced_by) }
+        any choose_folder(_, _) returned under {
+          is_right(result.found, scanned.stack, under, priced_by)
+        }
       }
     }
   }
 
-  claim if succeeds { (result.under is none) == (options.under is none) }
+  claim if succeeds { (result.found.under is none) == (options.under is none) }
 
   // Only the chosen folder is checked for repeats.
   claim before repeats.find_repeats(_, _, _, checked) { choose_folder(_, _) returned checked }
@@ -173,15 +178,17 @@ fn survey(options: Options) -> Report {
   repeated = repeats.find_repeats(stack, followed, folders, under)
   check_unchanged(options.layers, snapshots)
   buried = findings.find_buried(stack, followed, options.large.bytes, under)
-  Report {
+  found = Report {
     under: options.under.map(_ => stack.paths.spell(under)),
     layers: report.layer_rows(stack, under, folders.map(folder => folder.name)),
     repeated_files: repeated.found,
-    not_compared: repeated.unreadable.map(e => e.unquoted()),
+    not_compared: repeated.unreadable.map(e => "{e.path}: {e.reason}"),
     hidden_folders: buried.folders,
     buried_files: buried.files,
     proposal: priced_by.map(prices => proposal.propose(stack, followed, prices)),
   }
+
+  Survey { found, unreadable: repeated.unreadable }
 }
 
 // Prints the message on standard error, with any control characters escaped, and returns the code.
@@ -197,7 +204,7 @@ fn main() -> u8 {
   claim before io.with_stdout(_) { survey returned _ }
 
   options = cli.read<Options>("buried") catch e { return cli.report(e) }
-  found = survey(options) catch failure {
+  Survey { found, unreadable } = survey(options) catch failure {
     return match failure {
       io.Error(e) => report_error(2, e.unquoted())
       NoFolder(missing) => report_error(2, "{missing.path}: no layer has a folder at this path")
@@ -212,6 +219,9 @@ fn main() -> u8 {
     return report_error(3, "the output is incomplete: {e.text()}")
   }
 
-  for reason in found.not_compared { _ = report_error(1, "not checked for a repeat: {reason}") }
-  if found.not_compared.is_empty() { 0 } else { 1 }
+  for e in unreadable {
+    _ = report_error(1, "not checked for a repeat: {e.unquoted()}")
+  }
+
+  if unreadable.is_empty() { 0 } else { 1 }
 }
