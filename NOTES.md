@@ -1,9 +1,7 @@
 # Notes
 
 ## Open questions
-- With `--under`, should a hidden file count as buried if it's still visible by a hard link outside
-  the folder? It would be if "the layers held only that folder", as the option's ticket says, but
-  rule 2 forbids it. The rule is kept, so such a file counts as visible.
+None.
 
 ## What must always hold
 1. Each layer's bytes divide exactly into visible and buried. With `--under`, they're just those
@@ -15,7 +13,7 @@
    names are one file only if they're hard-linked and taken from the same layer.
 4. No other way of combining neighbors has a smaller expected download than the one proposed.
 5. A file is only called repeated if both copies have the same bytes.
-6. The survey changes nothing, and follows no symbolic link inside a layer.
+6. The survey only reads, and follows no symbolic link inside a layer.
 7. If a layer can't be listed in full, there's an error, and never a report with wrong totals.
 8. Without `--unprivileged`, there's never a report on a stack with an overlayfs attribute that the
    survey couldn't see. Symbolic links, devices, pipes and sockets are taken to have no attributes.
@@ -33,8 +31,8 @@
   looked for once every layer has been read in full, and the check for changes comes last.
 - `--unprivileged` only excuses a regular file that the user may not open. A private folder, or any
   other failure to read attributes, is an error either way, so its message doesn't offer that.
-- A layer's bytes are the lengths of its regular files, uncompressed and with holes included.
-  Folders, symbolic links, devices and markers count as nothing.
+- A layer's bytes are the lengths of its regular files, with holes included. Folders, symbolic
+  links, devices and markers count as nothing.
 - A file that's hard-linked across layers counts in each, since each is downloaded by itself.
 - A marker only hides lower layers, so an entry beside it in the same layer stays.
 - Layers may overlap, as when a folder is named twice or lies inside another layer. A file that's in

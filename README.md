@@ -3,7 +3,11 @@
 `buried` surveys a stack of unpacked folder layers on Linux. It finds data that one layer ships and
 another hides, whole files repeated for a mode change, and large folders added only to be hidden.
 Given the history of your releases, or how often each layer is rebuilt, it says which neighbors to
-combine. It only reads.
+combine.
+
+**All sizes are uncompressed.** If you ship layers compressed, a plan may save less than it says, or
+even make an update larger. The survey only reads, but reading can update the access times of files
+and folders, and break a lease that another program, such as a file server, holds on a file.
 
 Build it with `stet build -o tmp/buried`, and put that on your PATH.
 
@@ -174,9 +178,10 @@ adds about 0.2 seconds. The check for repeats reads the holes in sparse files to
 
 ## Layers that change during a survey
 When it has read all that it needs, the survey opens each layer by its name again, and walks it a
-second time. If anything is new, gone or different, it exits with 2 and prints no report. So if one
-file or folder is renamed, moved, removed or replaced at any moment, you get that, or else the right
-report for the layers just before or just after the change.
+second time, which takes about a quarter of the whole. If anything is new, gone or different, it
+exits with 2 and prints no report. So if one file or folder is renamed, moved, removed or replaced
+at any moment, you get that, or else the right report for the layers just before or just after the
+change.
 
 The walks compare each entry's path, device, inode number, size, mode, owner and time of last change
 (its ctime), by a 64-bit digest. Making or removing a hard link to a file counts as a change, even

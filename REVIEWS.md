@@ -1,4 +1,6 @@
 # Reviews
+Both bugs below have been mended, and the owner has settled all the questions. 3, 8, 10 and part of
+7 changed the program, and the rest stay as it has them. README.md and NOTES.md say what holds now.
 
 ## 2027-01-09, at 95753e5
 One bug was found. It needs a layer that changes during the survey.

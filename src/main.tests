@@ -1270,3 +1270,41 @@ test "not_compared has a name as JSON spells it, and standard error has it escap
     expect result.stdout.contains(`"not_compared":["patch/` + in_json + `: access is denied"]`)
   })
 }
+
+test "with --under, a hard link outside the folder keeps a file visible" with scenarios {
+  with_sized_files(
+    [("base/build/server", 50), ("base/srv/empty", 0), ("clean/.wh.build", 0)],
+    () => {
+      hard_link("base/build/server", "base/srv/server")
+      stdout = """
+        Under /build
+        Layer  Bytes  Visible  Buried  Folder
+            1     50       50       0  base
+            2      0        0       0  clean
+          All     50       50       0
+
+        To see which layers are worth combining, give --history or --rebuilt.
+
+        """
+      expect run_command("base clean --under build --large 0") == CommandResult { stdout }
+    },
+  )
+}
+
+test "so does a layer that's inside another" with scenarios {
+  with_sized_files([("base/build/server", 50), ("clean/.wh.build", 0)], () => {
+    stdout = """
+      Under /build
+      Layer  Bytes  Visible  Buried  Folder
+          1     50       50       0  base
+          2      0        0       0  base/build
+          3      0        0       0  clean
+        All     50       50       0
+
+      To see which layers are worth combining, give --history or --rebuilt.
+
+      """
+    expect run_command("base base/build clean --under build --large 0 --unprivileged")
+      == CommandResult { stdout }
+  })
+}
