@@ -642,7 +642,7 @@ test "whatever is renamed, moved, removed or replaced, and whenever, no report i
   set_time_limit(120s)
   with_live_layers(() => {
     (from, to) = each(one_step_changes())
-    expect_real_report(live_survey, 130, () => move(from, to))
+    expect_real_report(live_survey, 100, () => move(from, to))
   })
 }
 
@@ -651,7 +651,7 @@ test "nor is one if anything in the layers, or around them, is exchanged for a f
   with_live_layers(() => {
     path = each("live", "live/a", "live/a/cfg", "live/a/maps", "live/b", "live/b/maps")
     spare = each("next", "next/b/cfg")
-    expect_real_report(live_survey, 130, () => {
+    expect_real_report(live_survey, 100, () => {
       move(path, "removed")
       move(spare, path)
     })
