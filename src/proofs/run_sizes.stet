@@ -73,12 +73,6 @@ proof fn named_bytes_are_shown(stack: Stack, fates: [Fate], low: Int, layer: Int
   } by {
     seen_unless_hidden(stack, low, top + 1, path, entry)
   }
-
-  prove every node in 0..stack.nodes.size {
-    if stack.shows(low, top + 1, layer, node) and stack.nodes[node].size > 0 {
-      is_named(fates, layer, top, node)
-    }
-  }
 }
 
 // A run of layers shows an entry if one of them has it, and none of those above that one hides it.
