@@ -171,7 +171,7 @@ change both.
 The exit code is 0 for a full report, 1 if some files couldn't be read to check for repeats (the
 rest of the report holds), 2 for a wrong option, a history that can't be used, too little
 privilege, a layer that can't be surveyed or is seen to change, or an `--under` that names no
-folder, and 3 if output was lost. A million files in 100 layers took about 9 seconds and 460 MB,
+folder, and 3 if output was lost. A million files in 100 layers took about 9 seconds and 360 MB,
 with a warm cache. A history of 2,000 releases of 100 layers, with 50 percentages in `--behind`,
 adds about 0.2 seconds. The check for repeats reads the holes in sparse files too: two copies of
 50 GB that were all hole took 22 seconds.
