@@ -196,7 +196,7 @@ fn report_error(exit_code: u8, message: Str) -> u8 {
   io.report(exit_code, "buried: {system.unquoted_line(message)}")
 }
 
-fn main() -> u8 {
+pub fn main() -> u8 {
   // The survey changes nothing on the disk.
   claim never uses files except [files.read]
 

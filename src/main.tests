@@ -1,18 +1,15 @@
 // These tests run the real main on a simulated machine.
-import file_details
 import sim
-import server/scenarios { CommandResult, main_host, run_command, start_command, write_file }
+import server/scenarios {
+  CommandResult, main_host, run_command, start_command, remove_file, write_file,
+}
+import ./scenes/machine { is_refused, make_private, on_disk, on_machine, put, refused }
 
-// The fake /proc answers as the real one does to root.
 fn with_files(files: [(Str, [u8])], scene: fn()) {
-  scenarios.run(main, autostart: false, files: files, () => {
-    write_file("/proc/self/status", "")
+  on_machine(() => {
+    for (path, contents) in files { write_file(path, contents) }
     scene()
   })
-}
-
-fn refused(message: Str) -> CommandResult {
-  CommandResult { exit_code: 2, stderr: "buried: {message}\n" }
 }
 
 test "each layer's bytes are divided into visible and buried" with scenarios {
@@ -139,12 +136,6 @@ test "every expected figure includes first installs" with scenarios {
     expect run_command("base deps clean --rebuilt 0,10,10 --installs 20 --unprivileged")
       == CommandResult { stdout }
   })
-}
-
-// Whether the command is refused, by a message that has `what` in its first line.
-fn is_refused(arguments: Str, what: Str) -> Bool {
-  result = run_command(arguments)
-  result.exit_code == 2 and result.stdout == "" and result.stderr.cut('\n').0.contains(what)
 }
 
 test "--installs needs one valid percentage, and a way to price the updates" with scenarios {
@@ -349,7 +340,7 @@ test "a history that can't be used is refused by its name, before any other faul
     write_file("latin", concat(["1.0 1 1 1\n1.1 1 2 2\n# caf", [u8(0xe9)]]))
     write_file("private", "1.0 1 1 1\n1.1 1 2 2\n")
     make_private("private")
-    scenarios.remove_file("/proc/self/status")
+    remove_file("/proc/self/status")
     layers = each("base deps clean --unprivileged", "base deps absent")
     expect run_command("{layers} --history releases")
       == refused("releases: line 4: expected 4 words, a name and one for each layer, but found 3")
@@ -388,16 +379,6 @@ test "the largest findings are listed, with names made safe for a terminal" with
   })
 }
 
-fn set_mode(path: Path, mode: Int) {
-  main_host().edit_disk(disk => {
-    with Fs, Disk, FileInfo, FileControl = edit disk {
-      file_details.chmod(path, mode) catch e { panic("{e}") }
-    }
-  })
-}
-
-fn make_private(path: Path) { set_mode(path, 0) }
-
 test "a repeat that can't be checked gives a warning and exit code 1, after the report"
     with scenarios {
   with_files([("a/key", "12"), ("b/key", "12")], () => {
@@ -416,10 +397,7 @@ test "a repeat that can't be checked gives a warning and exit code 1, after the 
 test "a file that's cut short while it's compared is an error, since its size is out of date"
     with scenarios {
   with_files([("a/key", "12"), ("b/key", "12")], () => {
-    main_host().edit_disk(disk => {
-      with Fs, Disk, FileInfo, FileControl = edit disk { Disk.read_at.answer_next(:ok(0)) }
-    })
-
+    on_disk(:end_next_read)
     expect run_command("a b") == refused("a/key: it has changed since it was read")
   })
 }
@@ -478,21 +456,22 @@ type Meddling = cut | grown | removed | made_folder | made_link | folder_made_fi
 // Changes bin/server in `layer`, as another program might.
 fn meddle(layer: Str, how: Meddling) {
   file = "{layer}/bin/server"
-  main_host().edit_disk(disk => {
-    with Fs, Disk, FileInfo, FileControl = edit disk {
-      path: Path = "./{layer}/bin/server"
-      if how is not :cut | :grown { _ = Fs.files.swap_remove(file) }
-      if how is :folder_made_file { _ = Fs.folders.swap_remove("{layer}/bin") }
-      match how {
-        :cut => Fs.write_file(file, "1")
-        :grown => Fs.write_file(file, "1234")
-        :removed => {}
-        :made_folder => Fs.write_file("{file}/inner", "")
-        :made_link => file_details.make_symlink("elsewhere", path) catch e { panic("{e}") }
-        :folder_made_file => Fs.write_file("{layer}/bin", "")
-      }
+  if how is not :cut | :grown { remove_file(file) }
+  match how {
+    :cut => put(file, 1)
+    :grown => put(file, 4)
+    :removed => {}
+    :made_folder => put("{file}/inner")
+    :made_link => on_disk(:symlink("elsewhere", "./{layer}/bin/server"))
+    :folder_made_file => {
+      remove_folder("{layer}/bin")
+      put("{layer}/bin")
     }
-  })
+  }
+}
+
+fn remove_folder(path: Str) {
+  _ = main_host().edit_disk(disk => disk.folders.swap_remove(path))
 }
 
 test "whenever a file changes, there's an error, or the whole report of a state that was real"
@@ -528,11 +507,7 @@ test "whenever a file changes, there's an error, or the whole report of a state 
 fn move(from: Str, to: Str) {
   here: Path = "."
   (some(old_path), some(new_path)) = (here.inside(from), here.inside(to)) else panic("a bad path")
-  main_host().edit_disk(disk => {
-    with Fs, Disk, FileInfo, FileControl = edit disk {
-      if Fs.rename(:path(old_path), :path(new_path)) is :failed(reason) { panic("{reason}") }
-    }
-  })
+  on_disk(:move(old_path, new_path))
 }
 
 // Makes `change` just before one of the survey's file operations, and tries each of the first
@@ -573,17 +548,17 @@ test "a folder that's renamed or moved during a survey isn't lost" with scenario
 
 test "a layer that's deleted during a survey doesn't get a row of 0" with scenarios {
   with_files([("base/demo", "12345"), ("patch/readme", "123")], () => {
-    expect_real_report("base patch", 60, () => main_host().edit_disk(disk => {
-      _ = disk.files.swap_remove("patch/readme")
-      _ = disk.folders.swap_remove("patch")
-    }))
+    expect_real_report("base patch", 60, () => {
+      remove_file("patch/readme")
+      remove_folder("patch")
+    })
   })
 }
 
 test "a file that's replaced during a survey isn't called a repeat with its old mode"
     with scenarios {
   with_files([("a/f", "AAAA"), ("b/f", "BBBB"), ("new", "AAAA")], () => {
-    set_mode("new", 0o700)
+    on_disk(:set_mode("new", 0o700))
     expect_real_report("a b", 60, () => move("new", "b/f"))
   })
 }
@@ -624,13 +599,8 @@ fn with_live_layers(scene: fn()) {
     ("next/b/cfg", "AAAA"),
   ]
   with_files(files, () => {
-    set_mode("next/b/cfg", 0o700)
-    main_host().edit_disk(disk => {
-      with Fs, Disk, FileInfo, FileControl = edit disk {
-        file_details.make_symlink("cfg", "link") catch e { panic("{e}") }
-      }
-    })
-
+    on_disk(:set_mode("next/b/cfg", 0o700))
+    on_disk(:symlink("cfg", "link"))
     scene()
   })
 }
@@ -666,20 +636,11 @@ test "a reader that goes away ends the tool with 141" with scenarios {
   })
 }
 
-// Sets what Linux says when the next survey asks /proc for a `trusted.` attribute.
-fn answer_check(reason: system.FsError) {
-  main_host().edit_disk(disk => {
-    with Fs, Disk, FileInfo, FileControl = edit disk {
-      FileInfo.get_attribute.answer_next(:failed(reason))
-    }
-  })
-}
-
 test "while trusted. attributes are hidden, a survey needs --unprivileged, whatever the layers hold"
     with scenarios {
   with_files([("base/a", "1"), ("odd/.wh.a", "1")], () => {
     whole = run_command("base")
-    answer_check(:missing)
+    on_disk(:fail_next_attribute(:missing))
     expect whole.exit_code == 0 and run_command("base --unprivileged") == whole
     help = run_command("--help")
     expect help.exit_code == 0 and help.stdout.contains("--unprivileged")
@@ -694,9 +655,9 @@ test "a survey that can't tell whether they're hidden needs --unprivileged too" 
   with_files([("base/a", "1")], () => {
     whole = run_command("base")
     if each(true, false) {
-      scenarios.remove_file("/proc/self/status")
+      remove_file("/proc/self/status")
     } else {
-      answer_check(each(:denied, :invalid, :other))
+      on_disk(:fail_next_attribute(each(:denied, :invalid, :other)))
     }
 
     expect whole.exit_code == 0 and run_command("base --unprivileged") == whole
@@ -982,12 +943,7 @@ test "--under / is the whole tree" with scenarios {
 test "a PATH where no layer has a folder is refused as it was given" with scenarios {
   with_removed_maps(() => {
     write_file("patch/.wh.never", "")
-    main_host().edit_disk(disk => {
-      with Fs, Disk, FileInfo, FileControl = edit disk {
-        file_details.make_symlink("srv", "base/link") catch e { panic("{e}") }
-      }
-    })
-
+    on_disk(:symlink("srv", "base/link"))
     path = each("srv/map", "/srv/server", "//never/", "link", "link/maps", ".", "srv/maps/..")
     expect run_command("base patch --under {path} --unprivileged")
       == refused("{path}: no layer has a folder at this path")
@@ -1025,24 +981,16 @@ test "PATH is made safe for a terminal, and is kept as it is in JSON" with scena
   })
 }
 
-fn hard_link(from: Path, at: Path) {
-  main_host().edit_disk(disk => {
-    with Fs, Disk, FileInfo, FileControl = edit disk {
-      file_details.make_hard_link(from, at) catch e { panic("{e}") }
-    }
-  })
-}
-
 test "a hard link across layers saves nothing, but one within a layer does" with scenarios {
   settings = "s".repeat(1000)
   with_files([("base/eu.cfg", settings), ("patch/empty", "")], () => {
-    hard_link("base/eu.cfg", "patch/us.cfg")
+    on_disk(:hard_link("base/eu.cfg", "patch/us.cfg"))
     expect run_command("base patch --rebuilt 100,100").stdout
       .ends_with("No layers are worth combining. An update is expected to download 2,000 bytes.\n")
 
     write_file("base/old", "0123456789")
     write_file("patch/.wh.old", "")
-    hard_link("base/eu.cfg", "base/uk.cfg")
+    on_disk(:hard_link("base/eu.cfg", "base/uk.cfg"))
     expect run_command("base patch --rebuilt 100,100").stdout.contains("""
       Combine layers 1 to 2
         Expected bytes per update  2,010  ->  2,000
@@ -1053,7 +1001,7 @@ test "a hard link across layers saves nothing, but one within a layer does" with
 
 test "a file that's linked over itself is shipped once by a combined layer" with scenarios {
   with_files([("a/f", "123456"), ("b/empty", "")], () => {
-    hard_link("a/f", "b/f")
+    on_disk(:hard_link("a/f", "b/f"))
     expect run_command("a b --rebuilt 100,100").stdout.contains("""
       Combine layers 1 to 2
         Expected bytes per update  12  ->  6
@@ -1275,7 +1223,7 @@ test "with --under, a hard link outside the folder keeps a file visible" with sc
   with_sized_files(
     [("base/build/server", 50), ("base/srv/empty", 0), ("clean/.wh.build", 0)],
     () => {
-      hard_link("base/build/server", "base/srv/server")
+      on_disk(:hard_link("base/build/server", "base/srv/server"))
       stdout = """
         Under /build
         Layer  Bytes  Visible  Buried  Folder
