@@ -5,21 +5,13 @@ import server/scenarios {
 }
 import ./scenes/machine { is_refused, make_private, on_disk, on_machine, put, refused }
 
-fn with_files(files: [(Str, [u8])], scene: fn()) {
-  on_machine(() => {
-    for (path, contents) in files { write_file(path, contents) }
-    scene()
-  })
-}
-
 test "each layer's bytes are divided into visible and buried" with scenarios {
-  files: List<(Str, [u8])> = [
-    ("base/a", "12345"),
-    ("base/b", "123"),
-    ("patch/.wh.a", ""),
-    ("patch/c", "1"),
-  ]
-  with_files(files, () => {
+  on_machine(() => {
+    put("base/a", 5)
+    put("base/b", 3)
+    put("patch/.wh.a")
+    put("patch/c", 1)
+
     expect run_command("base patch").stdout.starts_with("""
       Layer  Bytes  Visible  Buried  Folder
           1      8        3       5  base
@@ -31,19 +23,18 @@ test "each layer's bytes are divided into visible and buried" with scenarios {
 }
 
 fn with_build_and_cleanup(scene: fn()) {
-  kilobyte = "x".repeat(1000)
-  files: List<(Str, [u8])> = [
-    ("base/engine", kilobyte),
-    ("base/demo", ""),
-    ("base/maps/desert", ""),
-    ("build/objects/a", kilobyte),
-    ("build/server", "0123456789"),
-    ("build/.wh.maps", ""),
-    ("clean/.wh.objects", ""),
-    ("clean/.wh.demo", ""),
-    ("clean/maps/arctic", ""),
-  ]
-  with_files(files, scene)
+  on_machine(() => {
+    put("base/engine", 1000)
+    put("base/demo")
+    put("base/maps/desert")
+    put("build/objects/a", 1000)
+    put("build/server", 10)
+    put("build/.wh.maps")
+    put("clean/.wh.objects")
+    put("clean/.wh.demo")
+    put("clean/maps/arctic")
+    scene()
+  })
 }
 
 test "the proposal names the layers, the saving and the markers to keep" with scenarios {
@@ -91,18 +82,15 @@ test "--rebuilt needs one valid percentage for each layer" with scenarios {
 
 // A cleanup layer on a layer of dependencies.
 fn with_dependencies(scene: fn()) {
-  engine = "e".repeat(100)
-  library = "l".repeat(40)
-  cached = "c".repeat(30)
-  files: List<(Str, [u8])> = [
-    ("base/engine", engine),
-    ("base/demo", "demo"),
-    ("deps/lib", library),
-    ("deps/cache/deb", cached),
-    ("clean/.wh.cache", ""),
-    ("clean/.wh.demo", ""),
-  ]
-  with_files(files, scene)
+  on_machine(() => {
+    put("base/engine", 100)
+    put("base/demo", 4)
+    put("deps/lib", 40)
+    put("deps/cache/deb", 30)
+    put("clean/.wh.cache")
+    put("clean/.wh.demo")
+    scene()
+  })
 }
 
 const dependency_findings = """
@@ -172,9 +160,9 @@ test "a cleanup that always changes with its layer is priced by the history" wit
 }
 
 test "an exact tie in a history goes to the smaller package" with scenarios {
-  first = "a".repeat(30)
-  second = "b".repeat(30)
-  with_files([("one/map", first), ("two/map", second)], () => {
+  on_machine(() => {
+    put("one/map", 30)
+    put("two/map", 30, fill: 'y')
     write_file("releases", "r1 x y\nr2 y y\nr3 y x\nr4 y x\n")
     stdout = """
       Layer  Bytes  Visible  Buried  Folder
@@ -200,15 +188,13 @@ test "an exact tie in a history goes to the smaller package" with scenarios {
 }
 
 test "--behind may reach past the history, and half a byte is rounded up" with scenarios {
-  map = "a".repeat(90)
-  files: List<(Str, [u8])> = [
-    ("one/map", map),
-    ("one/old", "oooooooooo"),
-    ("two/.wh.old", ""),
-    ("two/cfg", "cccc"),
-    ("releases", "r1 x 1\nr2 x 2\nr3 x 3\n"),
-  ]
-  with_files(files, () => {
+  on_machine(() => {
+    put("one/map", 90)
+    put("one/old", 10)
+    put("two/.wh.old")
+    put("two/cfg", 4)
+    write_file("releases", "r1 x 1\nr2 x 2\nr3 x 3\n")
+
     stdout = """
       Layer  Bytes  Visible  Buried  Folder
           1    100       90      10  one
@@ -230,24 +216,20 @@ test "--behind may reach past the history, and half a byte is rounded up" with s
 
 test "the releases that would have been larger come by their growth, and then by age"
     with scenarios {
-  server = "s".repeat(20)
-  object = "o".repeat(90)
-  archive = "g".repeat(60)
-  files: List<(Str, [u8])> = [
-    ("build/server", server),
-    ("build/obj", object),
-    ("strip/.wh.obj", ""),
-    ("strip/tool", "tttttt"),
-    ("maps/zip", archive),
-    ("maps/map", "mmmmmmmmmm"),
-    ("config/.wh.zip", ""),
-    ("config/cfg", "cc"),
-    (
+  on_machine(() => {
+    put("build/server", 20)
+    put("build/obj", 90)
+    put("strip/.wh.obj")
+    put("strip/tool", 6)
+    put("maps/zip", 60)
+    put("maps/map", 10)
+    put("config/.wh.zip")
+    put("config/cfg", 2)
+    write_file(
       "releases",
       "1.8 1 1 1 1\n1.9 1 1 1 2\n1.10 2 2 1 2\n1.11 2 3 1 2\n1.12 2 3 2 3\n1.13 2 3 2 4\n",
-    ),
-  ]
-  with_files(files, () => {
+    )
+
     stdout = """
       Layer  Bytes  Visible  Buried  Folder
           1    110       20      90  build
@@ -354,8 +336,11 @@ test "a history that can't be used is refused by its name, before any other faul
 }
 
 test "the largest findings are listed, with names made safe for a terminal" with scenarios {
-  files: List<(Str, [u8])> = [("a/tmp/\u{1b}[2J", "123"), ("a/tmp/b", "12"), ("b/.wh.tmp", "")]
-  with_files(files, () => {
+  on_machine(() => {
+    put("a/tmp/\u{1b}[2J", 3)
+    put("a/tmp/b", 2)
+    put("b/.wh.tmp")
+
     expect run_command("a b --large 5 --top 1").stdout == """
       Layer  Bytes  Visible  Buried  Folder
           1      5        0       5  a
@@ -381,7 +366,9 @@ test "the largest findings are listed, with names made safe for a terminal" with
 
 test "a repeat that can't be checked gives a warning and exit code 1, after the report"
     with scenarios {
-  with_files([("a/key", "12"), ("b/key", "12")], () => {
+  on_machine(() => {
+    put("a/key", 2)
+    put("b/key", 2)
     expect run_command("a b").stdout.contains("""
       Whole files repeated (2 bytes)
         Bytes  Layer  Again in  Change               Path
@@ -396,14 +383,17 @@ test "a repeat that can't be checked gives a warning and exit code 1, after the 
 
 test "a file that's cut short while it's compared is an error, since its size is out of date"
     with scenarios {
-  with_files([("a/key", "12"), ("b/key", "12")], () => {
+  on_machine(() => {
+    put("a/key", 2)
+    put("b/key", 2)
     on_disk(:end_next_read)
     expect run_command("a b") == refused("a/key: it has changed since it was read")
   })
 }
 
 test "a layer that's missing, or isn't a folder, is an error" with scenarios {
-  with_files([("base/a", "1")], () => {
+  on_machine(() => {
+    put("base/a", 1)
     expect run_command("base gone") == refused("gone: no such file or folder")
     expect run_command("base/a") == refused("base/a: it isn't a folder")
     expect run_command("").exit_code == 2
@@ -411,7 +401,11 @@ test "a layer that's missing, or isn't a folder, is an error" with scenarios {
 }
 
 test "a marker that makes no sense is an error" with scenarios {
-  with_files([("full/.wh.a", "1"), ("folder/.wh.a/b", ""), ("dots/.wh...", "")], () => {
+  on_machine(() => {
+    put("full/.wh.a", 1)
+    put("folder/.wh.a/b")
+    put("dots/.wh...")
+
     expect run_command("full") == refused("full/.wh.a: a marker has to be an empty file")
     expect run_command("folder") == refused("folder/.wh.a: a marker has to be an empty file")
     expect run_command("dots")
@@ -421,13 +415,12 @@ test "a marker that makes no sense is an error" with scenarios {
 
 test "whatever the disk does, the report is right or missing, and the exit code says which"
     with scenarios {
-  files: List<(Str, [u8])> = [
-    ("a/bin/server", "123"),
-    ("a/old", "12"),
-    ("b/bin/server", "124"),
-    ("b/.wh.old", ""),
-  ]
-  with_files(files, () => {
+  on_machine(() => {
+    write_file("a/bin/server", "123")
+    put("a/old", 2)
+    write_file("b/bin/server", "124")
+    put("b/.wh.old")
+
     whole = run_command("a b --rebuilt 50,50")
     expect whole.exit_code == 0 and not whole.stdout.contains("repeated")
     var errors = 0, warnings = 0
@@ -476,7 +469,9 @@ fn remove_folder(path: Str) {
 
 test "whenever a file changes, there's an error, or the whole report of a state that was real"
     with scenarios {
-  with_files([("a/bin/server", "123"), ("b/bin/server", "123")], () => {
+  on_machine(() => {
+    put("a/bin/server", 3)
+    put("b/bin/server", 3)
     layer = each("a", "b")
     how = each(Meddling.all)
     operation = each(1..=90)
@@ -484,7 +479,7 @@ test "whenever a file changes, there's an error, or the whole report of a state 
     if how is not :cut | :grown {  // The others begin by removing the file.
       meddle(layer, :removed)
       right.push(run_command("a b"))
-      write_file("{layer}/bin/server", "123")
+      put("{layer}/bin/server", 3)
     }
 
     (during, meddled) =
@@ -530,15 +525,14 @@ fn expect_real_report(arguments: Str, operations: Int, change: concurrent fn()) 
 }
 
 test "a folder that's renamed or moved during a survey isn't lost" with scenarios {
-  files: List<(Str, [u8])> = [
-    ("base/demo", "12345"),
-    ("patch/.wh.demo", ""),
-    ("patch/assets/1", ""),
-    ("patch/maps/dust", "1234567"),
-    ("patch/readme", "123456789"),
-    ("patch/sounds/1", ""),
-  ]
-  with_files(files, () => {
+  on_machine(() => {
+    put("base/demo", 5)
+    put("patch/.wh.demo")
+    put("patch/assets/1")
+    put("patch/maps/dust", 7)
+    put("patch/readme", 9)
+    put("patch/sounds/1")
+
     to = each("maps2", "assets/maps", "sounds/maps")
     expect_real_report("base patch --rebuilt 100,100 --json", 120, () => {
       move("patch/maps", "patch/{to}")
@@ -547,7 +541,9 @@ test "a folder that's renamed or moved during a survey isn't lost" with scenario
 }
 
 test "a layer that's deleted during a survey doesn't get a row of 0" with scenarios {
-  with_files([("base/demo", "12345"), ("patch/readme", "123")], () => {
+  on_machine(() => {
+    put("base/demo", 5)
+    put("patch/readme", 3)
     expect_real_report("base patch", 60, () => {
       remove_file("patch/readme")
       remove_folder("patch")
@@ -557,7 +553,10 @@ test "a layer that's deleted during a survey doesn't get a row of 0" with scenar
 
 test "a file that's replaced during a survey isn't called a repeat with its old mode"
     with scenarios {
-  with_files([("a/f", "AAAA"), ("b/f", "BBBB"), ("new", "AAAA")], () => {
+  on_machine(() => {
+    put("a/f", 4, fill: 'A')
+    put("b/f", 4, fill: 'B')
+    put("new", 4, fill: 'A')
     on_disk(:set_mode("new", 0o700))
     expect_real_report("a b", 60, () => move("new", "b/f"))
   })
@@ -589,16 +588,14 @@ fn one_step_changes() -> List<(Text, Text)> {
 }
 
 fn with_live_layers(scene: fn()) {
-  files: List<(Str, [u8])> = [
-    ("live/a/cfg", "AAAA"),
-    ("live/a/maps/dust", "dd"),
-    ("live/b/.wh.old", ""),
-    ("live/b/cfg", "BBBB"),
-    ("live/b/maps/dust", "dd"),
-    ("next/a/old", ""),
-    ("next/b/cfg", "AAAA"),
-  ]
-  with_files(files, () => {
+  on_machine(() => {
+    put("live/a/cfg", 4, fill: 'A')
+    put("live/a/maps/dust", 2)
+    put("live/b/.wh.old")
+    put("live/b/cfg", 4, fill: 'B')
+    put("live/b/maps/dust", 2)
+    put("next/a/old")
+    put("next/b/cfg", 4, fill: 'A')
     on_disk(:set_mode("next/b/cfg", 0o700))
     on_disk(:symlink("cfg", "link"))
     scene()
@@ -629,7 +626,8 @@ test "nor is one if anything in the layers, or around them, is exchanged for a f
 }
 
 test "a reader that goes away ends the tool with 141" with scenarios {
-  with_files([("base/a", "1")], () => {
+  on_machine(() => {
+    put("base/a", 1)
     process = start_command("base")
     process.close_output()
     expect process.wait_for_exit(1m) == 141
@@ -638,7 +636,9 @@ test "a reader that goes away ends the tool with 141" with scenarios {
 
 test "while trusted. attributes are hidden, a survey needs --unprivileged, whatever the layers hold"
     with scenarios {
-  with_files([("base/a", "1"), ("odd/.wh.a", "1")], () => {
+  on_machine(() => {
+    put("base/a", 1)
+    put("odd/.wh.a", 1)
     whole = run_command("base")
     on_disk(:fail_next_attribute(:missing))
     expect whole.exit_code == 0 and run_command("base --unprivileged") == whole
@@ -652,7 +652,8 @@ test "while trusted. attributes are hidden, a survey needs --unprivileged, whate
 }
 
 test "a survey that can't tell whether they're hidden needs --unprivileged too" with scenarios {
-  with_files([("base/a", "1")], () => {
+  on_machine(() => {
+    put("base/a", 1)
     whole = run_command("base")
     if each(true, false) {
       remove_file("/proc/self/status")
@@ -666,7 +667,12 @@ test "a survey that can't tell whether they're hidden needs --unprivileged too" 
 }
 
 test "a private file needs --unprivileged, even if it's empty or a marker" with scenarios {
-  with_files([("a/old", "1"), ("b/key", "12"), ("b/empty", ""), ("b/.wh.old", "")], () => {
+  on_machine(() => {
+    put("a/old", 1)
+    put("b/key", 2)
+    put("b/empty")
+    put("b/.wh.old")
+
     whole = run_command("a b")
     name = each("key", "empty", ".wh.old")
     make_private("b/{name}")
@@ -679,15 +685,19 @@ test "a private file needs --unprivileged, even if it's empty or a marker" with 
 }
 
 test "a private folder is an error that --unprivileged doesn't lift" with scenarios {
-  with_files([("a/keys/key", "12")], () => {
+  on_machine(() => {
+    put("a/keys/key", 2)
     make_private("a/keys")
     expect run_command(each("a", "a --unprivileged")) == refused("a/keys: access is denied")
   })
 }
 
 test "--unprivileged gives the usual report" with scenarios {
-  files: List<(Str, [u8])> = [("base/old", "12345"), ("base/kept", "123"), ("patch/.wh.old", "")]
-  with_files(files, () => {
+  on_machine(() => {
+    put("base/old", 5)
+    put("base/kept", 3)
+    put("patch/.wh.old")
+
     stdout = """
       Layer  Bytes  Visible  Buried  Folder
           1      8        3       5  base
@@ -706,7 +716,11 @@ test "--unprivileged gives the usual report" with scenarios {
 }
 
 test "a marker file in a top folder hides all the lower layers" with scenarios {
-  with_files([("base/server", "1234567"), ("patch/.wh..wh..opq", ""), ("patch/new", "12")], () => {
+  on_machine(() => {
+    put("base/server", 7)
+    put("patch/.wh..wh..opq")
+    put("patch/new", 2)
+
     stdout = """
       Layer  Bytes  Visible  Buried  Folder
           1      7        0       7  base
@@ -725,18 +739,15 @@ test "a marker file in a top folder hides all the lower layers" with scenarios {
 }
 
 test "--unprivileged gives the usual proposal" with scenarios {
-  engine = "e".repeat(100)
-  object = "o".repeat(20)
-  files: List<(Str, [u8])> = [
-    ("base/engine", engine),
-    ("base/demo", "demo"),
-    ("build/tmp/obj", object),
-    ("build/server", "ssssssssss"),
-    ("cleanup/.wh.tmp", ""),
-    ("cleanup/.wh.demo", ""),
-    ("cleanup/.wh.never", ""),
-  ]
-  with_files(files, () => {
+  on_machine(() => {
+    put("base/engine", 100)
+    put("base/demo", 4)
+    put("build/tmp/obj", 20)
+    put("build/server", 10)
+    put("cleanup/.wh.tmp")
+    put("cleanup/.wh.demo")
+    put("cleanup/.wh.never")
+
     stdout = `{"layers":[{"layer":1,"folder":"base","bytes":104,"visible":100,"buried":4},`
       + `{"layer":2,"folder":"build","bytes":30,"visible":10,"buried":20},`
       + `{"layer":3,"folder":"cleanup","bytes":0,"visible":0,"buried":0}],`
@@ -755,7 +766,9 @@ test "--unprivileged gives the usual proposal" with scenarios {
 }
 
 test "--unprivileged doesn't excuse a bad marker or a missing layer" with scenarios {
-  with_files([("base/old", "12345"), ("patch/.wh.old", "x")], () => {
+  on_machine(() => {
+    put("base/old", 5)
+    put("patch/.wh.old", 1)
     expect run_command("--unprivileged base patch")
       == refused("patch/.wh.old: a marker has to be an empty file")
     expect run_command("--unprivileged base absent") == refused("absent: no such file or folder")
@@ -764,19 +777,18 @@ test "--unprivileged doesn't excuse a bad marker or a missing layer" with scenar
 
 test "--under gives one folder's rows and findings, and --large and --top apply to those"
     with scenarios {
-  files: List<(Str, [u8])> = [
-    ("base/srv/maps/dust", "dddddddddddddddddddddddddddddd"),
-    ("base/srv/maps/old/nuke", "nnnnnnnnnnnnnnnnnnnn"),
-    ("base/srv/maps/keep", "kkkkk"),
-    ("base/srv/maps2/x", "xxxxxxxxxxxxxxxxxxxxxxxxxxxxxxxxxxxxxxxx"),
-    ("base/srv/server", "ssssssssssssssssssssssssssssssssssssssssssssssssss"),
-    ("patch/srv/maps/dust", "dddddddddddddddddddddddddddddd"),
-    ("patch/srv/maps/.wh.old", ""),
-    ("patch/srv/.wh.maps2", ""),
-    ("patch/srv/server", "ssssssssssssssssssssssssssssssssssssssssssssssssss"),
-    ("config/etc/cfg", "cc"),
-  ]
-  with_files(files, () => {
+  on_machine(() => {
+    put("base/srv/maps/dust", 30)
+    put("base/srv/maps/old/nuke", 20)
+    put("base/srv/maps/keep", 5)
+    put("base/srv/maps2/x", 40)
+    put("base/srv/server", 50)
+    put("patch/srv/maps/dust", 30)
+    put("patch/srv/maps/.wh.old")
+    put("patch/srv/.wh.maps2")
+    put("patch/srv/server", 50)
+    put("config/etc/cfg", 2)
+
     stdout = """
       Under /srv/maps
       Layer  Bytes  Visible  Buried  Folder
@@ -808,14 +820,14 @@ test "--under gives one folder's rows and findings, and --large and --top apply 
 
 // Maps, in a folder that's removed.
 fn with_removed_maps(scene: fn()) {
-  files: List<(Str, [u8])> = [
-    ("base/srv/maps/a", "aaaaaaaaaaaa"),
-    ("base/srv/maps/deep/b", "bbbbbbbb"),
-    ("base/srv/server", "ssssssssssssssssssssssssssssssssssssssssssssssssssssssssssssssssssssss"),
-    ("patch/.wh.srv", ""),
-    ("patch/new", "nnn"),
-  ]
-  with_files(files, scene)
+  on_machine(() => {
+    put("base/srv/maps/a", 12)
+    put("base/srv/maps/deep/b", 8)
+    put("base/srv/server", 70)
+    put("patch/.wh.srv")
+    put("patch/new", 3)
+    scene()
+  })
 }
 
 test "where a folder around PATH is hidden, PATH is listed" with scenarios {
@@ -888,15 +900,14 @@ test "--under leaves the proposal as it is" with scenarios {
 }
 
 test "a file at PATH isn't counted, but hides the folder" with scenarios {
-  files: List<(Str, [u8])> = [
-    ("one/data", "fffffffff"),
-    ("two/data/a", "aaaaaa"),
-    ("two/data/b", "bbbb"),
-    ("three/data/.wh..wh..opq", ""),
-    ("three/data/c", "ccccccc"),
-    ("four/data", "ggggggggggg"),
-  ]
-  with_files(files, () => {
+  on_machine(() => {
+    put("one/data", 9)
+    put("two/data/a", 6)
+    put("two/data/b", 4)
+    put("three/data/.wh..wh..opq")
+    put("three/data/c", 7)
+    put("four/data", 11)
+
     stdout = """
       Under /data
       Layer  Bytes  Visible  Buried  Folder
@@ -942,7 +953,7 @@ test "--under / is the whole tree" with scenarios {
 
 test "a PATH where no layer has a folder is refused as it was given" with scenarios {
   with_removed_maps(() => {
-    write_file("patch/.wh.never", "")
+    put("patch/.wh.never")
     on_disk(:symlink("srv", "base/link"))
     path = each("srv/map", "/srv/server", "//never/", "link", "link/maps", ".", "srv/maps/..")
     expect run_command("base patch --under {path} --unprivileged")
@@ -952,7 +963,10 @@ test "a PATH where no layer has a folder is refused as it was given" with scenar
 
 test "any other fault is reported ahead of a missing folder, and even from outside PATH"
     with scenarios {
-  with_files([("base/maps/dust", "1"), ("odd/.wh.a", "1"), ("keys/key", "1")], () => {
+  on_machine(() => {
+    put("base/maps/dust", 1)
+    put("odd/.wh.a", 1)
+    put("keys/key", 1)
     make_private("keys/key")
     faulty =
       each("base absent", "base odd", "base keys", "base --history gone", "base --installs 5")
@@ -963,7 +977,10 @@ test "any other fault is reported ahead of a missing folder, and even from outsi
 }
 
 test "only a file in the folder warns that it wasn't checked for a repeat" with scenarios {
-  with_files([("a/keys/key", "12"), ("b/keys/key", "12"), ("b/maps/dust", "1")], () => {
+  on_machine(() => {
+    put("a/keys/key", 2)
+    put("b/keys/key", 2)
+    put("b/maps/dust", 1)
     make_private("b/keys/key")
     outside = run_command("a b --under maps --unprivileged")
     expect outside.exit_code == 0 and outside.stderr == ""
@@ -974,7 +991,8 @@ test "only a file in the folder warns that it wasn't checked for a repeat" with 
 }
 
 test "PATH is made safe for a terminal, and is kept as it is in JSON" with scenarios {
-  with_files([("a/\u{1b}c/dust", "1")], () => {
+  on_machine(() => {
+    put("a/\u{1b}c/dust", 1)
     expect run_command("a --under \u{1b}c").stdout.starts_with("Under /\u{fffd}c\nLayer")
     expect run_command("a --under \u{1b}c --json").stdout.starts_with(`{"under":"\u001bc",`)
     expect run_command("a --under=").stdout.starts_with("Under /\nLayer")
@@ -982,14 +1000,15 @@ test "PATH is made safe for a terminal, and is kept as it is in JSON" with scena
 }
 
 test "a hard link across layers saves nothing, but one within a layer does" with scenarios {
-  settings = "s".repeat(1000)
-  with_files([("base/eu.cfg", settings), ("patch/empty", "")], () => {
+  on_machine(() => {
+    put("base/eu.cfg", 1000)
+    put("patch/empty")
     on_disk(:hard_link("base/eu.cfg", "patch/us.cfg"))
     expect run_command("base patch --rebuilt 100,100").stdout
       .ends_with("No layers are worth combining. An update is expected to download 2,000 bytes.\n")
 
-    write_file("base/old", "0123456789")
-    write_file("patch/.wh.old", "")
+    put("base/old", 10)
+    put("patch/.wh.old")
     on_disk(:hard_link("base/eu.cfg", "base/uk.cfg"))
     expect run_command("base patch --rebuilt 100,100").stdout.contains("""
       Combine layers 1 to 2
@@ -1000,7 +1019,9 @@ test "a hard link across layers saves nothing, but one within a layer does" with
 }
 
 test "a file that's linked over itself is shipped once by a combined layer" with scenarios {
-  with_files([("a/f", "123456"), ("b/empty", "")], () => {
+  on_machine(() => {
+    put("a/f", 6)
+    put("b/empty")
     on_disk(:hard_link("a/f", "b/f"))
     expect run_command("a b --rebuilt 100,100").stdout.contains("""
       Combine layers 1 to 2
@@ -1009,10 +1030,9 @@ test "a file that's linked over itself is shipped once by a combined layer" with
   })
 }
 
-const forty_bytes = "xxxxxxxxxxxxxxxxxxxxxxxxxxxxxxxxxxxxxxxx"
-
 test "a file that two overlapping layers ship stays two files" with scenarios {
-  with_files([("base/eu/cfg", forty_bytes)], () => {
+  on_machine(() => {
+    put("base/eu/cfg", 40)
     stdout = """
       Layer  Bytes  Visible  Buried  Folder
           1     40       40       0  base
@@ -1027,13 +1047,12 @@ test "a file that two overlapping layers ship stays two files" with scenarios {
 }
 
 test "a history prices such a file twice too" with scenarios {
-  files: List<(Str, [u8])> = [
-    ("base/eu/cfg", forty_bytes),
-    ("base/old", "xxxxxxxxxx"),
-    ("base/eu/.wh.old", ""),
-    ("releases", "r1 1 1\nr2 2 2\nr3 2 2\n"),
-  ]
-  with_files(files, () => {
+  on_machine(() => {
+    put("base/eu/cfg", 40)
+    put("base/old", 10)
+    put("base/eu/.wh.old")
+    write_file("releases", "r1 1 1\nr2 2 2\nr3 2 2\n")
+
     stdout = """
       Layer  Bytes  Visible  Buried  Folder
           1     50       40      10  base
@@ -1057,24 +1076,16 @@ test "a history prices such a file twice too" with scenarios {
   })
 }
 
-fn with_sized_files(sizes: [(Str, Size)], scene: fn()) {
-  with_files([], () => {
-    for (path, size) in sizes { write_file(path, "x".repeat(size)) }
-    scene()
-  })
-}
-
 test "a cleaned cache is listed even if empty files stay in it" with scenarios {
-  sizes: List<(Str, Size)> = [
-    ("deps/lib", 40),
-    ("deps/cache/a.deb", 30),
-    ("deps/cache/b.deb", 20),
-    ("deps/cache/lock", 0),
-    ("deps/cache/partial/keep", 0),
-    ("clean/cache/.wh.a.deb", 0),
-    ("clean/cache/.wh.b.deb", 0),
-  ]
-  with_sized_files(sizes, () => {
+  on_machine(() => {
+    put("deps/lib", 40)
+    put("deps/cache/a.deb", 30)
+    put("deps/cache/b.deb", 20)
+    put("deps/cache/lock")
+    put("deps/cache/partial/keep")
+    put("clean/cache/.wh.a.deb")
+    put("clean/cache/.wh.b.deb")
+
     stdout = """
       Layer  Bytes  Visible  Buried  Folder
           1     90       40      50  deps
@@ -1099,26 +1110,26 @@ test "a cleaned cache is listed even if empty files stay in it" with scenarios {
 
 // Of these folders, only apt loses two names and all its bytes.
 fn with_cleaned_folders(scene: fn()) {
-  sizes: List<(Str, Size)> = [
-    ("deps/apt/pkg.bin", 6),
-    ("deps/apt/src.bin", 4),
-    ("deps/apt/log", 2),
-    ("deps/apt/archives/a.deb", 30),
-    ("deps/apt/archives/lock", 0),
-    ("deps/logs/a", 9),
-    ("deps/logs/b", 8),
-    ("deps/logs/deep/keep", 1),
-    ("deps/tmp/big", 70),
-    ("deps/tmp/lock", 0),
-    ("clean/apt/.wh.pkg.bin", 0),
-    ("clean/apt/.wh.src.bin", 0),
-    ("clean/apt/archives/.wh.a.deb", 0),
-    ("clean/logs/.wh.a", 0),
-    ("clean/logs/.wh.b", 0),
-    ("clean/tmp/.wh.big", 0),
-    ("trim/apt/log", 0),
-  ]
-  with_sized_files(sizes, scene)
+  on_machine(() => {
+    put("deps/apt/pkg.bin", 6)
+    put("deps/apt/src.bin", 4)
+    put("deps/apt/log", 2)
+    put("deps/apt/archives/a.deb", 30)
+    put("deps/apt/archives/lock")
+    put("deps/logs/a", 9)
+    put("deps/logs/b", 8)
+    put("deps/logs/deep/keep", 1)
+    put("deps/tmp/big", 70)
+    put("deps/tmp/lock")
+    put("clean/apt/.wh.pkg.bin")
+    put("clean/apt/.wh.src.bin")
+    put("clean/apt/archives/.wh.a.deb")
+    put("clean/logs/.wh.a")
+    put("clean/logs/.wh.b")
+    put("clean/tmp/.wh.big")
+    put("trim/apt/log")
+    scene()
+  })
 }
 
 test "just the outermost cleaned folder is listed, with all its buried bytes" with scenarios {
@@ -1178,7 +1189,9 @@ test "where a folder around PATH is cleaned, PATH is listed" with scenarios {
 }
 
 test "invisible characters in a history aren't changes" with scenarios {
-  with_sized_files([("base/engine", 100), ("patch/cfg", 10)], () => {
+  on_machine(() => {
+    put("base/engine", 100)
+    put("patch/cfg", 10)
     (history, bytes) = each(
       ("r1 1 1\r\nr2 1 1\r", 0),
       ("\u{feff}# base patch\nr1 1 1\n\u{feff}# base patch\nr2 1 1\n", 0),
@@ -1203,13 +1216,13 @@ test "invisible characters in a history aren't changes" with scenarios {
 
 // Two layers have a file of this name, and the second can't be read.
 fn survey_unreadable(name: Str) -> CommandResult {
-  for layer in ["base", "patch"] { write_file("{layer}/{name}", "abc") }
+  for layer in ["base", "patch"] { put("{layer}/{name}", 3) }
   make_private("patch/{name}")
   run_command("base patch --unprivileged --json")
 }
 
 test "not_compared has a name as JSON spells it, and standard error has it escaped" with scenarios {
-  with_files([], () => {
+  on_machine(() => {
     (name, in_json, escaped) =
       each(("caf\u{10fee9}", "caf\u{10fee9}", `caf\x{e9}`), ("a\nb", `a\nb`, `a\u{a}b`))
     result = survey_unreadable(name)
@@ -1220,27 +1233,29 @@ test "not_compared has a name as JSON spells it, and standard error has it escap
 }
 
 test "with --under, a hard link outside the folder keeps a file visible" with scenarios {
-  with_sized_files(
-    [("base/build/server", 50), ("base/srv/empty", 0), ("clean/.wh.build", 0)],
-    () => {
-      on_disk(:hard_link("base/build/server", "base/srv/server"))
-      stdout = """
-        Under /build
-        Layer  Bytes  Visible  Buried  Folder
-            1     50       50       0  base
-            2      0        0       0  clean
-          All     50       50       0
+  on_machine(() => {
+    put("base/build/server", 50)
+    put("base/srv/empty")
+    put("clean/.wh.build")
+    on_disk(:hard_link("base/build/server", "base/srv/server"))
+    stdout = """
+      Under /build
+      Layer  Bytes  Visible  Buried  Folder
+          1     50       50       0  base
+          2      0        0       0  clean
+        All     50       50       0
 
-        To see which layers are worth combining, give --history or --rebuilt.
+      To see which layers are worth combining, give --history or --rebuilt.
 
-        """
-      expect run_command("base clean --under build --large 0") == CommandResult { stdout }
-    },
-  )
+      """
+    expect run_command("base clean --under build --large 0") == CommandResult { stdout }
+  })
 }
 
 test "so does a layer that's inside another" with scenarios {
-  with_sized_files([("base/build/server", 50), ("clean/.wh.build", 0)], () => {
+  on_machine(() => {
+    put("base/build/server", 50)
+    put("clean/.wh.build")
     stdout = """
       Under /build
       Layer  Bytes  Visible  Buried  Folder
