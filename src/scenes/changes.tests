@@ -1,11 +1,16 @@
 // Layers that another program changes while they're surveyed.
 import sim
-import server/scenarios { CommandResult, main_host, remove_file, run_command }
+import server/scenarios { main_host, remove_file, run_command }
 import ./machine { on_disk, on_machine, put, refused }
 
 // Makes `change` just before one of the survey's file operations, and tries each of the first
-// `operations`, which have to be all of them.
-fn expect_real_report(arguments: Str, operations: Int, change: concurrent fn()) {
+// `operations`, which have to be all of them. An error has to start with one of `errors`.
+fn expect_real_report(
+  arguments: Str,
+  operations: Int,
+  errors: [Text] = [""],
+  change: concurrent fn(),
+) {
   before = run_command(arguments)
   expect before.exit_code == 0
   operation = each(1..=operations)
@@ -16,7 +21,8 @@ fn expect_real_report(arguments: Str, operations: Int, change: concurrent fn()) 
   if changed is none {
     expect during == before
   } else if during.exit_code == 2 {
-    expect during.stdout == "" and during.stderr.starts_with("buried: ")
+    expect during.stdout == "" and during.stderr.lines().size == 1
+    expect errors.any(start => during.stderr.starts_with("buried: {start}"))
   } else {
     expect during == before or during == run_command(arguments)
   }
@@ -107,27 +113,14 @@ test "whenever a file changes, there's an error, or the whole report of a state 
     put("b/bin/server", 3)
     layer = each("a", "b")
     how = each(Meddling.all)
-    operation = each(1..=90)
-    var right: List<CommandResult> = [run_command("a b")]
-    if how is not :cut | :grown {  // The others begin by removing the file.
-      meddle(layer, :removed)
-      right.push(run_command("a b"))
-      put("{layer}/bin/server", 3)
+    var errors: List<Text> = ["{layer}/bin"]
+
+    // The second walk names just the layer if it finds fewer entries, or a changed top folder.
+    if how is :removed | :folder_made_file {
+      errors.push("{layer}: it has changed since it was read\n")
     }
 
-    (during, meddled) =
-      sim.pause_at_file_operation(operation, 1m, () => run_command("a b"), _ => meddle(layer, how))
-
-    if operation == 90 { expect meddled is none }  // So no operation was left out.
-    if during.exit_code == 2 {
-      // The second walk names just the layer if it finds fewer entries, or a changed top folder.
-      names_layer = how is :removed | :folder_made_file
-        and during == refused("{layer}: it has changed since it was read")
-      expect during.stdout == ""
-      expect names_layer or during.stderr.starts_with("buried: {layer}/bin")
-    } else {
-      expect right.has(during) or during == run_command("a b")
-    }
+    expect_real_report("a b", 90, errors, () => meddle(layer, how))
   })
 }
 
