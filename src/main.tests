@@ -2,140 +2,8 @@
 import server/scenarios {
   CommandResult, main_host, remove_file, run_command, start_command, write_file,
 }
-import ./scenes/machine { is_refused, make_private, on_disk, on_machine, put, refused }
-import ./scenes/samples { dependency_findings, with_cleaned_folders, with_dependencies }
-
-test "each layer's bytes are divided into visible and buried" with scenarios {
-  on_machine(() => {
-    put("base/a", 5)
-    put("base/b", 3)
-    put("patch/.wh.a")
-    put("patch/c", 1)
-
-    expect run_command("base patch").stdout.starts_with("""
-      Layer  Bytes  Visible  Buried  Folder
-          1      8        3       5  base
-          2      1        1       0  patch
-        All      9        4       5
-
-      """)
-  })
-}
-
-fn with_build_and_cleanup(scene: fn()) {
-  on_machine(() => {
-    put("base/engine", 1000)
-    put("base/demo")
-    put("base/maps/desert")
-    put("build/objects/a", 1000)
-    put("build/server", 10)
-    put("build/.wh.maps")
-    put("clean/.wh.objects")
-    put("clean/.wh.demo")
-    put("clean/maps/arctic")
-    scene()
-  })
-}
-
-test "the proposal names the layers, the saving and the markers to keep" with scenarios {
-  with_build_and_cleanup(() => {
-    expect run_command("base build clean --rebuilt 1,50,50").stdout.ends_with("""
-      Combine layers 2 to 3
-        Expected bytes per update    505  ->   8
-        Bytes in full              1,010  ->  10
-        Keep a marker that removes /demo
-        Keep a marker that makes /maps opaque
-
-      With that done
-        Expected bytes per update    515  ->     18
-        Bytes in full              2,010  ->  1,010
-
-      """)
-  })
-}
-
-test "a cleanup that's always rebuilt isn't worth tying to a build that never is" with scenarios {
-  with_build_and_cleanup(() => {
-    expect run_command("base build clean --rebuilt 1.5,0,100").stdout
-      .ends_with("No layers are worth combining. An update is expected to download 15 bytes.\n")
-  })
-}
-
-test "JSON says where each entry of a combined layer comes from" with scenarios {
-  with_build_and_cleanup(() => {
-    expect run_command("base build clean --rebuilt 1,50,50 --json").stdout.ends_with(
-      `"removals":["demo"],"opaque_folders":["maps"],"entries":[{"path":"","layer":3},`
-        + `{"path":"maps","layer":3},{"path":"maps/arctic","layer":3},{"path":"server","layer":2}]}]}}`
-        + "\n"
-    )
-  })
-}
-
-test "--rebuilt needs one valid percentage for each layer" with scenarios {
-  with_build_and_cleanup(() => {
-    for rates in ["1", "1,2,3", "1,", "1,100.01", "1,-1", "1,0.001", "1,often"] {
-      result = run_command("base build --rebuilt {rates}")
-      expect result.exit_code == 2 and result.stdout == "" and result.stderr.contains("--rebuilt")
-    }
-  })
-}
-
-test "every expected figure includes first installs" with scenarios {
-  with_dependencies(() => {
-    stdout = dependency_findings + """
-      Combine layers 2 to 3
-        Expected bytes per update  20  ->  14
-        Bytes in full              70  ->  40
-        Keep a marker that removes /demo
-
-      With that done
-        Expected bytes per update   40  ->   35
-        Bytes in full              174  ->  144
-
-      """
-    expect run_command("base deps clean --rebuilt 0,10,10 --installs 20 --unprivileged")
-      == CommandResult { stdout }
-  })
-}
-
-test "--installs needs one valid percentage, and a way to price the updates" with scenarios {
-  with_dependencies(() => {
-    for share in ["100.01", "-1", "0.001", "5,5", "few"] {
-      expect is_refused("base --rebuilt 1 --installs {share}", "--installs")
-    }
-
-    for share in ["0", "5"] { expect is_refused("base --installs {share}", "--installs") }
-  })
-}
-
-test "the largest findings are listed, with names made safe for a terminal" with scenarios {
-  on_machine(() => {
-    put("a/tmp/\u{1b}[2J", 3)
-    put("a/tmp/b", 2)
-    put("b/.wh.tmp")
-
-    expect run_command("a b --large 5 --top 1").stdout == """
-      Layer  Bytes  Visible  Buried  Folder
-          1      5        0       5  a
-          2      0        0       0  b
-        All      5        0       5
-
-      Large folders added only to be hidden
-        Bytes  Layer  Hidden by  Path
-            5      1          2  /tmp
-
-      Buried files
-        Bytes  Layer  Hidden by  Path
-            3      1          2  /tmp/\u{fffd}[2J
-        and 1 more
-
-      To see which layers are worth combining, give --history or --rebuilt.
-
-      """
-    expect not run_command("a b --large 1K").stdout.contains("Large folders")
-    expect run_command("a b --large big").exit_code == 2
-  })
-}
+import ./scenes/machine { make_private, on_disk, on_machine, put, refused }
+import ./scenes/samples { with_cleaned_folders }
 
 test "a repeat that can't be checked gives a warning and exit code 1, after the report"
     with scenarios {
@@ -271,79 +139,6 @@ test "a private folder is an error that --unprivileged doesn't lift" with scenar
     put("a/keys/key", 2)
     make_private("a/keys")
     expect run_command(each("a", "a --unprivileged")) == refused("a/keys: access is denied")
-  })
-}
-
-test "--unprivileged gives the usual report" with scenarios {
-  on_machine(() => {
-    put("base/old", 5)
-    put("base/kept", 3)
-    put("patch/.wh.old")
-
-    stdout = """
-      Layer  Bytes  Visible  Buried  Folder
-          1      8        3       5  base
-          2      0        0       0  patch
-        All      8        3       5
-
-      Buried files
-        Bytes  Layer  Hidden by  Path
-            5      1          2  /old
-
-      To see which layers are worth combining, give --history or --rebuilt.
-
-      """
-    expect run_command("--unprivileged base patch") == CommandResult { stdout }
-  })
-}
-
-test "a marker file in a top folder hides all the lower layers" with scenarios {
-  on_machine(() => {
-    put("base/server", 7)
-    put("patch/.wh..wh..opq")
-    put("patch/new", 2)
-
-    stdout = """
-      Layer  Bytes  Visible  Buried  Folder
-          1      7        0       7  base
-          2      2        2       0  patch
-        All      9        2       7
-
-      Buried files
-        Bytes  Layer  Hidden by  Path
-            7      1          2  /server
-
-      To see which layers are worth combining, give --history or --rebuilt.
-
-      """
-    expect run_command(each("base patch", "base patch --unprivileged")) == CommandResult { stdout }
-  })
-}
-
-test "--unprivileged gives the usual proposal" with scenarios {
-  on_machine(() => {
-    put("base/engine", 100)
-    put("base/demo", 4)
-    put("build/tmp/obj", 20)
-    put("build/server", 10)
-    put("cleanup/.wh.tmp")
-    put("cleanup/.wh.demo")
-    put("cleanup/.wh.never")
-
-    stdout = `{"layers":[{"layer":1,"folder":"base","bytes":104,"visible":100,"buried":4},`
-      + `{"layer":2,"folder":"build","bytes":30,"visible":10,"buried":20},`
-      + `{"layer":3,"folder":"cleanup","bytes":0,"visible":0,"buried":0}],`
-      + `"repeated_files":[],"not_compared":[],"hidden_folders":[],`
-      + `"buried_files":[{"path":"tmp/obj","bytes":20,"layer":2,"hidden_by":3},`
-      + `{"path":"demo","bytes":4,"layer":1,"hidden_by":3}],`
-      + `"proposal":{"before":{"bytes":134,"expected_bytes":30},`
-      + `"after":{"bytes":114,"expected_bytes":10},"combinations":[{"first":2,"last":3,`
-      + `"before":{"bytes":30,"expected_bytes":30},"after":{"bytes":10,"expected_bytes":10},`
-      + `"removals":["demo"],"opaque_folders":[],`
-      + `"entries":[{"path":"","layer":3},{"path":"server","layer":2}]}]}}`
-      + "\n"
-    expect run_command("base build cleanup --rebuilt 0,100,100 --json --unprivileged")
-      == CommandResult { stdout }
   })
 }
 

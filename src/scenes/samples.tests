@@ -1,7 +1,7 @@
 // Layers that several files of tests survey.
-// A cleanup layer on a layer of dependencies.
 import ./machine { on_machine, put }
 
+// A cleanup layer on a layer of dependencies.
 pub fn with_dependencies(scene: fn()) {
   on_machine(() => {
     put("base/engine", 100)
