@@ -64,3 +64,65 @@ test "just the outermost cleaned folder is listed, with all its buried bytes" wi
     expect run_command("deps clean trim --large 0 --unprivileged") == CommandResult { stdout }
   })
 }
+
+test "a hidden folder is listed from the size of --large up, and 1K is 1,024 bytes" with scenarios {
+  on_machine(() => {
+    put("base/tmp/a", 1024)
+    put("base/old/b", 1023)
+    put("clean/.wh.tmp")
+    put("clean/.wh.old")
+    put("base/kept", 3)
+
+    stdout = """
+      Layer  Bytes  Visible  Buried  Folder
+          1  2,050        3   2,047  base
+          2      0        0       0  clean
+        All  2,050        3   2,047
+
+      Large folders added only to be hidden
+        Bytes  Layer  Hidden by  Path
+        1,024      1          2  /tmp
+
+      Buried files
+        Bytes  Layer  Hidden by  Path
+        1,024      1          2  /tmp/a
+        1,023      1          2  /old/b
+
+      To see which layers are worth combining, give --history or --rebuilt.
+
+      """
+    expect run_command("base clean --large 1K --unprivileged") == CommandResult { stdout }
+  })
+}
+
+test "a marker beside a new folder of its name hides the old folder, and not the new one"
+    with scenarios {
+  on_machine(() => {
+    put("base/cfg", 5)
+    put("base/maps/old", 9)
+    put("patch/.wh.cfg")
+    put("patch/cfg", 3)
+    put("patch/.wh.maps")
+    put("patch/maps/new", 2)
+
+    stdout = """
+      Layer  Bytes  Visible  Buried  Folder
+          1     14        0      14  base
+          2      5        5       0  patch
+        All     19        5      14
+
+      Large folders added only to be hidden
+        Bytes  Layer  Hidden by  Path
+            9      1          2  /maps
+
+      Buried files
+        Bytes  Layer  Hidden by  Path
+            9      1          2  /maps/old
+            5      1          2  /cfg
+
+      To see which layers are worth combining, give --history or --rebuilt.
+
+      """
+    expect run_command("base patch --large 0 --unprivileged") == CommandResult { stdout }
+  })
+}

@@ -227,3 +227,13 @@ test "a history that can't be used is refused by its name, before any other faul
     expect run_command("{layers} --history base") == refused("base: it's a folder")
   })
 }
+
+test "a history that's too short is reported ahead of a missing layer and a bad --under"
+    with scenarios {
+  on_machine(() => {
+    put("base/old", 5)
+    write_file("releases", "1.0 a b\n# 1.1 a c\n")
+    expect run_command("base absent --history releases --under nowhere --unprivileged")
+      == refused("releases: it has fewer than two releases")
+  })
+}

@@ -2,6 +2,42 @@
 import server/scenarios { CommandResult, run_command }
 import ./machine { make_private, on_machine, put }
 
+test "a file is compared with the nearest one below it, even a removed one, unless it's empty"
+    with scenarios {
+  on_machine(() => {
+    put("a/f", 4)
+    put("b/.wh.f")
+    put("c/f", 4)
+    put("a/g", 6)
+    put("b/g", 6, fill: 'y')
+    put("c/g", 6)
+    put("a/lock")
+    put("c/lock")
+
+    stdout = """
+      Layer  Bytes  Visible  Buried  Folder
+          1     10        0      10  a
+          2      6        0       6  b
+          3     10       10       0  c
+        All     26       10      16
+
+      Whole files repeated (4 bytes)
+        Bytes  Layer  Again in  Change               Path
+            4      1         3  same mode and owner  /f
+
+      Buried files
+        Bytes  Layer  Hidden by  Path
+            6      1          2  /g
+            6      2          3  /g
+            4      1          2  /f
+
+      To see which layers are worth combining, give --history or --rebuilt.
+
+      """
+    expect run_command("a b c --unprivileged") == CommandResult { stdout }
+  })
+}
+
 test "a repeat that can't be checked gives a warning and exit code 1, after the report"
     with scenarios {
   on_machine(() => {

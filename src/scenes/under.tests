@@ -254,3 +254,12 @@ test "any other fault is reported ahead of a bad --under, and even from outside 
     for path in ["nowhere", "maps"] { expect run_command("{faulty} --under {path}") == refusal }
   })
 }
+
+test "a bad marker is refused even if it's outside the folder of --under" with scenarios {
+  on_machine(() => {
+    put("base/maps/dust", 5)
+    put("patch/etc/.wh..wh.plnk")
+    expect run_command("base patch --under maps --unprivileged")
+      == refused("patch/etc/.wh..wh.plnk: this marker doesn't name anything that it could hide")
+  })
+}
