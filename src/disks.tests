@@ -1,6 +1,8 @@
 // Helps tests to lay out layers on a fake disk.
 import file_details
 import io
+import system
+import ./layer_folders { LayerFolder }
 import ./scan
 import ./stack { Stack }
 
@@ -18,9 +20,11 @@ pub fn hard_link(from: Str, to: Str) {
 }
 
 // Opens the layers that `names` lists, with spaces between them.
-pub fn open_layers(names: Str) -> List<io.Folder> {
-  here = io.Folder.open_to_read(".")
-  names.words().map(name => here.subfolder(name))
+pub fn open_layers(names: Str) -> List<LayerFolder> {
+  names.words().map(name => LayerFolder.open(system.any_path(name)))
 }
 
-pub fn read_layers(names: Str) -> Stack { scan.read_stack(open_layers(names)).stack }
+pub fn read_layers(names: Str, allows_private_files: Bool = false) -> Stack {
+  var folders = open_layers(names)
+  scan.read_stack(edit folders, allows_private_files)
+}

@@ -7,6 +7,7 @@ import system
 import ./fates
 import ./findings
 import ./history { History, is_whole }
+import ./layer_folders { LayerFolder, check_unchanged }
 import ./path_table { PathId, root }
 import ./plan { Hundredths, Percent }
 import ./pricing { Pricing }
@@ -15,8 +16,7 @@ import ./proposal
 import ./releases
 import ./repeats
 import ./report { Report }
-import ./scan { Scan }
-import ./snapshots { Snapshot }
+import ./scan
 import ./stack { ByteCount, Stack }
 
 // Surveys a stack of folder layers, given from the bottom up, for data that one layer ships and
@@ -118,10 +118,6 @@ fn choose_folder(stack: Stack, written: Text?) -> PathId {
   stack.find_folder(path) else fail NoFolder { path }
 }
 
-fn check_unchanged(layers: [cli.File], snapshots: [Snapshot]) {
-  for at, layer in layers { snapshots[at].check(io.Folder.open_to_read(layer.path())) }
-}
-
 // Whether a report's rows and findings are right for the folder `under`, which it names unless it's
 // about the whole tree, and its proposal is right for all of `stack`.
 spec fn is_right(found: Report, stack: Stack, under: PathId, priced_by: Pricing?) -> Bool {
@@ -145,10 +141,8 @@ data Survey { found: Report, unreadable: List<io.Error> }
 fn survey(options: Options) -> Survey {
   claim if succeeds {
     any read_pricing(_) returned priced_by {
-      any scan.read_stack(_, _) returned scanned {
-        any choose_folder(_, _) returned under {
-          is_right(result.found, scanned.stack, under, priced_by)
-        }
+      any scan.read_stack(_, _) returned stack {
+        any choose_folder(_, _) returned under { is_right(result.found, stack, under, priced_by) }
       }
     }
   }
@@ -171,16 +165,16 @@ fn survey(options: Options) -> Survey {
 
   priced_by = read_pricing(options)
   if not options.unprivileged { privileges.check_trusted() }
-  folders = options.layers.map(layer => io.Folder.open_to_read(layer.path()))
-  Scan { stack, snapshots } = scan.read_stack(folders, options.unprivileged)
+  var folders = options.layers.map(layer => LayerFolder.open(layer.path()))
+  stack = scan.read_stack(edit folders, options.unprivileged)
   under = choose_folder(stack, options.under)
   followed = fates.follow(stack)
   repeated = repeats.find_repeats(stack, followed, folders, under)
-  check_unchanged(options.layers, snapshots)
+  check_unchanged(folders)
   buried = findings.find_buried(stack, followed, options.large.bytes, under)
   found = Report {
     under: options.under.map(_ => stack.paths.spell(under)),
-    layers: report.layer_rows(stack, under, folders.map(folder => folder.name)),
+    layers: report.layer_rows(stack, under, folders.map(folder => folder.top.name)),
     repeated_files: repeated.found,
     not_compared: repeated.unreadable.map(e => "{e.path}: {e.reason}"),
     hidden_folders: buried.folders,

@@ -1,6 +1,7 @@
 // Finds whole files that a layer ships again with the same bytes, as for a change of mode.
 import io
 import ./fates { Fate }
+import ./layer_folders { LayerFolder }
 import ./layers { Entry, NodeId }
 import ./path_table { PathId, root }
 import ./stack { ByteCount, Node, Stack }
@@ -38,7 +39,7 @@ pub spec fn Repeat.lies_under(self, stack: Stack, under: PathId) -> Bool {
 pub fn find_repeats(
   stack: Stack,
   followed: [Fate],
-  folders: [io.Folder],
+  folders: [LayerFolder],
   under: PathId = root,
 ) -> Repeats {
   proved require fates.are_fates(stack, followed)
@@ -97,24 +98,27 @@ pub fn find_repeats(
 }
 
 // Whether the two copies that `repeat` names have the same bytes.
-fn copies_match(folders: [io.Folder], repeat: Repeat) -> Bool {
+fn copies_match(folders: [LayerFolder], repeat: Repeat) -> Bool {
   require 1 <= repeat.first.layer <= folders.size and 1 <= repeat.again.layer <= folders.size
   claim if succeeds
-      and folders[repeat.first.layer - 1].name_of(repeat.path) returns first_name
-      and folders[repeat.again.layer - 1].name_of(repeat.path) returns again_name {
+      and folders[repeat.first.layer - 1].top.name_of(repeat.path) returns first_name
+      and folders[repeat.again.layer - 1].top.name_of(repeat.path) returns again_name {
     any have_same_bytes(first, again, _) returned is_same {
       is_same == result and first.name == first_name and again.name == again_name
     }
   }
 
   have_same_bytes(
-    folders[repeat.first.layer - 1].open(repeat.path),
-    folders[repeat.again.layer - 1].open(repeat.path),
+    folders[repeat.first.layer - 1].top.open(repeat.path),
+    folders[repeat.again.layer - 1].top.open(repeat.path),
     repeat.bytes,
   )
 }
 
 // Whether a path no longer leads to the file that the scan found, so that its totals are stale.
+// Otherwise it would pass for a file that can't be read, and the second walk may not notice a
+// change that's been undone by then. This also names the file, where that walk may name just the
+// layer.
 fn is_sign_of_change(e: io.Error) -> Bool {
   e.reason is :changed | :missing | :is_folder | :not_file | :not_folder | :link
 }

@@ -1,12 +1,11 @@
 import file_details
 import system { FakeDisk }
 import ./disks { hard_link, open_layers, put, read_layers }
-import ./scan
 
 with Fs, Disk, FileInfo, FileControl = FakeDisk.new()
 
 fn repeats_in(names: Str, under: Str = "/") -> Repeats {
-  stack = scan.read_stack(open_layers(names), allows_private_files: true).stack
+  stack = read_layers(names, allows_private_files: true)
   folder = stack.paths.find(under) else panic("no layer has that path")
   find_repeats(stack, fates.follow(stack), open_layers(names), folder)
 }

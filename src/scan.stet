@@ -1,28 +1,23 @@
 // Reads layers from the disk.
-import file_details
 import file_trees { WalkEntry }
 import io
 import system { FileKind, FsError, OpenFile }
 import unix { FileInfo, Metadata }
+import ./layer_folders { LayerFolder }
 import ./layers { Entry, Layer, NodeId }
 import ./markers { Attribute }
 import ./path_table { PathId, PathTable, root }
 import ./privileges { Lack }
-import ./snapshots { Snapshot }
 import ./stack { ByteCount, Node, Stack }
 
 // A layer that could be read, but can't be surveyed.
 pub data Refused { path: Text, reason: Text }
-
-// The stack, and for each of its layers, what it takes to tell whether that has changed since.
-pub data Scan { stack: Stack, snapshots: List<Snapshot> }
 
 type Scanner {
   allows_private_files: Bool = false,
   paths: PathTable = PathTable(),
   nodes: List<Node> = [],
   layers: List<Layer> = [],
-  snapshots: List<Snapshot> = [],
   files: Map<(Int, Int), NodeId> = Map(),  // all but the folders, by device and inode
   bytes: ByteCount = 0,                    // the size of the layers so far
 }
@@ -30,7 +25,6 @@ type Scanner {
 // What has been found so far in one layer.
 type Listing {
   position: Size,
-  snapshot: Snapshot,
   folders: List<PathId> = [],  // from the top down to where the walk is
   layer: Layer = Layer {},
   erased: List<PathId> = [],  // what the markers hide
@@ -38,68 +32,59 @@ type Listing {
 
 // Reads the layers in `folders`, from the bottom up. If `allows_private_files`, a file that this
 // user may not open is taken to have no attributes.
-pub fn read_stack(folders: [io.Folder], allows_private_files: Bool = false) -> Scan {
+pub fn read_stack(edit folders: [LayerFolder], allows_private_files: Bool = false) -> Stack {
   // If anything in a layer can't be read or makes no sense, there's no stack to report on.
   claim if succeeds {
-    file_trees.walk_in never failed and Scanner.visit never failed
+    file_trees.walk_in never failed
+      and layer_folders.entry_metadata never failed
+      and Scanner.add_found never failed
   }
 
   claim if succeeds and not allows_private_files { file_trees.open_entry never failed }
 
   var scanner = Scanner { allows_private_files }
-  for folder in folders { scanner.add_layer(folder) }
-  Scanner { paths, nodes, layers, snapshots, .. } = take scanner
-  Scan { stack: Stack { paths, nodes, layers }, snapshots }
+  for edit folder in folders { scanner.add_layer(edit folder) }
+  Scanner { paths, nodes, layers, .. } = take scanner
+  Stack { paths, nodes, layers }
 }
 
-fn Scanner.add_layer(edit self, top: io.Folder) {
-  metadata = file_details.metadata_of(top)
-  var listing = Listing { position: @layers.size, snapshot: Snapshot(metadata) }
+fn Scanner.add_layer(edit self, edit folder: LayerFolder) {
+  var listing = @start_listing(edit folder)
+  folder.walk((top, found, metadata) => {
+    @add_found(edit listing, found, metadata) catch failure {
+      path = top.name_of(system.decode_file_name(found.relative_path))
+      match failure {
+        io.Error(e) => fail e
+        Lack(lack) => fail Refused { path, reason: lack.message() }
+        markers.Refusal(refusal) => fail Refused { path, reason: refusal.message }
+      }
+    }
+  })
+
+  layer = listing.finish()
+  @count_bytes(layer, folder.top.name)
+  @layers.push(layer)
+}
+
+// Returns a listing that has just the layer's top folder.
+fn Scanner.start_listing(edit self, edit folder: LayerFolder) -> Listing {
+  metadata = folder.top_metadata()
+  top = folder.top
   attributes = overlay_attributes(top.handle) catch reason { fail top.error("", reason) }
   if markers.is_opaque(attributes) {
     fail Refused { path: top.name, reason: markers.Refusal.opaque_top.message }
   }
 
   node = @node_for(metadata) catch reason { fail top.error("", reason) }
+  var listing = Listing { position: @layers.size }
   listing.add(root, node, :folder, attributes)
-  file_trees.walk_in(top, found => {
-    @visit(edit listing, found) catch failure {
-      // The walk's own errors don't say which layer they're about.
-      path = system.decode_file_name(found.relative_path)
-      match failure {
-        io.Error(e) => fail top.error(path, e.reason)
-        Lack(lack) => fail Refused { path: top.name_of(path), reason: lack.message() }
-        markers.Refusal(refusal) => fail Refused {
-          path: top.name_of(path),
-          reason: refusal.message,
-        }
-      }
-    }
-
-    :enter
-  })
-
-  (layer, snapshot) = listing.finish()
-  @count_bytes(layer, top.name)
-  @layers.push(layer)
-  @snapshots.push(snapshot)
+  listing
 }
 
-fn Scanner.visit(edit self, edit listing: Listing, found: WalkEntry) {
-  claim if found.event is :failed(_) { fails }
+fn Scanner.add_found(edit self, edit listing: Listing, found: WalkEntry, metadata: Metadata) {
+  claim @allows_private_files == old @allows_private_files
+  claim if succeeds and not @allows_private_files { file_trees.open_entry never failed }
 
-  match found.event {
-    :found(kind) => @add_found(edit listing, found, kind)
-    :leaving(..) => {}
-    :failed(reason) => fail file_trees.error_at(found, reason)
-  }
-}
-
-fn Scanner.add_found(edit self, edit listing: Listing, found: WalkEntry, kind: FileKind) {
-  metadata = file_trees.metadata_of(found) else fail file_trees.error_at(found, :changed)
-  if (metadata.kind is :folder) != (kind is :folder) { fail file_trees.error_at(found, :changed) }
-
-  listing.snapshot.add(found.relative_path, metadata)
   listing.folders.truncate(found.depth)
   folder = listing.folders[found.depth - 1]
   name = system.decode_file_name(found.name)
@@ -109,7 +94,7 @@ fn Scanner.add_found(edit self, edit listing: Listing, found: WalkEntry, kind: F
     some(:makes_opaque) => listing.erased.push(folder)
     none => {
       node = @node_for(metadata) catch reason { fail file_trees.error_at(found, reason) }
-      listing.add(@paths.child(folder, name), node, kind, attributes)
+      listing.add(@paths.child(folder, name), node, metadata.kind, attributes)
     }
   }
 }
@@ -156,7 +141,8 @@ fn Scanner.node_for(edit self, metadata: Metadata) -> NodeId {
   id = if kind is :folder { fresh } else { @files.get_or_insert((device, inode), fresh) }
   if id == fresh { @nodes.push(node) }
 
-  // The file has changed since it was first found, or another has been given its number.
+  // The file has changed since it was first found, or another has been given its number. A node has
+  // only one size, so the scan can't go on and leave this to the second walk.
   if @nodes[id] != node { fail FsError.changed }
   id
 }
@@ -186,12 +172,12 @@ fn Listing.add(edit self, path: PathId, node: NodeId, kind: FileKind, attributes
 }
 
 // Applies the markers. They only hide lower layers, so the layer's own entries stay.
-fn Listing.finish(take self) -> (Layer, Snapshot) {
+fn Listing.finish(take self) -> Layer {
   var layer = take @layer
   for path in @erased {
     edit change = layer.changes.get_or_insert(path, :removal)
     if change is :folder(entry) { change = :opaque_folder(entry) }
   }
 
-  (layer, take @snapshot)
+  layer
 }

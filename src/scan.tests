@@ -1,3 +1,4 @@
+import file_details
 import system { FakeDisk }
 import unix { FileControl }
 import ./disks { hard_link, open_layers, put, read_layers }
@@ -37,11 +38,11 @@ fn divided(stack: Stack) -> List<(Int, Int)> {
 
 test "whichever call to the disk fails, there's an error or else the right totals" {
   put_layers_of_every_kind()
-  folders = open_layers("a b c")
+  var folders = open_layers("a b c")
   var errors = 0
   for calls_that_work in 0..1000 {
     Fs.failing_calls = [calls_that_work]
-    stack = read_stack(folders).stack catch io.Error(_) {
+    stack = read_stack(edit folders) catch io.Error(_) {
       errors += 1
       continue
     }
@@ -70,8 +71,8 @@ test "a layer whose top folder is opaque by attribute is refused, wherever it's 
   put("base/server", 1000)
   put("patch/new")
   mark(io.Folder.open_to_edit("patch").handle, "opaque", "y")
-  folders = open_layers(each("base patch", "patch base", "base patch base", "patch"))
-  expect read_stack(folders, each(true, false)) fails Refused { path: "patch", .. }
+  names = each("base patch", "patch base", "base patch base", "patch")
+  expect read_layers(names, each(true, false)) fails Refused { path: "patch", .. }
 }
 
 test "a disk that has no attributes can still be surveyed" {
@@ -98,9 +99,8 @@ test "files on two disks aren't one file, even if their inode numbers are equal"
 
 test "a file that isn't as it was when another layer had it is an error" {
   put("a/server", 100)
-  top = io.Folder.open_to_read("a")
-  var scanner = Scanner {}
-  scanner.add_layer(top)
+  var folder = LayerFolder.open("a"), scanner = Scanner {}
+  scanner.add_layer(edit folder)
   io.open_to_write("a/server").resize(50)
-  expect scanner.add_layer(top) fails io.Error { path: "a/server", reason: :changed, .. }
+  expect scanner.add_layer(edit folder) fails io.Error { path: "a/server", reason: :changed, .. }
 }

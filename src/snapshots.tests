@@ -1,31 +1,0 @@
-import system { FakeDisk, FileTime }
-import unix { FileControl }
-import ./disks { put }
-
-with Fs, Disk, FileInfo, FileControl = FakeDisk.new()
-
-test "a file has changed if it differs in any one way, but not if it has only been read" {
-  put("a/server", 100)
-  top = io.Folder.open_to_read("a")
-  file = file_details.metadata_of(top.open("server"))
-  earlier = FileTime.from_seconds(file.changed.seconds - 1, file.changed.subsecond_nanos)
-
-  var same = Snapshot(file_details.metadata_of(top)), different = copy same
-  same.add("server", Metadata { ..file, accessed: earlier })
-  same.check(top)
-
-  different.add(
-    "server",
-    each(
-      Metadata { ..file, device: file.device + 1 },
-      Metadata { ..file, inode: file.inode + 1 },
-      Metadata { ..file, size: 99 },
-      Metadata { ..file, mode: 0o700 },
-      Metadata { ..file, user: 7 },
-      Metadata { ..file, group: 7 },
-      Metadata { ..file, changed: earlier },
-      Metadata { ..file, changed: FileTime.from_seconds(file.changed.seconds, 1) },
-    ),
-  )
-  expect different.check(top) fails io.Error { path: "a/server", reason: :changed, .. }
-}
