@@ -2,14 +2,12 @@
 import cli
 import file_trees
 import io
-import settings { SizeBase }
 import system
 import ./fates
 import ./findings
-import ./history { History, is_whole }
 import ./layer_folders { LayerFolder, check_unchanged }
+import ./options { Options, read_pricing }
 import ./path_table { PathId, root }
-import ./plan { Hundredths, Percent }
 import ./pricing { Pricing }
 import ./privileges
 import ./proposal
@@ -17,97 +15,7 @@ import ./releases
 import ./repeats
 import ./report { Report }
 import ./scan
-import ./stack { ByteCount, Stack }
-
-// Surveys a stack of folder layers, given from the bottom up, for data that one layer ships and
-// another hides.
-data Options {
-  layers: Layers,
-  // past releases, oldest first: on each line a name, then a word for each layer, such as a digest
-  history: cli.File?,
-  // the percentages of updates that come from one release back, two back and so on, as in 70,20,10
-  behind: Rates?,
-  rebuilt: Rates?,  // for each layer, the percentage of updates that rebuild it, as in 2,12.5,100
-  installs: Percent?,  // the percentage of downloads that are first installs, and take every layer
-  under: Text?,  // give the totals and findings of just this folder, as in /srv/maps
-  // list a hidden folder from this size up, as in 500K or 2G
-  large: Amount = Amount { bytes: 1 << 20 },
-  top: Size = 10,  // how many findings to list of each kind
-  json: Bool,      // print JSON, with every finding and all that each combined layer holds
-  // take your word that no attribute which the survey can't see is one of overlayfs's
-  unprivileged: Bool,
-}
-  where history is none or rebuilt is none, "give --history or --rebuilt, but not both",
-    rebuilt is none or rebuilt?.percents.size == layers.size,
-    "--rebuilt needs one percentage for each layer",
-    installs is none or history is not none or rebuilt is not none,
-    "--installs needs --history or --rebuilt",
-    behind is none or history is not none, "--behind needs --history",
-    behind is not some(shares) or is_whole(shares.percents), "--behind has to add up to 100"
-
-type Layers = List<cli.File> where it.size > 0
-
-Options is cli.Cli {
-  layers as "LAYER",
-  history as "--history FILE",
-  behind as "--behind PERCENTS",
-  rebuilt as "--rebuilt PERCENTS",
-  installs as "--installs PERCENT",
-  under as "--under PATH",
-  large as "--large SIZE"
-}
-
-data Amount { bytes: ByteCount }
-
-Amount is Shown, FromText {
-  misfit = "must be a size, such as 4096, 500K or 2G"
-
-  fn text(self) -> Text { "{@bytes}" }
-  fn read(text: Str) -> Amount? {
-    Amount { bytes: try ByteCount.of(try SizeBase.binary.parse_size(text)) }
-  }
-}
-
-data Rates { percents: List<Percent> }
-
-Rates is Shown, FromText {
-  misfit = "must be percentages from 0 to 100, with up to two decimals and commas between"
-
-  fn text(self) -> Text { @percents.map(percent => percent.text()).join(",") }
-
-  fn read(text: Str) -> Rates? {
-    var percents = List<Percent>()
-    for part in text.split(',') { percents.push(try Percent.of(try Hundredths.read(part))) }
-    Rates { percents }
-  }
-}
-
-// Whether there's a plan just if the options ask for one, and it's priced by their percentages.
-spec fn is_asked_for(priced_by: Pricing?, options: Options) -> Bool {
-  prices = priced_by else return options.history is none and options.rebuilt is none
-  prices.installs == (options.installs else 0) and match prices.updates {
-    :rates(percents) => options.rebuilt is some(rates) and percents == rates.percents
-    :history(past) => options.history is not none and match options.behind {
-      none => past.behind.size == 1
-      some(shares) => past.behind == shares.percents
-    }
-  }
-}
-
-fn read_pricing(options: Options) -> Pricing? {
-  claim if succeeds { is_asked_for(result, options) }
-
-  installs = options.installs else 0
-  if options.rebuilt is some(rates) { return Pricing { updates: :rates(rates.percents), installs } }
-
-  file = try options.history
-  past = History {
-    releases: releases.parse(file.text(), io.read_text(file.path()), options.layers.size),
-    behind: options.behind?.percents else [100],
-  }
-
-  Pricing { updates: :history(past), installs }
-}
+import ./stack { Stack }
 
 // No layer has a folder at this path, which is as the user gave it.
 data NoFolder { path: Text }
