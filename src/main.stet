@@ -1,97 +1,12 @@
-// The command line: reads the layers, and prints the report.
+// The command itself: prints a survey's report or its error, and chooses the exit code.
 import cli
-import file_trees
 import io
 import system
-import ./fates
-import ./findings
-import ./layer_folders { LayerFolder, check_unchanged }
-import ./options { Options, read_pricing }
-import ./path_table { PathId, root }
-import ./pricing { Pricing }
+import ./options { Options }
 import ./privileges
-import ./proposal
 import ./releases
-import ./repeats
-import ./report { Report }
 import ./scan
-import ./stack { Stack }
-
-// No layer has a folder at this path, which is as the user gave it.
-data NoFolder { path: Text }
-
-// Returns the folder to report on.
-fn choose_folder(stack: Stack, written: Text?) -> PathId {
-  path = written else return root
-  stack.find_folder(path) else fail NoFolder { path }
-}
-
-// Whether a report's rows and findings are right for the folder `under`, which it names unless it's
-// about the whole tree, and its proposal is right for all of `stack`.
-spec fn is_right(found: Report, stack: Stack, under: PathId, priced_by: Pricing?) -> Bool {
-  (if found.under is some(path) {
-    path.bytes == stack.paths.spelling(under)
-  } else {
-    under == root
-  })
-    and report.are_rows_of(stack, under, found.layers)
-    and findings.are_buried(stack, under, found.buried_files, found.hidden_folders)
-    and (every repeat in found.repeated_files { repeat.lies_under(stack, under) })
-    and match priced_by {
-      none => found.proposal is none
-      some(prices) => found.proposal is some(proposed) and proposed.is_right_for(stack, prices)
-    }
-}
-
-// Standard error escapes a name, where JSON keeps it, so the errors come beside the report.
-data Survey { found: Report, unreadable: List<io.Error> }
-
-fn survey(options: Options) -> Survey {
-  claim if succeeds {
-    any read_pricing(_) returned priced_by {
-      any scan.read_stack(_, _) returned stack {
-        any choose_folder(_, _) returned under { is_right(result.found, stack, under, priced_by) }
-      }
-    }
-  }
-
-  claim if succeeds { (result.found.under is none) == (options.under is none) }
-
-  // Only the chosen folder is checked for repeats.
-  claim before repeats.find_repeats(_, _, _, checked) { choose_folder(_, _) returned checked }
-
-  // There's no report unless the layers are found unchanged, after all else has been read from
-  // them.
-  claim if succeeds { check_unchanged returned _ }
-  claim before scan.read_stack(_, _) { check_unchanged never called }
-  claim before repeats.find_repeats(_, _, _, _) { check_unchanged never called }
-
-  // Only the user's word lets a survey go on past attributes that it can't see.
-  claim if succeeds and not options.unprivileged {
-    privileges.check_trusted returned _ and file_trees.open_entry never failed
-  }
-
-  priced_by = read_pricing(options)
-  if not options.unprivileged { privileges.check_trusted() }
-  var folders = options.layers.map(layer => LayerFolder.open(layer.path()))
-  stack = scan.read_stack(edit folders, options.unprivileged)
-  under = choose_folder(stack, options.under)
-  followed = fates.follow(stack)
-  repeated = repeats.find_repeats(stack, followed, folders, under)
-  check_unchanged(folders)
-  buried = findings.find_buried(stack, followed, options.large.bytes, under)
-  found = Report {
-    under: options.under.map(_ => stack.paths.spell(under)),
-    layers: report.layer_rows(stack, under, folders.map(folder => folder.top.name)),
-    repeated_files: repeated.found,
-    not_compared: repeated.unreadable.map(e => "{e.path}: {e.reason}"),
-    hidden_folders: buried.folders,
-    buried_files: buried.files,
-    proposal: priced_by.map(prices => proposal.propose(stack, followed, prices)),
-  }
-
-  Survey { found, unreadable: repeated.unreadable }
-}
+import ./survey
 
 // Prints the message on standard error, with any control characters escaped, and returns the code.
 fn report_error(exit_code: u8, message: Str) -> u8 {
@@ -103,27 +18,28 @@ pub fn main() -> u8 {
   claim never uses files except [files.read]
 
   // There's no report unless the survey succeeded.
-  claim before io.with_stdout(_) { survey returned _ }
+  claim before io.with_stdout(_) { survey.run returned _ }
 
   options = cli.read<Options>("buried") catch e { return cli.report(e) }
-  Survey { found, unreadable } = survey(options) catch failure {
+  report = survey.run(options) catch failure {
     return match failure {
       io.Error(e) => report_error(2, e.unquoted())
-      NoFolder(missing) => report_error(2, "{missing.path}: no layer has a folder at this path")
+      survey.NoFolder(missing) =>
+        report_error(2, "{missing.path}: no layer has a folder at this path")
       privileges.Lack(lack) => report_error(2, lack.message())
       releases.BadHistory(bad) => report_error(2, "{bad.file}: {bad.reason}")
       scan.Refused(refused) => report_error(2, "{refused.path}: {refused.reason}")
     }
   }
 
-  output = if options.json { found.json() } else { found.text(options.top) }
+  output = if options.json { report.json() } else { report.text(options.top) }
   io.with_stdout(print => print(output)) catch e {
     return report_error(3, "the output is incomplete: {e.text()}")
   }
 
-  for e in unreadable {
-    _ = report_error(1, "not checked for a repeat: {e.unquoted()}")
+  for file in report.not_compared {
+    _ = report_error(1, "not checked for a repeat: {file.error.unquoted()}")
   }
 
-  if unreadable.is_empty() { 0 } else { 1 }
+  if report.not_compared.is_empty() { 0 } else { 1 }
 }

@@ -13,9 +13,19 @@ pub data Version { layer: Int, mode: Text, user: Int, group: Int }
 
 pub data Repeat { path: Text, bytes: ByteCount, first: Version, again: Version }
 
+// Why a file couldn't be compared.
+pub data Unreadable { error: io.Error }
+
+// JSON keeps the whole name, which the error's own message escapes and may cut short. A report is
+// never read back.
+pub Unreadable is StandIn {
+  fn stand_in(self) -> Text { "{@error.path}: {@error.reason}" }
+  fn from_stand_in(take _text: Text) -> Unreadable? { none }
+}
+
 pub data Repeats {
-  found: List<Repeat> = [],         // the largest first
-  unreadable: List<io.Error> = [],  // why some files couldn't be compared
+  found: List<Repeat> = [],  // the largest first
+  unreadable: List<Unreadable> = [],
 }
 
 // Whether both layers have the same inode at this path.
@@ -83,7 +93,7 @@ pub fn find_repeats(
 
     is_same = (lower.node == upper.node or copies_match(folders, repeat)) catch e {
       if is_sign_of_change(e) { fail e }
-      repeats.unreadable.push(e)
+      repeats.unreadable.push(Unreadable { error: e })
       continue
     }
 

@@ -53,7 +53,8 @@ test "a file that can't be read is reported, and the others are still compared" 
   file_details.chmod("b/private", 0)
   repeats = repeats_in("a b")
   expect repeats.found.map(repeat => repeat.path) == ["server"]
-  expect repeats.unreadable == [io.Error { path: "b/private", reason: :denied }]
+  expect repeats.unreadable.map(file => file.error)
+    == [io.Error { path: "b/private", reason: :denied }]
 }
 
 test "files outside the folder, or in its place, are neither listed nor read" {

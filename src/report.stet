@@ -6,7 +6,7 @@ import ./findings { Buried }
 import ./history { ReleaseBytes }
 import ./path_table { PathId }
 import ./proposal { Combination, Download, Proposal }
-import ./repeats { Repeat }
+import ./repeats { Repeat, Unreadable }
 import ./stack { ByteCount, Stack }
 import ./tally
 
@@ -23,7 +23,7 @@ pub data Report {
   under: Text?,  // the folder that the rows and the findings are about, if one was asked for
   layers: List<LayerRow>,
   repeated_files: List<Repeat>,
-  not_compared: List<Text>,  // why some files couldn't be checked for repeats
+  not_compared: List<Unreadable>,  // the files that couldn't be checked for repeats
   hidden_folders: List<Buried>,
   buried_files: List<Buried>,
   proposal: Proposal?,
