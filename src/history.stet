@@ -2,7 +2,8 @@
 part proofs/players
 
 import ./combine { is_grouping, start_of }
-import ./plan { Cost, Percent, percent_units }
+import ./percent { Percent, percent_units }
+import ./plan { Cost }
 import ./releases { Release, Releases }
 import ./stack { ByteCount }
 

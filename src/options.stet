@@ -3,7 +3,7 @@ import cli
 import io
 import settings { SizeBase }
 import ./history { History, is_whole }
-import ./plan { Hundredths, Percent }
+import ./percent { Hundredths, Percent }
 import ./pricing { Pricing }
 import ./releases
 import ./stack { ByteCount }

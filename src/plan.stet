@@ -1,14 +1,6 @@
-// Chooses which neighboring layers to combine.
+// Chooses which neighboring layers to combine, given the price of each run of them.
 import ./combine { is_grouping, start_of }
 import ./stack { ByteCount }
-
-pub type Hundredths = Decimal(2)
-pub type Percent = Hundredths where 0 <= it <= 100
-
-// A chance from rebuild rates is counted in 10^18ths, which is exact for four layers and rounded
-// for more. Floats would turn ties into savings.
-pub const certain = 1_000_000_000_000_000_000
-pub const percent_units = 10_000
 
 // What some layers cost. `expected` is their bytes times the chance that a download needs them.
 pub data Cost { expected: i128 = 0, bytes: ByteCount = 0 }
@@ -19,79 +11,6 @@ pub fn Cost.plus(self, other: Cost) -> Cost {
 
 // To the nearest byte, with halves up. `one` is what a chance of one was counted as.
 pub fn Cost.expected_bytes(self, one: i128) -> ByteCount { Int((@expected + one / 2) / one) }
-
-// The chance that a download is an update that rebuilds none of these layers, rounded down.
-pub spec fn chance_unchanged(rebuilt: [Percent], installs: Percent) -> Int {
-  claim 0 <= result <= certain
-
-  lowest = rebuilt.first() else return certain / percent_units * (percent_units - installs.units)
-  chance_unchanged(rebuilt[1..], installs) * (percent_units - lowest.units) / percent_units
-}
-
-// The same chance with no rounding is `ways_unchanged` out of `ways`.
-spec fn ways_unchanged(rebuilt: [Percent], installs: Percent) -> Int {
-  lowest = rebuilt.first() else return 10_000 - installs.units
-  ways_unchanged(rebuilt[1..], installs) * (10_000 - lowest.units)
-}
-
-spec fn ways(rebuilt: [Percent]) -> Int {
-  claim result > 0
-
-  if rebuilt.is_empty() { 10_000 } else { ways(rebuilt[1..]) * 10_000 }
-}
-
-// Rounding moves a chance by at most one 10^18th for each layer.
-pub proof fn rounding_is_slight(rebuilt: [Percent], installs: Percent) {
-  claim chance_unchanged(rebuilt, installs) * ways(rebuilt)
-    <= ways_unchanged(rebuilt, installs) * 1_000_000_000_000_000_000
-    <= (chance_unchanged(rebuilt, installs) + rebuilt.size) * ways(rebuilt)
-  decreases rebuilt.size
-
-  if rebuilt.size > 0 { rounding_is_slight(rebuilt[1..], installs) }
-}
-
-// A combined layer has to be downloaded whenever any of its parts is rebuilt, and by every install.
-pub spec fn is_price(cost: Cost, bytes: Int, rebuilt: [Percent], installs: Percent) -> Bool {
-  cost.bytes == bytes and cost.expected == (certain - chance_unchanged(rebuilt, installs)) * bytes
-}
-
-// Prices each run of layers, whose size is at `sizes[top][low]`.
-pub fn price(sizes: [List<ByteCount>], rebuilt: [Percent], installs: Percent) -> List<List<Cost>> {
-  require sizes.size == rebuilt.size
-  claim result.size == sizes.size
-  claim every top, costs in result {
-    are_prices_up_to(sizes[top], rebuilt[..top + 1], installs, costs)
-  }
-
-  List.filled_by(sizes.size, top => prices_up_to(sizes[top], rebuilt[..top + 1], installs))
-}
-
-pub spec fn are_prices_up_to(
-  sizes: [ByteCount],
-  rebuilt: [Percent],
-  installs: Percent,
-  costs: [Cost],
-) -> Bool {
-  costs.size == rebuilt.size == sizes.size
-    and every low, cost in costs { is_price(cost, sizes[low], rebuilt[low..], installs) }
-}
-
-// Prices the runs that end with the last of these layers.
-fn prices_up_to(sizes: [ByteCount], rebuilt: [Percent], installs: Percent) -> List<Cost> {
-  require sizes.size == rebuilt.size
-  claim are_prices_up_to(sizes, rebuilt, installs, result)
-
-  var costs = List.filled(sizes.size, Cost {})
-  var unchanged: i128 = certain / percent_units * (percent_units - installs.units)
-  for low, bytes in reverse sizes {
-    invariant costs.size == sizes.size and unchanged == chance_unchanged(rebuilt[low..], installs)
-
-    unchanged = unchanged * (percent_units - rebuilt[low].units) / percent_units
-    costs[low] = Cost { expected: (certain - unchanged) * bytes, bytes }
-  }
-
-  costs
-}
 
 // A way to group the lowest layers, as in `is_grouping`.
 pub data Plan { ends: List<Size> = [], cost: Cost = Cost {} }

@@ -1,3 +1,6 @@
+import ./percent { Percent }
+import ./rates { certain, price }
+
 // Two layers of 1,000 bytes each, which come to `together` if they're combined.
 fn plan_for(together: ByteCount, rebuilt: [Percent], installs: Percent = 0) -> (List<Size>, Int) {
   plan = cheapest(price([[1000], [together, 1000]], rebuilt, installs))
@@ -24,12 +27,6 @@ test "the largest stack that can be read doesn't overflow" {
   most = Int.max_value()
   expect cheapest(price([[most - 1], [most, 1]], [100, 100], 0)).cost.expected_bytes(certain)
     == most
-}
-
-test "a run is downloaded unless none of its layers is rebuilt" {
-  sizes = List.filled_by(3, top => List<ByteCount>.filled(top + 1, 1000))
-  expect price(sizes, [10, 20, 50], 0)[2].map(cost => Int(cost.expected_bytes(certain)))
-    == [640, 600, 500]
 }
 
 test "first installs take every layer, and so can make a combination pay" {

@@ -1,6 +1,8 @@
 // The two ways to say what players download, behind one set of calls.
 import ./history { History }
-import ./plan { Cost, Percent }
+import ./percent { Percent }
+import ./plan { Cost }
+import ./rates
 import ./stack { ByteCount }
 
 pub type Updates =
@@ -13,7 +15,7 @@ pub data Pricing { updates: Updates, installs: Percent }
 // What a chance of one is counted as, in these prices.
 pub fn Pricing.certain(self) -> i128 {
   match @updates {
-    :rates(_) => plan.certain
+    :rates(_) => rates.certain
     :history(past) => past.certain()
   }
 }
@@ -21,7 +23,7 @@ pub fn Pricing.certain(self) -> i128 {
 // Prices each run of layers, whose size is at `sizes[top][low]`.
 pub fn Pricing.price(self, sizes: [List<ByteCount>]) -> List<List<Cost>> {
   match @updates {
-    :rates(rebuilt) => plan.price(sizes, rebuilt, @installs)
+    :rates(rebuilt) => rates.price(sizes, rebuilt, @installs)
     :history(past) => past.price(sizes, @installs)
   }
 }
@@ -30,7 +32,7 @@ pub fn Pricing.price(self, sizes: [List<ByteCount>]) -> List<List<Cost>> {
 pub spec fn Pricing.is_price(self, cost: Cost, bytes: Int, start: Int, end: Int) -> Bool {
   match @updates {
     :rates(rebuilt) => 0 <= start <= end <= rebuilt.size
-      and plan.is_price(cost, bytes, rebuilt[start..end], @installs)
+      and rates.is_price(cost, bytes, rebuilt[start..end], @installs)
     :history(past) => past.is_price(cost, bytes, start, end, @installs)
   }
 }

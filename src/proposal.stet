@@ -4,7 +4,8 @@ import ./fates { Fate }
 import ./history { History, ReleaseBytes }
 import ./layers { Change, Layer, are_trees, seen }
 import ./path_table { PathId, PathTable }
-import ./plan { Cost, Percent }
+import ./percent { Percent }
+import ./plan { Cost }
 import ./pricing { Pricing }
 import ./stack { ByteCount, Stack }
 
