@@ -1,17 +1,9 @@
 // Works out what neighboring layers would hold if they were combined.
 import ./fates { Fate }
+import ./groupings { is_grouping, start_of }
 import ./layers { Change, Entry, Layer, are_trees, flatten, is_erased, seen, seen_through }
 import ./path_table { PathId, PathTable }
 import ./stack { Stack }
-
-// Whether `ends` cuts the lowest `count` layers into groups. Each item is where one group ends and
-// the next starts, so [2, 3] puts the two lowest layers together and leaves the third alone.
-pub spec fn is_grouping(ends: [Size], count: Int) -> Bool {
-  (ends.last() else 0) == count
-    and every at in 0..ends.size { start_of(ends, at) < ends[at] <= count }
-}
-
-pub spec fn start_of(ends: [Size], at: Int) -> Int { ends.get(at - 1) else 0 }
 
 // Whether each new layer's entries are just what its group shows when nothing is below, and a layer
 // that's alone is as it was.

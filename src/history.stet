@@ -1,7 +1,7 @@
 // Prices layers by the updates that players would have made between past releases.
 part proofs/players
 
-import ./combine { is_grouping, start_of }
+import ./groupings { each_alone, is_grouping, start_of }
 import ./percent { Percent, percent_units }
 import ./plan { Cost }
 import ./releases { Release, Releases }
@@ -235,7 +235,7 @@ pub spec fn History.is_comparison(
 ) -> Bool {
   rows.size == @releases.size - 1 and every from, row in rows {
     row.release == @releases[from + 1].name
-      and row.before == @update_size(costs, plan.each_alone(costs.size), from, from + 1)
+      and row.before == @update_size(costs, each_alone(costs.size), from, from + 1)
       and row.after == @update_size(costs, ends, from, from + 1)
   }
 }

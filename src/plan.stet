@@ -1,5 +1,5 @@
 // Chooses which neighboring layers to combine, given the price of each run of them.
-import ./combine { is_grouping, start_of }
+import ./groupings { is_grouping, start_of }
 import ./stack { ByteCount }
 
 // What some layers cost. `expected` is their bytes times the chance that a download needs them.
@@ -12,16 +12,8 @@ pub fn Cost.plus(self, other: Cost) -> Cost {
 // To the nearest byte, with halves up. `one` is what a chance of one was counted as.
 pub fn Cost.expected_bytes(self, one: i128) -> ByteCount { Int((@expected + one / 2) / one) }
 
-// A way to group the lowest layers, as in `is_grouping`.
+// A way to group the lowest layers, as in `groupings.is_grouping`.
 pub data Plan { ends: List<Size> = [], cost: Cost = Cost {} }
-
-// The grouping that combines nothing.
-pub spec fn each_alone(count: Size) -> [Size] {
-  claim result.size == count and every at, end in result { end == at + 1 }
-  decreases count
-
-  if count == 0 { [] } else { each_alone(count - 1) + [count] }
-}
 
 spec fn group_download(costs: [List<Cost>], start: Int, end: Int) -> Int {
   costs.get(end - 1)?.get(start)?.expected else 0

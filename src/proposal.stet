@@ -1,6 +1,7 @@
 // Turns the cheapest plan into a description of the layers to make.
-import ./combine { start_of }
+import ./combine
 import ./fates { Fate }
+import ./groupings { each_alone, start_of }
 import ./history { History, ReleaseBytes }
 import ./layers { Change, Layer, are_trees, seen }
 import ./path_table { PathId, PathTable }
@@ -56,7 +57,7 @@ spec fn Proposal.is_true_to(
   costs: [List<Cost>],
   ends: [Size],
 ) -> Bool {
-  past.is_average(@before.expected_bytes, costs, plan.each_alone(costs.size), installs)
+  past.is_average(@before.expected_bytes, costs, each_alone(costs.size), installs)
     and past.is_average(@after.expected_bytes, costs, ends, installs)
     and past.is_least(costs, ends, installs)
     and @releases is some(rows)
@@ -127,7 +128,7 @@ pub fn propose(stack: Stack, followed: [Fate], pricing: Pricing) -> Proposal {
       history.rounds_to_average(past, costs, pricing.installs, best.ends)
 
       // `before` is the average for the grouping that combines nothing.
-      history.rounds_to_average(past, costs, pricing.installs, plan.each_alone(costs.size))
+      history.rounds_to_average(past, costs, pricing.installs, each_alone(costs.size))
     }
   }
 
@@ -185,14 +186,12 @@ fn download(pricing: Pricing, cost: Cost) -> Download {
 fn apart(pricing: Pricing, costs: [List<Cost>], start: Int, end: Int) -> Download {
   claim if start == 0 and Size.of(end) is some(count) {
     result.expected_bytes
-      == (plan.download(costs, plan.each_alone(count)) + pricing.certain() / 2) / pricing.certain()
+      == (plan.download(costs, each_alone(count)) + pricing.certain() / 2) / pricing.certain()
   }
 
   var total = Cost {}
   for layer in start..end {
-    invariant if start == 0 {
-      total.expected == plan.download(costs, plan.each_alone(layer))
-    }
+    invariant if start == 0 { total.expected == plan.download(costs, each_alone(layer)) }
 
     total = total.plus(costs[layer][layer])
   }
