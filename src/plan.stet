@@ -24,9 +24,10 @@ pub spec fn group_size(costs: [List<Cost>], start: Int, end: Int) -> Int {
 }
 
 // The expected download of the groups in `ends`.
-pub spec fn download(costs: [List<Cost>], ends: [Size]) -> Int {
+pub spec fn expected_download(costs: [List<Cost>], ends: [Size]) -> Int {
   end = ends.last() else return 0
-  download(costs, ends[..ends.size - 1]) + group_download(costs, start_of(ends, ends.size - 1), end)
+  expected_download(costs, ends[..ends.size - 1])
+    + group_download(costs, start_of(ends, ends.size - 1), end)
 }
 
 // The size of the package that has the groups in `ends`.
@@ -39,7 +40,11 @@ pub spec fn full_size(costs: [List<Cost>], ends: [Size]) -> Int {
 spec data Score { download: Int, size: Int, layers: Int }
 
 spec fn score(costs: [List<Cost>], ends: [Size]) -> Score {
-  Score { download: download(costs, ends), size: full_size(costs, ends), layers: ends.size }
+  Score {
+    download: expected_download(costs, ends),
+    size: full_size(costs, ends),
+    layers: ends.size,
+  }
 }
 
 // A tie goes to the smaller package, and then to the plan that combines less.
@@ -62,7 +67,7 @@ pub fn cheapest(costs: [List<Cost>]) -> Plan {
 
   // No other way of combining neighbors has a smaller expected download.
   claim every other: [Size] {
-    if is_grouping(other, costs.size) { result.cost.expected <= download(costs, other) }
+    if is_grouping(other, costs.size) { result.cost.expected <= expected_download(costs, other) }
   }
 
   var best: List<Plan> = [Plan {}]  // for the lowest 0, 1, 2 … layers
@@ -130,7 +135,7 @@ spec fn Plan.score_with(self, costs: [List<Cost>], start: Int, end: Int) -> Scor
 // Whether `plan` groups the lowest `count` layers, and has the right cost.
 pub spec fn is_plan(costs: [List<Cost>], plan: Plan, count: Int) -> Bool {
   is_grouping(plan.ends, count)
-    and plan.cost.expected == download(costs, plan.ends)
+    and plan.cost.expected == expected_download(costs, plan.ends)
     and plan.cost.bytes == full_size(costs, plan.ends)
 }
 

@@ -40,7 +40,7 @@ pub spec fn Proposal.is_right_for(self, stack: Stack, pricing: Pricing) -> Bool 
     are_true_prices(stack, pricing, costs)
       and plan.is_best(costs, ends)
       and can_replace(stack, ends, restacked)
-      and describe(@combinations, stack.paths, ends, restacked)
+      and are_combinations_for(@combinations, stack.paths, ends, restacked)
       and match pricing.updates {
         :rates(_) => @releases is none
         :history(past) => @is_true_to(past, pricing.installs, costs, ends)
@@ -83,7 +83,7 @@ spec fn can_replace(stack: Stack, ends: [Size], restacked: [Layer]) -> Bool {
 
 // Whether there's just one combination for each group of several layers, in order, and it lists the
 // group's new layer.
-spec fn describe(
+spec fn are_combinations_for(
   combinations: [Combination],
   paths: PathTable,
   ends: [Size],
@@ -94,14 +94,16 @@ spec fn describe(
   end = ends.last() else return combinations.is_empty()
   at = ends.size - 1
   start = start_of(ends, at)
-  if end <= start + 1 { return describe(combinations, paths, ends[..at], restacked) }
+  if end <= start + 1 {
+    return are_combinations_for(combinations, paths, ends[..at], restacked)
+  }
 
   top = combinations.last() else return false
   layer = restacked.get(at) else return false
   top.first == start + 1
     and top.last == end
     and top.lists(paths, layer)
-    and describe(combinations[..combinations.size - 1], paths, ends[..at], restacked)
+    and are_combinations_for(combinations[..combinations.size - 1], paths, ends[..at], restacked)
 }
 
 pub fn propose(stack: Stack, followed: [Fate], pricing: Pricing) -> Proposal {
@@ -115,7 +117,7 @@ pub fn propose(stack: Stack, followed: [Fate], pricing: Pricing) -> Proposal {
   prove are_true_prices(stack, pricing, costs)
   proposed = Proposal {
     before: apart(pricing, costs, 0, costs.size),
-    after: download(pricing, best.cost),
+    after: round_to_bytes(pricing, best.cost),
     combinations,
     releases: if pricing.updates is :history(past) { past.compare(costs, best.ends) } else { none },
   }
@@ -142,12 +144,12 @@ fn list_combinations(
   ends: [Size],
   restacked: [Layer],
 ) -> List<Combination> {
-  claim describe(result, stack.paths, ends, restacked)
+  claim are_combinations_for(result, stack.paths, ends, restacked)
 
   var combinations = List<Combination>(), start = 0
   for at, end in ends {
     invariant start == start_of(ends, at)
-      and describe(combinations, stack.paths, ends[..at], restacked)
+      and are_combinations_for(combinations, stack.paths, ends[..at], restacked)
 
     cost = costs[end - 1][start]
     if size_of_layer(stack, restacked[at]) != cost.bytes {
@@ -159,7 +161,7 @@ fn list_combinations(
         first: start + 1,
         last: end,
         before: apart(pricing, costs, start, end),
-        after: download(pricing, cost),
+        after: round_to_bytes(pricing, cost),
       }
 
       combination.list_contents(stack.paths, restacked[at])
@@ -178,7 +180,7 @@ fn size_of_layer(stack: Stack, layer: Layer) -> ByteCount {
   files.keys().sum(entry => stack.size_of(entry.node))
 }
 
-fn download(pricing: Pricing, cost: Cost) -> Download {
+fn round_to_bytes(pricing: Pricing, cost: Cost) -> Download {
   Download { bytes: cost.bytes, expected_bytes: cost.expected_bytes(pricing.certain()) }
 }
 
@@ -186,17 +188,20 @@ fn download(pricing: Pricing, cost: Cost) -> Download {
 fn apart(pricing: Pricing, costs: [List<Cost>], start: Int, end: Int) -> Download {
   claim if start == 0 and Size.of(end) is some(count) {
     result.expected_bytes
-      == (plan.download(costs, each_alone(count)) + pricing.certain() / 2) / pricing.certain()
+      == (plan.expected_download(costs, each_alone(count)) + pricing.certain() / 2)
+        / pricing.certain()
   }
 
   var total = Cost {}
   for layer in start..end {
-    invariant if start == 0 { total.expected == plan.download(costs, each_alone(layer)) }
+    invariant if start == 0 {
+      total.expected == plan.expected_download(costs, each_alone(layer))
+    }
 
     total = total.plus(costs[layer][layer])
   }
 
-  download(pricing, total)
+  round_to_bytes(pricing, total)
 }
 
 // Whether this lists all of `layer`'s markers and entries, and nothing else.

@@ -15,7 +15,7 @@ pub proof fn best_is_least(past: History, costs: [List<Cost>], installs: Percent
 
   prove every other: [Size] {
     if is_grouping(other, costs.size) {
-      plan.download(costs, other) == past.downloaded(costs, other, installs)
+      plan.expected_download(costs, other) == past.downloaded(costs, other, installs)
     }
   } by {
     prices_add_up(past, costs, installs, other, costs.size)
@@ -30,7 +30,7 @@ pub proof fn rounds_to_average(
 ) {
   require past.are_prices(costs, installs) and is_grouping(ends, costs.size)
   claim past.is_average(
-    (plan.download(costs, ends) + past.certain() / 2) / past.certain(),
+    (plan.expected_download(costs, ends) + past.certain() / 2) / past.certain(),
     costs,
     ends,
     installs,
@@ -48,7 +48,7 @@ proof fn prices_add_up(
 ) {
   require past.are_prices(costs, installs) and count <= costs.size
   claim if is_grouping(ends, count) {
-    plan.download(costs, ends) == past.downloaded(costs, ends, installs)
+    plan.expected_download(costs, ends) == past.downloaded(costs, ends, installs)
   }
 
   decreases ends.size
