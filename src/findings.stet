@@ -1,7 +1,7 @@
 // Finds where the buried bytes are: in which files, and in which folders that were hidden whole.
 import ./fates { Fate }
 import ./layers { NodeId, flatten }
-import ./path_table { PathId, PathTable, root }
+import ./path_table { PathId, PathTable }
 import ./stack { ByteCount, Stack }
 import ./tally
 
@@ -58,12 +58,7 @@ spec fn is_buried(stack: Stack, under: PathId, fate: Fate) -> Bool {
 
 // Lists what's buried in the folder `under`. A folder is listed if it buries at least `large`
 // bytes.
-pub fn find_buried(
-  stack: Stack,
-  followed: [Fate],
-  large: ByteCount,
-  under: PathId = root,
-) -> Findings {
+pub fn find_buried(stack: Stack, followed: [Fate], large: ByteCount, under: PathId) -> Findings {
   proved require fates.are_fates(stack, followed)
   claim are_buried(stack, under, result.files, result.folders)
 

@@ -43,27 +43,7 @@ pub spec fn are_trees(paths: PathTable, layers: [Layer]) -> Bool {
   every layer in layers { layer.is_tree(paths) }
 }
 
-// The inodes that this layer ships.
-pub fn Layer.nodes(self) -> Set<NodeId> {
-  claim every node: NodeId {
-    result.has(node) == any path: PathId { @entry(path) is some(entry) and entry.node == node }
-  }
-
-  var nodes = Set<NodeId>()
-  for _, change in @changes {
-    invariant every node: NodeId {
-      nodes.has(node) == any path: PathId {
-        not _rest.has(path) and @entry(path) is some(entry) and entry.node == node
-      }
-    }
-
-    if change.entry() is some(entry) { nodes.add(entry.node) }
-  }
-
-  nodes
-}
-
-// The inodes that this layer ships under any name in `folder`.
+// The inodes that this layer ships under any name in `folder`. For the root, that's all of them.
 pub fn Layer.nodes_under(self, paths: PathTable, folder: PathId) -> Set<NodeId> {
   claim every node: NodeId {
     result.has(node) == any path: PathId {

@@ -3,7 +3,7 @@ import io
 import ./fates { Fate }
 import ./layer_folders { LayerFolder }
 import ./layers { Entry, NodeId }
-import ./path_table { PathId, root }
+import ./path_table { PathId }
 import ./stack { ByteCount, Node, Stack }
 
 const chunk_size = 1 << 18
@@ -50,7 +50,7 @@ pub fn find_repeats(
   stack: Stack,
   followed: [Fate],
   folders: [LayerFolder],
-  under: PathId = root,
+  under: PathId,
 ) -> Repeats {
   proved require fates.are_fates(stack, followed)
 

@@ -1,6 +1,7 @@
 import file_details
 import system { FakeDisk }
 import ./disks { hard_link, open_layers, put, read_layers }
+import ./path_table { root }
 
 with Fs, Disk, FileInfo, FileControl = FakeDisk.new()
 
@@ -78,7 +79,10 @@ test "a file that has grown since the scan is an error" {
   stack = read_layers("a b")
   put(each("a/server", "b/server"), 101)
   followed = fates.follow(stack)
-  expect find_repeats(stack, followed, open_layers("a b")) fails io.Error { reason: :changed, .. }
+  expect find_repeats(stack, followed, open_layers("a b"), root) fails io.Error {
+    reason: :changed,
+    ..,
+  }
 }
 
 test "a copy that has become a symbolic link since the scan isn't followed" {
@@ -93,7 +97,10 @@ test "a copy that has become a symbolic link since the scan isn't followed" {
   }
 
   followed = fates.follow(stack)
-  expect find_repeats(stack, followed, open_layers("a b")) fails io.Error { reason: :link, .. }
+  expect find_repeats(stack, followed, open_layers("a b"), root) fails io.Error {
+    reason: :link,
+    ..,
+  }
 }
 
 test "a file that's hard-linked into the next layer is a repeat, without being read" {

@@ -32,7 +32,7 @@ type Listing {
 
 // Reads the layers in `folders`, from the bottom up. If `allows_private_files`, a file that this
 // user may not open is taken to have no attributes.
-pub fn read_stack(edit folders: [LayerFolder], allows_private_files: Bool = false) -> Stack {
+pub fn read_stack(edit folders: [LayerFolder], allows_private_files: Bool) -> Stack {
   // If anything in a layer can't be read or makes no sense, there's no stack to report on.
   claim if succeeds {
     file_trees.walk_in never failed
@@ -149,7 +149,7 @@ fn Scanner.node_for(edit self, metadata: Metadata) -> NodeId {
 
 // Sparse files can claim any size. Once the whole stack's is known to fit, so does any part of it.
 fn Scanner.count_bytes(edit self, layer: Layer, name: Str) {
-  for node in layer.nodes() {
+  for node in layer.nodes_under(@paths, root) {
     @bytes = @bytes.checked_add(@nodes[node].size)
       else fail Refused { path: name, reason: "the layers add up to 8 EiB or more" }
   }

@@ -33,7 +33,7 @@ fn put_layers_of_every_kind() {
 }
 
 fn divided(stack: Stack) -> List<(Int, Int)> {
-  tally.tally_layers(stack).map(row => (Int(row.visible), Int(row.buried)))
+  tally.tally_layers(stack, root).map(row => (Int(row.visible), Int(row.buried)))
 }
 
 test "whichever call to the disk fails, there's an error or else the right totals" {
@@ -42,7 +42,7 @@ test "whichever call to the disk fails, there's an error or else the right total
   var errors = 0
   for calls_that_work in 0..1000 {
     Fs.failing_calls = [calls_that_work]
-    stack = read_stack(edit folders) catch io.Error(_) {
+    stack = read_stack(edit folders, allows_private_files: false) catch io.Error(_) {
       errors += 1
       continue
     }

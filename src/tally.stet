@@ -17,7 +17,7 @@ pub spec fn is_visible(stack: Stack, node: NodeId) -> Bool {
 pub fn visible_nodes(stack: Stack) -> Set<NodeId> {
   claim every node: NodeId { result.has(node) == is_visible(stack, node) }
 
-  flatten(stack.paths, stack.layers).nodes()
+  flatten(stack.paths, stack.layers).nodes_under(stack.paths, root)
 }
 
 pub spec fn buried_bytes(stack: Stack, nodes: [NodeId]) -> Int {
@@ -26,7 +26,7 @@ pub spec fn buried_bytes(stack: Stack, nodes: [NodeId]) -> Int {
 
 // Returns a Tally of the folder `under` for each layer, from the bottom up. A hard link keeps a
 // file visible even from outside that folder.
-pub fn tally_layers(stack: Stack, under: PathId = root) -> List<Tally> {
+pub fn tally_layers(stack: Stack, under: PathId) -> List<Tally> {
   claim result.size == stack.layers.size
 
   // Each layer's bytes divide exactly into visible and buried.
