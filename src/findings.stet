@@ -1,9 +1,9 @@
 // Finds where the buried bytes are: in which files, and in which folders that were hidden whole.
 import ./fates { Fate }
-import ./layers { NodeId, flatten }
+import ./final_tree { FinalTree, is_visible }
+import ./layers { NodeId }
 import ./path_table { PathId, PathTable }
 import ./stack { ByteCount, Stack }
-import ./tally
 
 // A file or a folder that `layer` ships, and that's all hidden once `hidden_by` is applied. Layers
 // are numbered from 1.
@@ -31,7 +31,7 @@ spec fn Buried.is_buried_file(self, stack: Stack, under: PathId) -> Bool {
       and stack.paths.lies_under(path, under)
       and @path.bytes == stack.paths.spelling(path)
       and @bytes == stack.bytes_in(entry.node)
-      and not tally.is_visible(stack, entry.node)
+      and not is_visible(stack, entry.node)
   }
 }
 
@@ -44,7 +44,7 @@ spec fn Buried.counts_only_buried(self, stack: Stack, under: PathId) -> Bool {
 
 spec fn are_buried_in(stack: Stack, under: PathId, position: Int, nodes: Set<NodeId>) -> Bool {
   every node in nodes {
-    not tally.is_visible(stack, node) and any path: PathId {
+    not is_visible(stack, node) and any path: PathId {
       stack.paths.lies_under(path, under) and stack.layers.get(position)?.entry(path)?.node == node
     }
   }
@@ -53,26 +53,31 @@ spec fn are_buried_in(stack: Stack, under: PathId, position: Int, nodes: Set<Nod
 spec fn is_buried(stack: Stack, under: PathId, fate: Fate) -> Bool {
   stack.layers.get(fate.entry.layer)?.entry(fate.path) == fate.entry
     and stack.paths.lies_under(fate.path, under)
-    and not tally.is_visible(stack, fate.entry.node)
+    and not is_visible(stack, fate.entry.node)
 }
 
 // Lists what's buried in the folder `under`. A folder is listed if it buries at least `large`
 // bytes.
-pub fn find_buried(stack: Stack, followed: [Fate], large: ByteCount, under: PathId) -> Findings {
-  proved require fates.are_fates(stack, followed)
+pub fn find_buried(
+  stack: Stack,
+  followed: [Fate],
+  tree: FinalTree,
+  large: ByteCount,
+  under: PathId,
+) -> Findings {
+  proved require fates.are_fates(stack, followed) and tree.is_of(stack)
   claim are_buried(stack, under, result.files, result.folders)
 
-  visible = tally.visible_nodes(stack)
   buried = followed.filter(fate => {
     stack.size_of(fate.entry.node) > 0
-      and not visible.has(fate.entry.node)
+      and not tree.shows(fate.entry.node)
       and stack.paths.is_under(fate.path, under)
   })
 
   Findings {
     files: largest_first(buried_files(stack, under, buried)),
     folders: largest_first(
-      hidden_folders(stack, under, buried).filter(folder => folder.bytes >= large)
+      hidden_folders(stack, tree, under, buried).filter(folder => folder.bytes >= large)
     ),
   }
 }
@@ -107,11 +112,11 @@ fn buried_files(stack: Stack, under: PathId, buried: [Fate]) -> List<Buried> {
   })
 }
 
-fn hidden_folders(stack: Stack, under: PathId, buried: [Fate]) -> List<Buried> {
+fn hidden_folders(stack: Stack, tree: FinalTree, under: PathId, buried: [Fate]) -> List<Buried> {
   proved require every fate in buried { is_buried(stack, under, fate) }
   claim every folder in result { folder.counts_only_buried(stack, under) }
 
-  emptied = emptied_folders(stack)
+  emptied = emptied_folders(stack, tree)
   var piles = Map<Place, Pile>()
   for fate in buried {
     invariant every place, piled in piles { are_buried_in(stack, under, place.0, piled.nodes) }
@@ -147,26 +152,12 @@ fn outermost_hidden(paths: PathTable, emptied: Set<Place>, fate: Fate) -> PathId
 
 // The folders that lost several of their layer's names and have no bytes left at any depth, as
 // after `rm -r cache/*.deb`. The names needn't all have had bytes.
-fn emptied_folders(stack: Stack) -> Set<Place> {
-  var is_left = List.filled(stack.paths.size(), false)
-  var holds_bytes = List.filled(stack.paths.size(), false)
-  for path, change in flatten(stack.paths, stack.layers).changes {
-    entry = change.entry() else continue
-    is_left[path] = true
-    if stack.size_of(entry.node) == 0 { continue }
-
-    var at = path
-    while stack.paths.parent(at) is some(folder) and not holds_bytes[folder] {
-      holds_bytes[folder] = true
-      at = folder
-    }
-  }
-
+fn emptied_folders(stack: Stack, tree: FinalTree) -> Set<Place> {
   var lost_one = Set<Place>(), emptied = Set<Place>()
   for position, layer in stack.layers {
     for path, change in layer.changes {
       folder = stack.paths.parent(path) else continue
-      if change is :removal or is_left[path] or holds_bytes[folder] { continue }
+      if change is :removal or tree.has(path) or tree.has_bytes_in(folder) { continue }
       place = (position, folder)
       if lost_one.has(place) { emptied.add(place) } else { lost_one.add(place) }
     }

@@ -6,7 +6,7 @@ with Fs, Disk, FileInfo, FileControl = FakeDisk.new()
 fn findings_in(names: Str, large: ByteCount = 0, under: Str = "/") -> Findings {
   stack = read_layers(names)
   folder = stack.find_folder(under) else panic("no layer has that folder")
-  find_buried(stack, fates.follow(stack), large, folder)
+  find_buried(stack, fates.follow(stack), FinalTree(stack), large, folder)
 }
 
 fn in_first_layer(path: Str, bytes: ByteCount, hidden_by: Int = 2) -> Buried {

@@ -2,6 +2,7 @@
 import json { Json }
 import printf
 import unicode
+import ./final_tree { FinalTree }
 import ./findings { Buried }
 import ./history { ReleaseBytes }
 import ./path_table { PathId }
@@ -43,10 +44,11 @@ pub spec fn are_rows_of(stack: Stack, under: PathId, rows: [LayerRow]) -> Bool {
   }
 }
 
-pub fn layer_rows(stack: Stack, under: PathId, folders: [Text]) -> List<LayerRow> {
+pub fn layer_rows(stack: Stack, tree: FinalTree, under: PathId, folders: [Text]) -> List<LayerRow> {
+  proved require tree.is_of(stack)
   claim are_rows_of(stack, under, result)
 
-  tallies = tally.tally_layers(stack, under)
+  tallies = tally.tally_layers(stack, tree, under)
   List.filled_by(tallies.size, at => LayerRow {
     layer: at + 1,
     folder: folders[at],

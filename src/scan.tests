@@ -2,6 +2,7 @@ import file_details
 import system { FakeDisk }
 import unix { FileControl }
 import ./disks { hard_link, open_layers, put, read_layers }
+import ./final_tree { FinalTree }
 import ./tally
 
 with Fs, Disk, FileInfo, FileControl = FakeDisk.new()
@@ -33,7 +34,7 @@ fn put_layers_of_every_kind() {
 }
 
 fn divided(stack: Stack) -> List<(Int, Int)> {
-  tally.tally_layers(stack, root).map(row => (Int(row.visible), Int(row.buried)))
+  tally.tally_layers(stack, FinalTree(stack), root).map(row => (Int(row.visible), Int(row.buried)))
 }
 
 test "whichever call to the disk fails, there's an error or else the right totals" {

@@ -1,6 +1,7 @@
 // Runs the steps of a survey in their order, from the options to the report.
 import file_trees
 import ./fates
+import ./final_tree { FinalTree }
 import ./findings
 import ./layer_folders { LayerFolder, check_unchanged }
 import ./options { Options, read_pricing }
@@ -72,10 +73,11 @@ pub fn run(options: Options) -> Report {
   followed = fates.follow(stack)
   repeated = repeats.find_repeats(stack, followed, folders, under)
   check_unchanged(folders)
-  buried = findings.find_buried(stack, followed, options.large.bytes, under)
+  tree = FinalTree(stack)
+  buried = findings.find_buried(stack, followed, tree, options.large.bytes, under)
   Report {
     under: options.under.map(_ => stack.paths.spell(under)),
-    layers: report.layer_rows(stack, under, folders.map(folder => folder.top.name)),
+    layers: report.layer_rows(stack, tree, under, folders.map(folder => folder.top.name)),
     repeated_files: repeated.found,
     not_compared: repeated.unreadable,
     hidden_folders: buried.folders,

@@ -9,7 +9,8 @@ with Fs, Disk, FileInfo, FileControl = FakeDisk.new()
 fn divided(layers: Str, under: Str = "/") -> List<(Int, Int)> {
   stack = read_layers(layers)
   folder = stack.find_folder(under) else panic("no layer has that folder")
-  tally_layers(stack, folder).map(tally => (Int(tally.visible), Int(tally.buried)))
+  tally_layers(stack, FinalTree(stack), folder)
+    .map(tally => (Int(tally.visible), Int(tally.buried)))
 }
 
 test "data is buried by a replacement, a marker, or a file in place of its folder" {
