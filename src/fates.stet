@@ -9,8 +9,7 @@ import ./stack { ByteCount, Stack }
 pub data Fate {
   path: PathId,
   entry: Entry,
-  hidden_by: Size?,               // the first layer that replaces or removes this name
-  erased_folder: PathId? = none,  // the outermost folder around it that a higher layer erases
+  hidden_by: Size?,  // the first layer that replaces or removes this name
 }
 
 // Whether `fates` has each entry of each layer, from the top layer down.
@@ -152,11 +151,7 @@ fn Above.fate(self, stack: Stack, path: PathId, entry: Entry) -> Fate {
       }
     }
 
-    if @erased_by[folder] is some(layer) {
-      fate.hidden_by = min(layer, fate.hidden_by else layer)
-      fate.erased_folder = folder
-    }
-
+    if @erased_by[folder] is some(layer) { fate.hidden_by = min(layer, fate.hidden_by else layer) }
     at = folder
   }
 

@@ -1,8 +1,9 @@
 // Finds where the buried bytes are: in which files, and in which folders that were hidden whole.
 import ./fates { Fate }
 import ./final_tree { FinalTree, is_visible }
+import ./hidden_folders { HiddenFolders, Place }
 import ./layers { NodeId }
-import ./path_table { PathId, PathTable }
+import ./path_table { PathId }
 import ./stack { ByteCount, Stack }
 
 // A file or a folder that `layer` ships, and that's all hidden once `hidden_by` is applied. Layers
@@ -11,9 +12,6 @@ pub data Buried { path: Text, bytes: ByteCount, layer: Int, hidden_by: Int }
 
 // Both lists have the largest first.
 pub data Findings { files: List<Buried>, folders: List<Buried> }
-
-// A path in one layer.
-type Place = (Size, PathId)
 
 // The buried data of one file or folder, so far.
 type Pile { nodes: Set<NodeId> = Set(), hidden_by: Size = 0 }
@@ -77,7 +75,7 @@ pub fn find_buried(
   Findings {
     files: largest_first(buried_files(stack, under, buried)),
     folders: largest_first(
-      hidden_folders(stack, tree, under, buried).filter(folder => folder.bytes >= large)
+      buried_folders(stack, tree, under, buried).filter(folder => folder.bytes >= large)
     ),
   }
 }
@@ -112,20 +110,18 @@ fn buried_files(stack: Stack, under: PathId, buried: [Fate]) -> List<Buried> {
   })
 }
 
-fn hidden_folders(stack: Stack, tree: FinalTree, under: PathId, buried: [Fate]) -> List<Buried> {
+// Adds up the buried files by the hidden folder that each is in.
+fn buried_folders(stack: Stack, tree: FinalTree, under: PathId, buried: [Fate]) -> List<Buried> {
   proved require every fate in buried { is_buried(stack, under, fate) }
   claim every folder in result { folder.counts_only_buried(stack, under) }
 
-  emptied = emptied_folders(stack, tree)
+  hidden = HiddenFolders(stack, tree)
   var piles = Map<Place, Pile>()
   for fate in buried {
     invariant every place, piled in piles { are_buried_in(stack, under, place.0, piled.nodes) }
 
     layer = fate.entry.layer
-    hidden = outermost_hidden(stack.paths, emptied, fate) else continue
-
-    // If what's hidden is around `under`, that stands in for it.
-    folder = if stack.paths.is_under(hidden, under) { hidden } else { under }
+    folder = hidden.around(stack.paths, layer, fate.path, under) else continue
     edit pile = piles.get_or_insert((layer, folder), Pile {})
     pile.nodes.add(fate.entry.node)
     pile.hidden_by = max(pile.hidden_by, hider(fate))
@@ -137,31 +133,4 @@ fn hidden_folders(stack: Stack, tree: FinalTree, under: PathId, buried: [Fate]) 
     layer: layer + 1,
     hidden_by: pile.hidden_by + 1,
   })
-}
-
-// The outermost folder around a file that was erased at one stroke, or emptied piece by piece.
-fn outermost_hidden(paths: PathTable, emptied: Set<Place>, fate: Fate) -> PathId? {
-  var hidden = fate.erased_folder, at = fate.erased_folder else fate.path
-  while paths.parent(at) is some(folder) {
-    if emptied.has((fate.entry.layer, folder)) { hidden = folder }
-    at = folder
-  }
-
-  hidden
-}
-
-// The folders that lost several of their layer's names and have no bytes left at any depth, as
-// after `rm -r cache/*.deb`. The names needn't all have had bytes.
-fn emptied_folders(stack: Stack, tree: FinalTree) -> Set<Place> {
-  var lost_one = Set<Place>(), emptied = Set<Place>()
-  for position, layer in stack.layers {
-    for path, change in layer.changes {
-      folder = stack.paths.parent(path) else continue
-      if change is :removal or tree.has(path) or tree.has_bytes_in(folder) { continue }
-      place = (position, folder)
-      if lost_one.has(place) { emptied.add(place) } else { lost_one.add(place) }
-    }
-  }
-
-  emptied
 }
