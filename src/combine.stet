@@ -1,9 +1,9 @@
 // Works out what neighboring layers would hold if they were combined.
-import ./fates { Fate }
+import ./fates { Fate, are_fates }
 import ./groupings { is_grouping, start_of }
 import ./layers { Change, Entry, Layer, are_trees, flatten, is_erased, seen, seen_through }
 import ./path_table { PathId, PathTable }
-import ./stack { Stack }
+import ./stack { Stack, seen_unless_hidden }
 
 // Whether each new layer's entries are just what its group shows when nothing is below, and a layer
 // that's alone is as it was.
@@ -27,7 +27,7 @@ spec fn holds_run(paths: PathTable, layer: Layer, run: [Layer]) -> Bool {
 
 // Returns the stack that has one layer for each group. A layer that's alone stays as it is.
 pub fn restack(stack: Stack, followed: [Fate], ends: [Size]) -> List<Layer> {
-  proved require fates.are_fates(stack, followed) and is_grouping(ends, stack.layers.size)
+  proved require are_fates(stack, followed) and is_grouping(ends, stack.layers.size)
   claim result.size == ends.size
 
   // The final tree is identical: each path has the same inode from the same layer, or nothing.
@@ -52,7 +52,7 @@ pub fn restack(stack: Stack, followed: [Fate], ends: [Size]) -> List<Layer> {
     layer = if end == start + 1 {
       layers[start]
     } else {
-      combine(paths, layers[..end], start, fates.covered_paths(stack, followed, start, end))
+      combine(paths, layers[..end], start, covered_paths(stack, followed, start, end))
     }
 
     restacked.push(layer)
@@ -60,6 +60,43 @@ pub fn restack(stack: Stack, followed: [Fate], ends: [Size]) -> List<Layer> {
   }
 
   restacked
+}
+
+// Returns the paths where the layers in `start..end` hide something that those below them show.
+fn covered_paths(stack: Stack, fates: [Fate], start: Size, end: Size) -> Set<PathId> {
+  proved require are_fates(stack, fates) and start <= end <= stack.layers.size
+  claim every path: PathId {
+    result.has(path)
+      == (seen(stack.paths, stack.layers[..start], path, none) is some(entry)
+        and seen(stack.paths, stack.layers[..end], path, none) != entry)
+  }
+
+  var covered = Set<PathId>()
+  for at, fate in fates {
+    invariant every path: PathId {
+      covered.has(path)
+        == any done in fates[..at] { done.path == path and is_covered(done, start, end) }
+    }
+
+    if is_covered(fate, start, end) { covered.add(fate.path) }
+  }
+
+  prove every path: PathId, entry: Entry {
+    (seen(stack.paths, stack.layers[..start], path, none) == entry
+        and seen(stack.paths, stack.layers[..end], path, none) != entry)
+      == any fate in fates {
+        fate.path == path and fate.entry == entry and is_covered(fate, start, end)
+      }
+  } by {
+    seen_unless_hidden(stack, 0, start, path, entry)
+    seen_unless_hidden(stack, 0, end, path, entry)
+  }
+
+  covered
+}
+
+fn is_covered(fate: Fate, start: Size, end: Size) -> Bool {
+  fate.entry.layer < start and fate.hidden_by is some(hider) and start <= hider < end
 }
 
 // Combines the layers from `start` up into one, to go on top of the rest. `covered` has the paths

@@ -8,6 +8,7 @@ import ./path_table { PathId, PathTable }
 import ./percent { Percent }
 import ./plan { Cost }
 import ./pricing { Pricing }
+import ./run_sizes
 import ./stack { ByteCount, Stack }
 
 pub data Download { bytes: ByteCount, expected_bytes: ByteCount }
@@ -110,7 +111,7 @@ pub fn propose(stack: Stack, followed: [Fate], pricing: Pricing) -> Proposal {
   proved require fates.are_fates(stack, followed)
   claim result.is_right_for(stack, pricing)
 
-  costs = pricing.price(fates.combined_sizes(stack, followed))
+  costs = pricing.price(run_sizes.combined_sizes(stack, followed))
   best = plan.cheapest(costs)
   restacked = combine.restack(stack, followed, best.ends)
   combinations = list_combinations(stack, pricing, costs, best.ends, restacked)

@@ -1,5 +1,5 @@
 // A stack of layers, as it was found on the disk.
-import ./layers { Change, Layer, NodeId, seen }
+import ./layers { Change, Entry, Layer, NodeId, hides, seen }
 import ./path_table { PathId, PathTable }
 
 pub type ByteCount = Int where it >= 0
@@ -64,4 +64,16 @@ pub spec fn Stack.shows(self, start: Int, end: Int, layer: Int, node: Int) -> Bo
       and entry.layer == layer
       and entry.node == node
   }
+}
+
+// A run of layers shows an entry if one of them has it, and none of those above that one hides it.
+pub proof fn seen_unless_hidden(stack: Stack, start: Int, end: Int, path: PathId, entry: Entry) {
+  require 0 <= start <= end <= stack.layers.size
+  claim (seen(stack.paths, stack.layers[start..end], path, none) == entry)
+    == (start <= entry.layer < end
+      and stack.layers[entry.layer].entry(path) == entry
+      and every at in entry.layer + 1..end { not hides(stack.paths, stack.layers[at], path) })
+  decreases end
+
+  if start < end { seen_unless_hidden(stack, start, end - 1, path, entry) }
 }

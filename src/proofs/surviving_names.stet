@@ -1,14 +1,14 @@
 // Why counting the names that survive gives the size of a run of layers.
-part of fates
+part of run_sizes
 
 // Whether one of the layers up to `top` ships this name, and none of them hides it.
-spec fn Fate.survives(self, top: Int) -> Bool {
-  @entry.layer <= top and not is_at_most(@hidden_by, top)
+spec fn survives(fate: Fate, top: Int) -> Bool {
+  fate.entry.layer <= top and not is_at_most(fate.hidden_by, top)
 }
 
 spec fn is_named(fates: [Fate], layer: Int, top: Int, node: Int) -> Bool {
   any fate in fates {
-    fate.entry.layer == layer and fate.entry.node == node and fate.survives(top)
+    fate.entry.layer == layer and fate.entry.node == node and survives(fate, top)
   }
 }
 
@@ -19,7 +19,7 @@ spec fn bytes_named(stack: Stack, fates: [Fate], layer: Int, top: Int) -> Int {
 
 spec fn bytes_added(stack: Stack, earlier: [Fate], fate: Fate, layer: Int, top: Int) -> Int {
   is_new = fate.entry.layer == layer
-    and fate.survives(top)
+    and survives(fate, top)
     and not is_named(earlier, layer, top, fate.entry.node)
   if is_new { stack.bytes_in(fate.entry.node) } else { 0 }
 }
@@ -59,7 +59,7 @@ proof fn named_bytes_are_shown(stack: Stack, fates: [Fate], low: Int, layer: Int
   claim bytes_named(stack, fates, layer, top) == stack.bytes_taken(low, top + 1, layer)
 
   prove every fate in fates {
-    if fate.entry.layer == layer and fate.survives(top) {
+    if fate.entry.layer == layer and survives(fate, top) {
       stack.shows(low, top + 1, layer, fate.entry.node)
     }
   } by {
@@ -73,16 +73,4 @@ proof fn named_bytes_are_shown(stack: Stack, fates: [Fate], low: Int, layer: Int
   } by {
     seen_unless_hidden(stack, low, top + 1, path, entry)
   }
-}
-
-// A run of layers shows an entry if one of them has it, and none of those above that one hides it.
-proof fn seen_unless_hidden(stack: Stack, start: Int, end: Int, path: PathId, entry: Entry) {
-  require 0 <= start <= end <= stack.layers.size
-  claim (seen(stack.paths, stack.layers[start..end], path, none) == entry)
-    == (start <= entry.layer < end
-      and stack.layers[entry.layer].entry(path) == entry
-      and every at in entry.layer + 1..end { not hides(stack.paths, stack.layers[at], path) })
-  decreases end
-
-  if start < end { seen_unless_hidden(stack, start, end - 1, path, entry) }
 }
