@@ -22,11 +22,35 @@ pub spec fn are_sizes_up_to(stack: Stack, top: Int, sizes: [ByteCount]) -> Bool 
   sizes.size == top + 1 and every low, size in sizes { size == stack.bytes_combined(low, top + 1) }
 }
 
+// Sizes the runs that end with the layer `top`.
 fn sizes_up_to(stack: Stack, fates: [Fate], top: Size) -> List<ByteCount> {
   proved require are_fates(stack, fates) and top < stack.layers.size
   claim are_sizes_up_to(stack, top, result)
 
-  var sizes = List<ByteCount>.filled(top + 1, 0)
+  by_layer = surviving_bytes(stack, fates, top)
+  prove every low in 0..=top { by_layer[low..].sum() == stack.bytes_combined(low, top + 1) } by {
+    layers_add_up(stack, fates, by_layer, low, top + 1)
+  }
+
+  var by_run = List<ByteCount>.filled(top + 1, 0), total: ByteCount = 0
+  for low, bytes in reverse by_layer {
+    invariant by_run.size == by_layer.size and total == by_layer[low..].sum()
+    invariant every done in low..by_run.size { by_run[done] == by_layer[done..].sum() }
+
+    total += bytes
+    by_run[low] = total
+  }
+
+  by_run
+}
+
+// Returns, for each layer up to `top`, the bytes that it still names once all of those are applied.
+fn surviving_bytes(stack: Stack, fates: [Fate], top: Size) -> List<ByteCount> {
+  proved require are_fates(stack, fates) and top < stack.layers.size
+  claim result.size == top + 1
+  claim every layer, bytes in result { bytes == bytes_named(stack, fates, layer, top) }
+
+  var by_layer = List<ByteCount>.filled(top + 1, 0)
 
   // A file counts once in each layer that still names it. The fates run from the top down, so it's
   // enough to remember the last layer that it was counted in.
@@ -38,8 +62,8 @@ fn sizes_up_to(stack: Stack, fates: [Fate], top: Size) -> List<ByteCount> {
       }
     }
 
-    invariant every position, size in sizes {
-      size == bytes_named(stack, fates[..at], position, top)
+    invariant every position, bytes in by_layer {
+      bytes == bytes_named(stack, fates[..at], position, top)
     }
 
     prove every position in 0..=top {
@@ -54,21 +78,8 @@ fn sizes_up_to(stack: Stack, fates: [Fate], top: Size) -> List<ByteCount> {
     is_hidden = fate.hidden_by is some(hider) and hider <= top
     if layer > top or is_hidden or counted_in[node] == layer { continue }
     counted_in[node] = layer
-    sizes[layer] += stack.size_of(node)
+    by_layer[layer] += stack.size_of(node)
   }
 
-  prove every low in 0..=top { sizes[low..].sum() == stack.bytes_combined(low, top + 1) } by {
-    layers_add_up(stack, fates, sizes, low, top + 1)
-  }
-
-  spec by_layer = sizes
-  for low in reverse 0..top {
-    invariant every at, size in sizes {
-      size == if at < low { by_layer[at] } else { by_layer[at..].sum() }
-    }
-
-    sizes[low] += sizes[low + 1]
-  }
-
-  sizes
+  by_layer
 }

@@ -40,17 +40,21 @@ proof fn one_more_name(stack: Stack, fates: [Fate], at: Int, layer: Int, top: In
   }
 }
 
-// `sizes` has the bytes that each of the lowest layers still names once all of those are applied.
-proof fn layers_add_up(stack: Stack, fates: [Fate], sizes: [ByteCount], low: Int, end: Int) {
-  require are_fates(stack, fates) and 0 <= low <= end <= sizes.size <= stack.layers.size
-  require every layer, size in sizes { size == bytes_named(stack, fates, layer, sizes.size - 1) }
-  claim sizes[low..end].sum()
-    == range_list(low, end).sum(layer => stack.bytes_taken(low, sizes.size, layer))
+// `by_layer` has the bytes that each of the lowest layers still names once all of those are
+// applied.
+proof fn layers_add_up(stack: Stack, fates: [Fate], by_layer: [ByteCount], low: Int, end: Int) {
+  require are_fates(stack, fates) and 0 <= low <= end <= by_layer.size <= stack.layers.size
+  require every layer, bytes in by_layer {
+    bytes == bytes_named(stack, fates, layer, by_layer.size - 1)
+  }
+
+  claim by_layer[low..end].sum()
+    == range_list(low, end).sum(layer => stack.bytes_taken(low, by_layer.size, layer))
   decreases end
 
   if low < end {
-    layers_add_up(stack, fates, sizes, low, end - 1)
-    named_bytes_are_shown(stack, fates, low, end - 1, sizes.size - 1)
+    layers_add_up(stack, fates, by_layer, low, end - 1)
+    named_bytes_are_shown(stack, fates, low, end - 1, by_layer.size - 1)
   }
 }
 
