@@ -6,19 +6,15 @@ import signal
 import subprocess
 import time
 
-COMMAND = [os.environ["PROGRAM"], "--unprivileged", "--json", "--rebuilt", "100,100"]
+from helpers import PROGRAM, expect_refusal, put, run
 
-
-def put(path, contents=b"", mode=0o644):
-    os.makedirs(os.path.dirname(path), exist_ok=True)
-    with open(path, "wb") as file:
-        file.write(contents)
-    os.chmod(path, mode)
+OPTIONS = ["--unprivileged", "--json", "--rebuilt", "100,100"]
 
 
 def survey(layers, delay=0, change=lambda: None):
     with open("report", "w+") as report:
-        process = subprocess.Popen(COMMAND + layers, stdout=report, stderr=subprocess.DEVNULL)
+        command = [PROGRAM, *OPTIONS, *layers]
+        process = subprocess.Popen(command, stdout=report, stderr=subprocess.DEVNULL)
         time.sleep(delay)
         process.send_signal(signal.SIGSTOP)  # So a change of several steps comes all at once.
         try:
@@ -49,23 +45,23 @@ def try_move(source, target):
 
 
 def replace_with_a_repeat():
-    put("./spare", b"AAAA", 0o700)
+    put("spare", 4, fill=b"A", mode=0o700)
     os.rename("spare", "base/f")
 
 
 def overwrite_with_a_repeat():
     """Leaves the file's inode, size and time of modification as they were, as `cp -p` may."""
     old = os.stat("base/f")
-    put("./spare", b"AAAA", 0o700)
+    put("spare", 4, fill=b"A", mode=0o700)
     os.utime("spare", ns=(old.st_atime_ns, old.st_mtime_ns))
     shutil.copy2("spare", "base/f")
 
 
-put("base/demo", b"d" * 5000)
-put("base/f", b"BBBB")
+put("base/demo", 5000)
+put("base/f", 4, fill=b"B")
 put("patch/.wh.demo")
-put("patch/f", b"AAAA")
-put("patch/maps/dust", b"m" * 700)
+put("patch/f", 4, fill=b"A")
+put("patch/maps/dust", 700)
 put("patch/sounds/step")
 for number in range(20_000):  # These only make the survey last.
     put(f"patch/assets/{number}")
@@ -74,13 +70,12 @@ for target in ["patch/maps2", "patch/assets/maps", "patch/sounds/maps", "base/ma
     try_move("patch/maps", target)
 
 for change in [replace_with_a_repeat, overwrite_with_a_repeat]:
-    try_change(change, lambda: put("base/f", b"BBBB"))
+    try_change(change, lambda: put("base/f", 4, fill=b"B"))
 
-put("last/readme", b"123")
-try_change(lambda: shutil.rmtree("last"), lambda: put("last/readme", b"123"), ["patch", "last"])
+put("last/readme", 3)
+try_change(lambda: shutil.rmtree("last"), lambda: put("last/readme", 3), ["patch", "last"])
 
 # A folder that's been deleted can still be opened as ".".
 os.chdir("last")
 shutil.rmtree("../last")
-result = subprocess.run(COMMAND + ["../base", "."], capture_output=True, text=True)
-assert (result.returncode, result.stdout) == (2, ""), result
+expect_refusal(run(*OPTIONS, "../base", "."))

@@ -1,41 +1,0 @@
-#!/bin/sh
-# Tests the output and exit codes of the built program, $PROGRAM. It runs in an empty folder.
-set -eu
-
-# Runs a command, saves what it prints in the files out and err, and checks its exit code.
-expect_exit() {
-  expected_code=$1
-  shift
-  code=0
-  "$@" > out 2> err || code=$?
-  if [ "$code" != "$expected_code" ]; then
-    echo "$*: expected exit code $expected_code, but got $code: $(cat err)"
-    exit 1
-  fi
-}
-
-expect_text() {
-  grep -qF -- "$2" "$1" || { echo "expected '$2' in $1, but got: $(cat "$1")"; exit 1; }
-}
-
-mkdir base patch
-printf 12345 > base/old
-printf 123 > base/kept
-: > patch/.wh.old
-expect_exit 0 "$PROGRAM" --unprivileged base patch
-expect_text out '1      8        3       5  base'
-
-cp base/kept patch/kept
-chmod 644 base/kept
-chmod 755 patch/kept
-expect_exit 0 "$PROGRAM" --unprivileged base patch
-expect_text out 'mode 0644 -> 0755  /kept'
-
-expect_exit 3 sh -c '"$PROGRAM" --unprivileged base patch > /dev/full'
-expect_text err 'the output is incomplete'
-
-expect_exit 2 "$PROGRAM" --unprivileged missing
-expect_text err 'no such file or folder'
-
-expect_exit 0 "$PROGRAM" --help
-expect_text out usage
