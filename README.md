@@ -14,46 +14,50 @@ Build it with `stet build -o tmp/buried`, and put that on your PATH.
 ## An example
 Make three layers, and name them from the bottom up:
 
-    mkdir -p base/bin build/objects cleanup/bin
-    head -c 40000000 /dev/urandom > base/engine.pak
-    head -c 1000 /dev/urandom > base/demo.cfg
-    head -c 9000000 /dev/urandom > build/objects/game.o
-    mkdir build/bin && head -c 3000000 /dev/urandom > build/bin/server
-    cp build/bin/server cleanup/bin/
-    chmod 644 build/bin/server && chmod 755 cleanup/bin/server
-    touch cleanup/.wh.objects cleanup/.wh.demo.cfg
-    buried base build cleanup --rebuilt 2,50,50 --unprivileged
+```sh
+mkdir -p base/bin build/objects cleanup/bin
+head -c 40000000 /dev/urandom > base/engine.pak
+head -c 1000 /dev/urandom > base/demo.cfg
+head -c 9000000 /dev/urandom > build/objects/game.o
+mkdir build/bin && head -c 3000000 /dev/urandom > build/bin/server
+cp build/bin/server cleanup/bin/
+chmod 644 build/bin/server && chmod 755 cleanup/bin/server
+touch cleanup/.wh.objects cleanup/.wh.demo.cfg
+buried base build cleanup --rebuilt 2,50,50 --unprivileged
+```
 
 It prints:
 
-    Layer       Bytes     Visible      Buried  Folder
-        1  40,001,000  40,000,000       1,000  base
-        2  12,000,000           0  12,000,000  build
-        3   3,000,000   3,000,000           0  cleanup
-      All  55,001,000  43,000,000  12,001,000
+```text
+Layer       Bytes     Visible      Buried  Folder
+    1  40,001,000  40,000,000       1,000  base
+    2  12,000,000           0  12,000,000  build
+    3   3,000,000   3,000,000           0  cleanup
+  All  55,001,000  43,000,000  12,001,000
 
-    Whole files repeated (3,000,000 bytes)
-          Bytes  Layer  Again in  Change             Path
-      3,000,000      2         3  mode 0644 -> 0755  /bin/server
+Whole files repeated (3,000,000 bytes)
+      Bytes  Layer  Again in  Change             Path
+  3,000,000      2         3  mode 0644 -> 0755  /bin/server
 
-    Large folders added only to be hidden
-          Bytes  Layer  Hidden by  Path
-      9,000,000      2          3  /objects
+Large folders added only to be hidden
+      Bytes  Layer  Hidden by  Path
+  9,000,000      2          3  /objects
 
-    Buried files
-          Bytes  Layer  Hidden by  Path
-      9,000,000      2          3  /objects/game.o
-      3,000,000      2          3  /bin/server
-          1,000      1          3  /demo.cfg
+Buried files
+      Bytes  Layer  Hidden by  Path
+  9,000,000      2          3  /objects/game.o
+  3,000,000      2          3  /bin/server
+      1,000      1          3  /demo.cfg
 
-    Combine layers 2 to 3
-      Expected bytes per update   7,500,000  ->  2,250,000
-      Bytes in full              15,000,000  ->  3,000,000
-      Keep a marker that removes /demo.cfg
+Combine layers 2 to 3
+  Expected bytes per update   7,500,000  ->  2,250,000
+  Bytes in full              15,000,000  ->  3,000,000
+  Keep a marker that removes /demo.cfg
 
-    With that done
-      Expected bytes per update   8,300,020  ->   3,050,020
-      Bytes in full              55,001,000  ->  43,001,000
+With that done
+  Expected bytes per update   8,300,020  ->   3,050,020
+  Bytes in full              55,001,000  ->  43,001,000
+```
 
 A layer's folder counts as hidden if a higher layer removes it, replaces it or makes it opaque. So
 does one that's cleaned piece by piece: two or more of the names which that layer put directly in it
@@ -66,21 +70,26 @@ is listed, with all its buried bytes.
 it cleans. A history shows that. Give each release a line, oldest first, with its name and then a
 word for each layer from the bottom up, such as a digest:
 
-    cat > releases <<END
-    # name, then base build cleanup
-    1.0  os7 build1 clean1
-    1.1  os7 build2 clean2
-    1.2  os7 build3 clean2
-    1.3  os7 build4 clean3
-    1.4  os7 build4 clean3
-    END
-    buried base build cleanup --history releases --behind 70,20,10 --installs 5 --unprivileged
+```sh
+cat > releases <<END
+# name, then base build cleanup
+1.0  os7 build1 clean1
+1.1  os7 build2 clean2
+1.2  os7 build3 clean2
+1.3  os7 build4 clean3
+1.4  os7 build4 clean3
+END
+buried base build cleanup --history releases --behind 70,20,10 --installs 5 --unprivileged
+```
 
 For the layers above, the report now ends:
 
-    With that done
-      Expected bytes per update  14,007,550  ->   4,501,300
-      Bytes in full              55,001,000  ->  43,001,000
+```text
+...
+With that done
+  Expected bytes per update  14,007,550  ->   4,501,300
+  Bytes in full              55,001,000  ->  43,001,000
+```
 
 Spaces, tabs or CRs separate the words, and only LF ends a line. A byte order mark is dropped at the
 start of any line. Blank lines are skipped, and so are those whose first word starts with `#`. The
@@ -106,26 +115,30 @@ give the download from the release just before, whatever `--behind` and `--insta
 `--under` limits the rows and the findings to one folder, with all that's in it at any depth. For
 the layers above:
 
-    buried base build cleanup --under /objects --unprivileged
+```sh
+buried base build cleanup --under /objects --unprivileged
+```
 
 It prints:
 
-    Under /objects
-    Layer      Bytes  Visible     Buried  Folder
-        1          0        0          0  base
-        2  9,000,000        0  9,000,000  build
-        3          0        0          0  cleanup
-      All  9,000,000        0  9,000,000
+```text
+Under /objects
+Layer      Bytes  Visible     Buried  Folder
+    1          0        0          0  base
+    2  9,000,000        0  9,000,000  build
+    3          0        0          0  cleanup
+  All  9,000,000        0  9,000,000
 
-    Large folders added only to be hidden
-          Bytes  Layer  Hidden by  Path
-      9,000,000      2          3  /objects
+Large folders added only to be hidden
+      Bytes  Layer  Hidden by  Path
+  9,000,000      2          3  /objects
 
-    Buried files
-          Bytes  Layer  Hidden by  Path
-      9,000,000      2          3  /objects/game.o
+Buried files
+      Bytes  Layer  Hidden by  Path
+  9,000,000      2          3  /objects/game.o
 
-    To see which layers are worth combining, give --history or --rebuilt.
+To see which layers are worth combining, give --history or --rebuilt.
+```
 
 - The path starts at the top of the tree, and its names match whole. Slashes at either end, or
   doubled, make no difference, so `/` is the whole tree. Symbolic links, `.` and `..` aren't

@@ -1,35 +1,40 @@
 #!/usr/bin/env python3
 """Runs the program on large, deep and strange layers, on a real disk."""
+import functools
 import hashlib
 import itertools
 import json
 import os
-import subprocess
+
+from helpers import output_of, put, run_cases
+
+SMALL_LAYERS_FOLDER = os.path.abspath("small")
 
 
-def put(path, size=0, folder=None):
-    file = os.open(path, os.O_CREAT | os.O_WRONLY, dir_fd=folder)
-    os.ftruncate(file, size)
-    os.close(file)
-
-
-def survey(*arguments, stdin=None):
-    command = [os.environ["PROGRAM"], "--unprivileged", "--json", *arguments]
-    return json.loads(subprocess.check_output(command, input=stdin))
+def survey(*arguments, input=None):
+    return json.loads(output_of("--unprivileged", "--json", *arguments, input=input))
 
 
 def totals(report):
     return tuple(sum(row[column] for row in report["layers"]) for column in ["visible", "buried"])
 
 
+@functools.cache
+def small_layer(number):
+    """Returns a layer of 100 files of 1,000 bytes. An odd one removes those of the one before.
+
+    They take seconds to make, so each is made when it's first asked for, and no case changes them.
+    """
+    layer = f"{SMALL_LAYERS_FOLDER}/{number}"
+    for file in range(100):
+        put(f"{layer}/build{number}/{file}", 1000)
+    if number % 2 == 1:
+        put(f"{layer}/.wh.build{number - 1}")
+    return layer
+
+
 def as_many_layers_as_overlayfs_allows():
-    layers = [f"many/{number}" for number in range(500)]
-    for number, layer in enumerate(layers):
-        os.makedirs(f"{layer}/build{number}")
-        for file in range(100):
-            put(f"{layer}/build{number}/{file}", 1000)
-        if number % 2 == 1:
-            put(f"{layer}/.wh.build{number - 1}")
+    layers = [small_layer(number) for number in range(500)]
     report = survey(*layers, "--rebuilt", ",".join(["10"] * 500), "--large", "100000")
     assert totals(report) == (25_000_000, 25_000_000)
     assert len(report["hidden_folders"]) == 250
@@ -48,12 +53,10 @@ def timed_survey(*arguments):
 
 def a_large_layer_among_many_small_ones():
     for folder in range(200):
-        os.makedirs(f"large/data/assets/{folder}")
         for file in range(500):
             put(f"large/data/assets/{folder}/{file}", 1000)
-    os.mkdir("wipe")
     put("wipe/.wh.data")
-    small = [f"many/{number}" for number in range(500)]
+    small = [small_layer(number) for number in range(500)]
 
     # Wherever it is, and whether it's hidden or not, a plan of many combinations adds little time.
     for position, top in itertools.product([0, 250, 500], [[], ["wipe"]]):
@@ -67,7 +70,7 @@ def a_large_layer_among_many_small_ones():
 
 def a_long_history():
     """2,000 releases of 100 layers, where each cleanup changes with its build, or none changes."""
-    layers = [f"many/{number}" for number in range(100)]
+    layers = [small_layer(number) for number in range(100)]
     for is_busy in [True, False]:
         with open("history", "w") as file:
             for release in range(2000):
@@ -90,21 +93,18 @@ def a_long_history():
 
 
 def a_history_from_a_pipe():
-    report = survey("many/0", "--history", "/dev/stdin", stdin=b"1.0 a\n1.1 b\n1.2 b\n")
+    report = survey(small_layer(0), "--history", "/dev/stdin", input="1.0 a\n1.1 b\n1.2 b\n")
     assert report["proposal"]["after"] == {"bytes": 100_000, "expected_bytes": 50_000}
 
 
 def a_path_that_is_too_long_to_open_by_name():
+    home = os.getcwd()
     for layer in ["deep1", "deep2"]:
-        os.mkdir(layer)
-        folder = os.open(layer, os.O_RDONLY)
-        for _ in range(300):
-            os.mkdir("d" * 50, dir_fd=folder)
-            inner = os.open("d" * 50, os.O_RDONLY, dir_fd=folder)
-            os.close(folder)
-            folder = inner
-        put("file", 7, folder)
-        os.close(folder)
+        for name in [layer] + ["d" * 50] * 300:
+            os.mkdir(name)
+            os.chdir(name)
+        put("file", 7)
+        os.chdir(home)
     report = survey("deep1", "deep2")
     assert totals(report) == (7, 7) and len(report["repeated_files"]) == 1
     innermost = "/".join(["d" * 50] * 300)
@@ -113,7 +113,6 @@ def a_path_that_is_too_long_to_open_by_name():
 
 def names_that_are_not_text():
     for layer in [b"odd1", b"odd2"]:
-        os.mkdir(layer)
         put(layer + b"/\xfd\n", 5)
     put(b"odd1/\xfe", 10)
     put(b"odd1/\xff", 200)
@@ -121,7 +120,6 @@ def names_that_are_not_text():
     report = survey("odd1", "odd2")
     assert totals(report) == (15, 205) and len(report["repeated_files"]) == 1
     for name, size in [(b"\xfb", 3), (b"\xfc", 40)]:
-        os.mkdir(b"odd1/" + name)
         put(b"odd1/" + name + b"/file", size)
     report = survey("odd1", "odd2", "--under", b"\xfb")
     assert totals(report) == (3, 0) and report["under"] == "\U0010fefb"
@@ -137,10 +135,12 @@ def pipes_links_and_sparse_files():
     assert totals(survey("latest")) == (1 << 40, 0)
 
 
-as_many_layers_as_overlayfs_allows()
-a_large_layer_among_many_small_ones()
-a_long_history()
-a_history_from_a_pipe()
-a_path_that_is_too_long_to_open_by_name()
-names_that_are_not_text()
-pipes_links_and_sparse_files()
+run_cases(
+    as_many_layers_as_overlayfs_allows,
+    a_large_layer_among_many_small_ones,
+    a_long_history,
+    a_history_from_a_pipe,
+    a_path_that_is_too_long_to_open_by_name,
+    names_that_are_not_text,
+    pipes_links_and_sparse_files,
+)

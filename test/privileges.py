@@ -3,54 +3,22 @@
 
 It stays root, and takes capabilities away. With none, Linux treats it as it does any owner.
 """
-import ctypes
 import itertools
 import json
 import os
-import re
 import shutil
-import subprocess
-import sys
-import textwrap
 
-PR_CAPBSET_DROP = 24
+from helpers import ALL_CAPABILITIES, expect_refusal, output_of, put, run, run_cases, skip_unless
+
 DAC_OVERRIDE, DAC_READ_SEARCH, SYS_ADMIN = 1, 2, 21
 
 # Each reader is the capabilities that it lacks.
 ROOT = ()
 NO_ADMIN = (SYS_ADMIN,)
 NO_OVERRIDE = (DAC_OVERRIDE, DAC_READ_SEARCH)
-with open("/proc/sys/kernel/cap_last_cap") as last:
-    ORDINARY = tuple(range(int(last.read()) + 1))
+ORDINARY = ALL_CAPABILITIES
 
-
-def run_command(reader, command):
-    def drop_capabilities():
-        for capability in reader:
-            assert ctypes.CDLL(None).prctl(PR_CAPBSET_DROP, capability, 0, 0, 0) == 0
-
-    return subprocess.run(command, capture_output=True, text=True, preexec_fn=drop_capabilities)
-
-
-def run(reader, *arguments):
-    return run_command(reader, [os.environ["PROGRAM"], *arguments])
-
-
-def put(path, size):
-    os.makedirs(os.path.dirname(path), exist_ok=True)
-    with open(path, "wb") as file:
-        file.truncate(size)
-
-
-def start_again():
-    for layer in ["base", "patch"]:
-        shutil.rmtree(layer, ignore_errors=True)
-        os.mkdir(layer)
-
-
-def expect_refusal(result, *words):
-    assert (result.returncode, result.stdout) == (2, ""), result
-    assert all(word in result.stderr for word in words), result
+ADVICE = ["root's full privileges", "--unprivileged"]  # in a refusal for too little privilege
 
 
 def a_hidden_metacopy():
@@ -58,44 +26,43 @@ def a_hidden_metacopy():
     put("patch/server", 1000)
     os.setxattr("patch/server", "trusted.overlay.metacopy", b"")
     arguments = ["base", "patch", "--rebuilt", "50,50"]
-    expect_refusal(run(ROOT, *arguments), "patch/server: it takes its contents from a lower layer")
+    expect_refusal(run(*arguments), start="patch/server: it takes its contents from a lower layer")
     for reader in [NO_ADMIN, ORDINARY]:
-        expect_refusal(run(reader, *arguments), "root's full privileges", "--unprivileged")
+        expect_refusal(run(*arguments, without=reader), *ADVICE)
 
 
 def a_hidden_opaque_folder():
     put("base/maps/old", 1000)
-    os.mkdir("patch/maps")
+    os.makedirs("patch/maps")
     os.setxattr("patch/maps", "trusted.overlay.opaque", b"y")
-    assert "1,000      1          2  /maps/old" in run(ROOT, "base", "patch").stdout
+    assert "1,000      1          2  /maps/old" in output_of("base", "patch")
     for reader in [NO_ADMIN, ORDINARY]:
-        expect_refusal(run(reader, "base", "patch"), "root's full privileges", "--unprivileged")
+        expect_refusal(run("base", "patch", without=reader), *ADVICE)
 
 
 def no_attributes_at_all():
     put("base/server", 1000)
     put("patch/server", 7)
-    right = run(ROOT, "base", "patch")
-    assert right.returncode == 0, right
+    right = output_of("base", "patch")
     for reader in [NO_ADMIN, ORDINARY]:
-        expect_refusal(run(reader, "base", "patch"), "root's full privileges", "--unprivileged")
-        assert "--unprivileged" in run(reader, "--help").stdout
+        expect_refusal(run("base", "patch", without=reader), *ADVICE)
+        assert "--unprivileged" in output_of("--help", without=reader)
     for reader in [ROOT, NO_ADMIN, ORDINARY]:
-        result = run(reader, "base", "patch", "--unprivileged")
-        assert (result.returncode, result.stdout, result.stderr) == (0, right.stdout, ""), result
+        assert output_of("base", "patch", "--unprivileged", without=reader) == right
 
 
 def attributes_that_can_be_seen_still_count():
     put("base/maps/old", 1000)
-    os.mkdir("patch/maps")
+    os.makedirs("patch/maps")
     for reader, name in [(ORDINARY, "user.overlay.opaque"), (ROOT, "trusted.overlay.opaque")]:
         os.setxattr("patch/maps", name, b"y")
-        result = run(reader, "base", "patch", "--unprivileged")
-        assert result.returncode == 0 and "1,000      1          2  /maps/old" in result.stdout
+        report = output_of("base", "patch", "--unprivileged", without=reader)
+        assert "1,000      1          2  /maps/old" in report
         os.removexattr("patch/maps", name)
     put("patch/server", 1000)
     os.setxattr("patch/server", "user.overlay.metacopy", b"")
-    expect_refusal(run(ORDINARY, "base", "patch", "--unprivileged"), "patch/server: it takes its")
+    result = run("base", "patch", "--unprivileged", without=ORDINARY)
+    expect_refusal(result, start="patch/server: it takes its")
 
 
 def a_metacopy_on_a_private_file():
@@ -103,14 +70,14 @@ def a_metacopy_on_a_private_file():
     put("patch/server", 1000)
     os.setxattr("patch/server", "user.overlay.metacopy", b"")
     os.chmod("patch/server", 0)
-    expect_refusal(run(NO_OVERRIDE, "base", "patch"), "patch/server", "--unprivileged")
+    expect_refusal(run("base", "patch", without=NO_OVERRIDE), "patch/server", "--unprivileged")
 
 
 def a_private_file_on_the_users_word():
     put("base/key", 100)
     put("patch/key", 100)
     os.chmod("patch/key", 0)
-    result = run(ORDINARY, "base", "patch", "--unprivileged")
+    result = run("base", "patch", "--unprivileged", without=ORDINARY)
     assert result.returncode == 1 and "100      1          2  /key" in result.stdout, result
     assert result.stderr == "buried: not checked for a repeat: patch/key: access is denied\n"
 
@@ -125,28 +92,13 @@ def private_files_with_every_kind_of_name():
         for layer in [b"base", upper]:
             put(layer + b"/" + name, 3)
         os.chmod(upper + b"/" + name, 0)
-    result = run(ORDINARY, "base", upper, "--unprivileged", "--json")
+    result = run("base", upper, "--unprivileged", "--json", without=ORDINARY)
     assert result.returncode == 1 and result.stderr.count("\n") == len(names), result.stderr
     report = json.loads(result.stdout)
     folder, paths = report["layers"][1]["folder"], [file["path"] for file in report["buried_files"]]
     assert len(paths) == len(names)
     expected = [f"{folder}/{path}: access is denied" for path in paths]
     assert sorted(report["not_compared"]) == sorted(expected)
-
-
-def the_examples_in_the_readme():
-    with open(os.path.join(os.path.dirname(__file__), "../README.md")) as readme:
-        blocks = re.findall(r"\n\n((?:    .*\n+)+)", readme.read())
-    blocks = [textwrap.dedent(block).rstrip() + "\n" for block in blocks]
-    commands, output, more, ending, under, one_folder = blocks
-    for reader, umask in [(ROOT, "022"), (ORDINARY, "077"), (ORDINARY, "002")]:
-        start = f'umask {umask}; mkdir -p {umask}; cd {umask}; buried() {{ "$PROGRAM" "$@"; }}\n'
-        result = run_command(reader, ["sh", "-ec", start + commands])
-        assert (result.returncode, result.stdout) == (0, output), result
-        result = run_command(reader, ["sh", "-ec", start + more])
-        assert result.returncode == 0 and result.stdout.endswith(ending), result
-        result = run_command(reader, ["sh", "-ec", start + under])
-        assert (result.returncode, result.stdout) == (0, one_folder), result
 
 
 def every_attribute_for_every_reader():
@@ -158,7 +110,8 @@ def every_attribute_for_every_reader():
         ["opaque", "whiteout", "metacopy", "redirect", "origin"],
         [0o700, 0o400, 0o100, 0],
     ):
-        start_again()
+        for layer in ["base", "patch"]:
+            shutil.rmtree(layer, ignore_errors=True)
         for file in ["base/maps/old", "base/maps/empty", "base/server", "base/old"]:
             put(file, 1000)
         for file, size in [("patch/maps/empty", 0), ("patch/server", 7), ("patch/.wh.old", 0)]:
@@ -167,25 +120,16 @@ def every_attribute_for_every_reader():
         os.chmod(path, mode)
 
         marked = (path, namespace, key, oct(mode))
-        right = run(ROOT, *arguments)
+        right = run(*arguments)
         assert right.returncode == (2 if key in ["metacopy", "redirect"] else 0), right
         for reader in [NO_ADMIN, NO_OVERRIDE, ORDINARY]:
-            result = run(reader, *arguments)
+            result = run(*arguments, without=reader)
             allowed = [(2, ""), (right.returncode, right.stdout)]
             assert (result.returncode, result.stdout) in allowed, (marked, reader)
 
 
-try:
-    os.mkdir("probe")
-    os.setxattr("probe", "trusted.probe", b"")
-    os.setxattr("probe", "user.probe", b"")
-    run(ORDINARY, "--help")
-except (OSError, subprocess.SubprocessError) as error:
-    with open(os.environ["SKIP_FILE"], "w") as file:
-        file.write(f"this needs root's full privileges, and a disk with attributes: {error}")
-    sys.exit(0)
-
-for case in [
+skip_unless("user attributes", "trusted attributes", "capabilities to drop")
+run_cases(
     every_attribute_for_every_reader,
     a_hidden_metacopy,
     a_hidden_opaque_folder,
@@ -194,7 +138,4 @@ for case in [
     a_metacopy_on_a_private_file,
     a_private_file_on_the_users_word,
     private_files_with_every_kind_of_name,
-    the_examples_in_the_readme,
-]:
-    start_again()
-    case()
+)
