@@ -14,11 +14,16 @@ with open("/proc/sys/kernel/cap_last_cap") as last:
 
 def put(path, size=0, fill=b"", mode=0o644):
     """Makes a file of `size` bytes, and the folders that it's in. With no `fill`, it's all hole."""
-    os.makedirs(os.path.dirname(path) or ".", exist_ok=True)
-    with open(path, "wb") as file:
-        file.write(fill * size)
-        file.truncate(size)
-    os.chmod(path, mode)
+    folder = os.path.dirname(path)
+    if folder and not os.path.isdir(folder):
+        os.makedirs(folder)
+    file = os.open(path, os.O_CREAT | os.O_WRONLY | os.O_TRUNC)
+    if fill:
+        os.write(file, fill * size)
+    else:
+        os.ftruncate(file, size)
+    os.fchmod(file, mode)
+    os.close(file)
 
 
 def run(*arguments, program=PROGRAM, without=(), input=None, stdout=subprocess.PIPE):

@@ -13,13 +13,19 @@ import os
 import random
 import shutil
 import stat
-import subprocess
 from collections import Counter
 from dataclasses import dataclass, field
 from fractions import Fraction
 
+from helpers import expect_refusal, output_of, put, run, skip, what_this_machine_lacks
+
 OPAQUE = ".wh..wh..opq"
 NAMES = ["a", "a.b", "c"]  # so few that layers often collide
+HOME = os.getcwd()
+OVERLAY_MARKERS = {"devices", "user attributes"}  # what it takes to make those
+LACKING = what_this_machine_lacks() & {"owners", "trusted attributes", *OVERLAY_MARKERS}
+
+seen = Counter()  # how often each rare case has come up in the stack that's being tried
 originals = {}  # for each inode of a combined layer, the one that it was copied from
 
 
@@ -36,7 +42,7 @@ class Tree:
 
 
 def attribute_name(rng, key):
-    namespaces = ["user"] if "trusted attributes" in lacking else ["user", "trusted"]
+    namespaces = ["user"] if "trusted attributes" in LACKING else ["user", "trusted"]
     return f"{rng.choice(namespaces)}.overlay.{key}"
 
 
@@ -44,7 +50,7 @@ def add_marker(rng, folder, name, kind):
     """Hides `name`, or with None all that lower layers have in the folder."""
     path = f"{folder}/{name}"
     if kind == "image":
-        open(f"{folder}/.wh.{name}" if name else f"{folder}/{OPAQUE}", "w").close()
+        put(f"{folder}/.wh.{name}" if name else f"{folder}/{OPAQUE}")
     elif name is None:
         os.setxattr(folder, attribute_name(rng, "opaque"), rng.choice([b"y", b"y", b"x"]))
     elif os.path.lexists(path):
@@ -58,7 +64,7 @@ def add_marker(rng, folder, name, kind):
 
 
 def give_owner(rng, path):
-    if "owners" not in lacking:
+    if "owners" not in LACKING:
         os.chown(path, rng.choice([0, 0, 7]), rng.choice([0, 0, 9]))
 
 
@@ -97,7 +103,7 @@ def clean_at_random(rng, folder, tree, kinds):
         elif stat.S_ISDIR(child.mode):
             clean_at_random(rng, f"{folder}/{name}", child, kinds)
         elif choice < 0.9:
-            open(f"{folder}/{name}", "w").close()
+            put(f"{folder}/{name}")
     if rng.random() < 0.3:
         with open(f"{folder}/lock", "w") as file:
             file.write(rng.choice(["", "", "x"]))
@@ -294,7 +300,7 @@ def build(layers, combination, target):
     markers = [f"{target}/{folder}/{OPAQUE}" for folder in combination["opaque_folders"]]
     markers += ["{}/{}/.wh.{}".format(target, *os.path.split(p)) for p in combination["removals"]]
     for marker in markers:
-        open(marker, "w").close()
+        open(marker, "w").close()  # Unlike `put`, this fails if the marker's folder is missing.
     return markers
 
 
@@ -474,14 +480,14 @@ def text_lines(report, top):
         seen["several larger releases"] += len(larger) > 1
 
 
-def check_text(command, top, report):
-    text = subprocess.check_output(command + [f"--top={top}"], text=True)
+def check_text(arguments, top, report):
+    text = output_of(*arguments, f"--top={top}")
     lines = [" ".join(line.split()) for line in text.splitlines() if line]
     assert lines == list(text_lines(report, top))
 
 
-def check_one_folder(rng, command, layers, large, whole):
-    """Asks for a folder that may not be there. `whole` is the command's report on everything."""
+def check_one_folder(rng, arguments, layers, large, whole):
+    """Asks for a folder that may not be there. `whole` is the report on everything."""
     files = [path for layer in layers for path, _ in files_in(unpack([layer]))]
     names = rng.choice(files).split("/") if files else []
     if len(names) > 1 and rng.random() < 0.8:
@@ -490,22 +496,19 @@ def check_one_folder(rng, command, layers, large, whole):
         names = rng.choices(NAMES + [".."], k=rng.randint(0, 2))
     under, slashes = "/".join(names), rng.choice(["/", "//"])
     written = rng.choice(["", slashes]) + slashes.join(names) + rng.choice(["", slashes])
-    command = command + ["--under", written]
-    result = subprocess.run(command + ["--json"], capture_output=True, text=True)
+    arguments = arguments + ["--under", written]
     if not any(folder_in(layer, under) for layer in layers):
-        assert (result.returncode, result.stdout) == (2, "")
-        assert result.stderr.startswith(f"buried: {written}: ")
+        expect_refusal(run(*arguments, "--json"), start=f"{written}: ")
         seen["missing folders"] += 1
         return
 
-    assert (result.returncode, result.stderr) == (0, "")
-    report = json.loads(result.stdout)
+    report = json.loads(output_of(*arguments, "--json"))
     assert list(report) == ["under", *whole] and report["under"] == under
     assert report["proposal"] == whole["proposal"]
     assert under or report == {"under": "", **whole}
     check_buried(layers, large, report, under)
     check_repeats(layers, report, under)
-    check_text(command, rng.choice([0, 2, 100]), report)
+    check_text(arguments, rng.choice([0, 2, 100]), report)
 
     left = subtree(unpack(layers), under)
     seen["files kept by a link outside"] += not left and any(r["visible"] for r in report["layers"])
@@ -516,24 +519,22 @@ def check_one_folder(rng, command, layers, large, whole):
         seen["hidden from around"] += any(under.startswith(os.path.join(p, "")) for p in around)
 
 
-def check_opaque_tops(command, layers):
+def check_opaque_tops(arguments, layers):
     """Each layer whose top folder is opaque by an attribute is refused, until it's by a file."""
     for layer in layers:
         if attribute(layer, "opaque") == b"y":
-            result = subprocess.run(command, capture_output=True, text=True)
-            assert (result.returncode, result.stdout) == (2, "")
-            assert result.stderr.startswith(f"buried: {layer}: ")
+            expect_refusal(run(*arguments), start=f"{layer}: ")
             for name in os.listxattr(layer):
                 if name.endswith(".overlay.opaque"):
                     os.removexattr(layer, name)
-            open(f"{layer}/{OPAQUE}", "w").close()
+            put(f"{layer}/{OPAQUE}")
             seen["opaque top folders"] += 1
 
 
 def make_layers(rng):
     layers, files = [], []
     kinds = rng.choice([["image"], ["overlay"], ["image", "overlay"]])
-    if "overlay markers" in lacking:
+    if LACKING & OVERLAY_MARKERS:
         kinds = ["image"]
     for number in range(rng.randint(1, 6)):
         if layers and rng.random() < 0.15:
@@ -583,53 +584,38 @@ def try_stack(seed):
     if rng.random() < 0.15:  # These rates make ties.
         rates = [rng.choice(["0", "0", "100"]) for _ in layers]
     if rng.random() < 0.7:  # A large, stable base stays apart, and so needs markers above it.
-        with open(f"{layers[0]}/engine", "w") as file:
-            file.write("x" * 100_000)
+        put(f"{layers[0]}/engine", 100_000, fill=b"x")
         rates[0] = "0.01"
     large = rng.choice([0, 0, 11, 1000])
-    command = [os.environ["PROGRAM"], *layers, f"--large={large}"]
-    if seed % 2 == 1 or "trusted attributes" in lacking:  # It makes no difference to these layers.
-        command.append("--unprivileged")
+    arguments = [*layers, f"--large={large}"]
+    if seed % 2 == 1 or "trusted attributes" in LACKING:  # It makes no difference to these layers.
+        arguments.append("--unprivileged")
     installs = rng.choice([None, None, None, "0", "0.01", "12.5", "100"])
     if installs:
-        command += ["--installs", installs]
+        arguments += ["--installs", installs]
     by_rates = ["--rebuilt", ",".join(rates)]
-    check_opaque_tops(command + by_rates, layers)
-    findings = json.loads(subprocess.check_output(command + by_rates + ["--json"]))
+    check_opaque_tops(arguments + by_rates, layers)
+    findings = json.loads(output_of(*arguments, *by_rates, "--json"))
     del findings["proposal"]
     check_buried(layers, large, findings)
     check_repeats(layers, findings)
     count_findings(findings)
     for updates, options in [(Rates(rates), by_rates), make_history(rng, rates)]:
-        report = json.loads(subprocess.check_output(command + options + ["--json"]))
+        report = json.loads(output_of(*arguments, *options, "--json"))
         assert report == {**findings, "proposal": report["proposal"]}
         check_plan(layers, updates, Fraction(installs or 0) / 100, report["proposal"])
         check_combined_layers(layers, report["proposal"])
-        check_text(command + options, rng.choice([0, 2, 100]), report)
+        check_text(arguments + options, rng.choice([0, 2, 100]), report)
     for _ in range(3):
-        check_one_folder(rng, command + options, layers, large, report)
+        check_one_folder(rng, arguments + options, layers, large, report)
     shutil.rmtree("stack")
-
-
-def what_this_disk_lacks():
-    os.mkdir("probe")
-    for feature, use in [
-        ("owners", lambda: os.chown("probe", 7, 9)),
-        ("overlay markers", lambda: os.mknod("probe/device", stat.S_IFCHR, os.makedev(0, 0))),
-        ("overlay markers", lambda: os.setxattr("probe", "user.probe", b"")),
-        ("trusted attributes", lambda: os.setxattr("probe", "trusted.probe", b"")),
-    ]:
-        try:
-            use()
-        except OSError:
-            yield feature
 
 
 def try_seed(seed):
     """Tries one stack in a folder of its own, and returns the cases that it had."""
     seen.clear()
-    os.mkdir(f"{home}/{seed}")
-    os.chdir(f"{home}/{seed}")
+    os.mkdir(f"{HOME}/{seed}")
+    os.chdir(f"{HOME}/{seed}")
     try:
         try_stack(seed)
     except AssertionError as error:
@@ -638,9 +624,8 @@ def try_seed(seed):
 
 
 os.umask(0o022)
-home, lacking, seen = os.getcwd(), set(what_this_disk_lacks()), Counter()
 with multiprocessing.get_context("fork").Pool(4) as pool:
-    seen = sum(pool.imap(try_seed, range(1000)), Counter())
+    seen_in_all = sum(pool.imap(try_seed, range(1000)), Counter())
 
 wanted = ["hidden folders", "emptied folders", "combinations", "markers"]
 wanted += ["repeats", "repeats with a new mode", "layers that overlap"]
@@ -650,12 +635,11 @@ wanted += ["emptied folders with something left", "links kept", "links across la
 wanted += ["half bytes", "several larger releases"]
 wanted += ["missing folders", "files kept by a link outside", "files in a folder's place"]
 wanted += ["repeats in one folder", "hidden from around"]
-if "overlay markers" not in lacking:
+if not LACKING & OVERLAY_MARKERS:
     wanted += ["opaque top folders"]
-if "owners" not in lacking:
+if "owners" not in LACKING:
     wanted += ["repeats with a new user", "repeats with a new group"]
-assert all(seen[case] > 50 for case in wanted), f"too few cases were tried: {seen}"
+assert all(seen_in_all[case] > 50 for case in wanted), f"too few cases were tried: {seen_in_all}"
 
-if lacking:
-    with open(os.environ["SKIP_FILE"], "w") as file:
-        file.write(f"passed, but without {' or '.join(sorted(lacking))}, which can't be made here")
+if LACKING:
+    skip(f"passed, but without {' or '.join(sorted(LACKING))}, which can't be made here")
