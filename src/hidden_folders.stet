@@ -9,7 +9,7 @@ import ./stack { Stack }
 // A path in one layer.
 pub type Place = (Size, PathId)
 
-pub type HiddenFolders { highest_erasers: List<Size?>, emptied: Set<Place> }
+pub type HiddenFolders { highest_erasers: List<Size>, emptied: Set<Place> }
 
 pub fn HiddenFolders.new(stack: Stack, tree: FinalTree) -> HiddenFolders {
   HiddenFolders { highest_erasers: highest_erasers(stack), emptied: emptied_folders(stack, tree) }
@@ -34,12 +34,13 @@ pub fn HiddenFolders.around(
 }
 
 fn HiddenFolders.is_hidden(self, layer: Size, folder: PathId) -> Bool {
-  (@highest_erasers[folder] is some(eraser) and eraser > layer) or @emptied.has((layer, folder))
+  @highest_erasers[folder] > layer or @emptied.has((layer, folder))
 }
 
-// For each path, the highest layer that removes it, replaces it or makes it opaque.
-fn highest_erasers(stack: Stack) -> List<Size?> {
-  var erasers = List<Size?>.filled(stack.paths.size(), none)
+// For each path, the highest layer that removes it, replaces it or makes it opaque. If none does,
+// it's 0, since the bottom layer hides nothing.
+fn highest_erasers(stack: Stack) -> List<Size> {
+  var erasers = List<Size>.filled(stack.paths.size(), 0)
   for position, layer in stack.layers {
     for path, change in layer.changes {
       if change.erases() { erasers[path] = position }

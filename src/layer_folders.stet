@@ -42,8 +42,9 @@ pub fn LayerFolder.walk<E>(
   })
 }
 
-// Walks each layer again, and fails if anything in it is new, gone or different.
-pub fn check_unchanged(folders: [LayerFolder]) {
+// Walks each layer again, and fails if anything in it is new, gone or different. It takes the
+// folders, since nothing may be read from them afterward.
+pub fn check_unchanged(take folders: List<LayerFolder>) {
   for folder in folders { folder.check() }
 }
 

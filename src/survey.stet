@@ -72,12 +72,13 @@ pub fn run(options: Options) -> Report {
   under = choose_folder(stack, options.under)
   followed = fates.follow(stack)
   repeated = repeats.find_repeats(stack, followed, folders, under)
+  names = folders.map(folder => folder.top.name)
   check_unchanged(folders)
   tree = FinalTree(stack)
   buried = findings.find_buried(stack, followed, tree, options.large.bytes, under)
   Report {
     under: options.under.map(_ => stack.paths.spell(under)),
-    layers: report.layer_rows(stack, tree, under, folders.map(folder => folder.top.name)),
+    layers: report.layer_rows(stack, tree, under, names),
     repeated_files: repeated.found,
     not_compared: repeated.unreadable,
     hidden_folders: buried.folders,
