@@ -1,18 +1,22 @@
 # Bytes Buried in Layers
 
-`buried` surveys a stack of unpacked folder layers on Linux. It finds data that one layer ships and
-another hides, whole files repeated for a mode change, and large folders added only to be hidden.
-Given the history of your releases, or how often each layer is rebuilt, it says which neighbors to
-combine.
+A server package is often a stack of *layers*. Each layer is a folder, and they're laid over one
+another to make the *final tree*. A higher layer can replace a lower one's file, or hide it with a
+*marker*, such as an empty file named `.wh.demo.cfg`, which hides `demo.cfg`. Players still have to
+download the hidden file, though they never see it. Its bytes are *buried*.
 
-**All sizes are uncompressed.** If you ship layers compressed, a plan may save less than it says, or
-even make an update larger. The survey only reads, but reading can update the access times of files
-and folders, and break a lease that another program, such as a file server, holds on a file.
+`buried` is a Linux command that surveys such a stack. It finds the buried files, whole files that
+are repeated for a mode change, and large folders that are added only to be hidden. If you tell it
+how often each layer changes, it also says which neighbors to combine so that updates are smaller.
+It only reads the layers, and leaves the combining to you.
 
-Build it with `stet build -o tmp/buried`, and put that on your PATH.
+## A first survey
+Build the program with `stet build -o tmp/buried`, and put that on your PATH. Then give it the
+layers' folders, from the bottom up. This example makes three layers, and uses two options:
 
-## An example
-Make three layers, and name them from the bottom up:
+- `--rebuilt 2,50,50` says that 2% of updates rebuild the first layer, and 50% each of the others.
+- `--unprivileged` lets you survey without being root. It's safe here, but read
+  [Privileges](#privileges) before you use it on layers that overlayfs wrote.
 
 ```sh
 mkdir -p base/bin build/objects cleanup/bin
@@ -59,16 +63,53 @@ With that done
   Bytes in full              55,001,000  ->  43,001,000
 ```
 
+The first table divides each layer's bytes into visible and buried, and the three lists say where
+the waste is. The rest is the plan. Shipping `build` and `cleanup` as one layer would take the
+average update from 8.3 MB to 3.1 MB, and the new layer would still need the marker for `demo.cfg`.
+
+## Markers
+There are two kinds of marker. A marker only hides lower layers, so an entry beside it stays.
+
+| A layer hides | In a container image | In overlayfs |
+|-|-|-|
+| one name | an empty file, `.wh.NAME` | a character device 0:0, or an empty file with the attribute `overlay.whiteout` |
+| all that lower layers have in a folder, which makes it *opaque* | an empty file, `.wh..wh..opq` | the attribute `overlay.opaque` set to `y` |
+
+Attributes may start with `user.` or `trusted.`. **Both kinds always count,** so a stray `.wh.` file
+in an overlay's folder, or a stray attribute in an image, can get live data called buried and left
+out of a plan.
+
+`.wh..wh..opq` in a layer's top folder hides all the lower layers. But a layer is refused if that
+folder has `overlay.opaque` set to `y`, since a mounted overlay is believed to ignore it there. It's
+also refused if an entry has too many attributes for Linux to list.
+
+## What the report counts
+**Sizes are the uncompressed lengths of regular files,** with holes included. If you ship layers
+compressed, a plan may save less than it says, or even make an update larger. Folders, symbolic
+links, devices, markers and empty files count as nothing, though each takes room in an archive.
+
+A file with several hard-linked names counts once in each layer that has it, and isn't buried while
+any of its names is visible. So after `cp -al a b`, nothing in `a` is buried, though players
+download it twice. The repeats are still listed, and a plan still finds the saving.
+
 A layer's folder counts as hidden if a higher layer removes it, replaces it or makes it opaque. So
 does one that's cleaned piece by piece: two or more of the names which that layer put directly in it
 are gone from the final tree, and the final tree has no bytes in it, at any depth. An empty `lock`
 may stay, but **one byte left keeps such a folder off the list.** Only the outermost hidden folder
 is listed, with all its buried bytes.
 
-## Planning from a history
+## Planning which layers to combine
+A combined layer sheds what its parts hid from each other, but it's downloaded again whenever any of
+them changes. The survey proposes the grouping with the smallest expected download. A tie goes to
+the smaller package, and then to more layers, so layers are never combined for no gain.
+
+### From a history
 `--rebuilt` takes layers to change independently, but a cleanup usually changes with the layer that
-it cleans. A history shows that. Give each release a line, oldest first, with its name and then a
-word for each layer from the bottom up, such as a digest:
+it cleans. A history of your releases shows that. Give each release a line, oldest first, with its
+name and then a word for each layer from the bottom up, such as a digest.
+
+Here `--behind` says that 70% of updates come from one release back, 20% from two and 10% from
+three, and `--installs` says that 5% of downloads are first installs:
 
 ```sh
 cat > releases <<END
@@ -91,25 +132,34 @@ With that done
   Bytes in full              55,001,000  ->  43,001,000
 ```
 
-Spaces, tabs or CRs separate the words, and only LF ends a line. A byte order mark is dropped at the
-start of any line. Blank lines are skipped, and so are those whose first word starts with `#`. The
-file has to be UTF-8, with at least two releases.
-
-**A heading without `#` is read as a release, and a last word that was cut short is read as a
-change.** Neither gives a warning, so check the file's first and last lines.
-
 An update downloads a layer if its word differs between the two releases, whatever came between, and
 a combined layer if any part's word does. Every release but the first counts equally as an update's
-destination.
-
-**Layers are taken to have today's sizes in every release.** Above, the update to 1.1 is priced at
-today's 12,000,000 bytes for `build`, even if that layer was a tenth of the size then. So if your
-layers have changed much, leave out the older releases.
+destination. **Layers are taken to have today's sizes in every release,** even if `build` was a
+tenth of the size in 1.1. So if your layers have changed much, leave out the older releases.
 
 A plan that saves on average can still make some releases larger, such as one that changes only a
 small layer that's now part of a large one. The text then ends with "Releases that would have been
 larger". In JSON, `proposal.releases` has `before` and `after` for every release but the first. Both
 give the download from the release just before, whatever `--behind` and `--installs` say.
+
+The file has to be UTF-8, with at least two releases. Spaces, tabs or CRs separate the words, and
+only LF ends a line. A byte order mark is dropped at the start of any line. Blank lines are skipped,
+and so are those whose first word starts with `#`. **A heading without `#` is read as a release, and
+a last word that was cut short is read as a change.** Neither gives a warning, so check the file's
+first and last lines.
+
+### Building a combined layer
+With `--json`, each combination has its `entries` (a path, and the layer to take it from), and the
+`removals` and `opaque_folders` that need markers. The top folder's path is `""`, and to make that
+one opaque you have to use `.wh..wh..opq`.
+
+- **Name the whole stack,** and survey again when a lower layer changes. A marker that hides nothing
+  in the layers that you named is dropped without a word.
+- **Keep just the hard links between names that are taken from the same layer.** Without those, the
+  layer will be larger than it was priced at. Copy the others, even where the layers overlap.
+  Players get them as separate files today, and a link would make a write to one change both.
+- A higher layer's folder replaces a symbolic link to a folder, as in overlayfs. If your installer
+  follows such links, as `tar --keep-directory-symlink` does, a combined layer can lose paths.
 
 ## Looking at one folder
 `--under` limits the rows and the findings to one folder, with all that's in it at any depth. For
@@ -151,50 +201,50 @@ To see which layers are worth combining, give --history or --rebuilt.
 - Files outside the folder aren't checked for repeats. But the layers are still read in full, so a
   fault anywhere in them is refused, and the proposal is the same as without the option.
 
-## Using it
+## Options
 | Option | Meaning |
 |-|-|
+| `--rebuilt 2,12.5,100` | Plan from the percentage of updates that rebuild each layer. |
 | `--history FILE` | Plan from past releases, in place of `--rebuilt`. |
-| `--behind 70,20,10` | With a history, the percentages of updates that come from one release back, two back, and so on. They have to add up to 100, which is also the default. Where the history doesn't go back that far, they come from its first release. |
-| `--rebuilt 2,12.5,100` | For each layer, the percentage of updates that rebuild it. Layers are taken to be rebuilt independently, and a combined one whenever any of its parts is. |
-| `--installs 5` | The percentage of downloads that are first installs, which take every layer. The rest are updates, priced by `--history` or `--rebuilt`. The plan and every expected figure include them, even "Expected bytes per update". The default is 0. |
-| `--under /srv/maps` | Give the rows and findings of just this folder. JSON then begins with `"under":"srv/maps"`. |
+| `--behind 70,20,10` | With a history, give the percentages of updates that come from one release back, two back, and so on. They have to add up to 100, which is also the default. Where the history doesn't go back that far, they come from its first release. |
+| `--installs 5` | Give the percentage of downloads that are first installs, which take every layer. The plan and every expected figure include them, even "Expected bytes per update". The default is 0. |
+| `--under /srv/maps` | Report on just this folder. JSON then begins with `"under":"srv/maps"`. |
 | `--large 500K` | List a hidden folder from this size up. The default is 1M, which is 1,048,576 bytes. |
 | `--top 25` | List this many findings of each kind, in place of 10. |
-| `--json` | Print JSON, with every finding. Each combination has what's needed to build it: its `entries` (a path, and the layer to take it from), `removals` and `opaque_folders`. The top folder's path is `""`. |
+| `--json` | Print JSON, with every finding and all that each combined layer holds. |
 | `--unprivileged` | Survey without root's full privileges, on your word that nothing which the survey can't see is an overlayfs attribute. |
 
-| A layer hides | In a container image | In overlayfs |
-|-|-|-|
-| one name | an empty file, `.wh.NAME` | a character device 0:0, or an empty file with the attribute `overlay.whiteout` |
-| a folder's lower contents | an empty file, `.wh..wh..opq` | the attribute `overlay.opaque` set to `y` |
+## Exit codes
+| Code | Meaning |
+|-|-|
+| 0 | The report is complete. |
+| 1 | Some files couldn't be read to check for repeats. The rest of the report holds. |
+| 2 | There's no report. An option is wrong, the history can't be used, there's too little privilege, a layer can't be surveyed or is seen to change, or `--under` names no folder. |
+| 3 | Output was lost, as on a full disk. A closed pipe gives 141 instead. |
 
-Attributes may start with `user.` or `trusted.`. A layer is refused if its top folder has
-`overlay.opaque` set to `y`, since a mounted overlay is believed to ignore it there. `.wh..wh..opq`
-in a top folder hides all the lower layers, so use that when `opaque_folders` has `""`.
+## Privileges
+Linux hides `trusted.` attributes from ordinary users, from root without CAP_SYS_ADMIN, and from
+root in a user namespace. The survey is then refused, whatever the layers hold, and so it is if it
+can't tell, as where there's no /proc. It also refuses a file that you may not open, since it can't
+read its attributes. `--unprivileged` lifts just those refusals, and the attributes that can be seen
+still count. Symbolic links, devices, pipes and sockets are always taken to have no attributes.
 
-A combined layer keeps only the markers that hide something in the layers that you named. So name
-the whole stack, and survey again when a lower layer changes.
+**`--unprivileged` is safe when the layers have no overlayfs attribute that's hidden from you,** as
+with unpacked container images, which mark removals with `.wh.` files. It isn't safe for the folders
+of an overlay that root mounted, such as those that Docker keeps, or for private files that an
+overlay wrote. An unseen `metacopy` or `redirect` gets live data called buried and left out of a
+combined layer, and an unseen `opaque` brings hidden files back. Nothing in the report shows that
+risk, so survey those with root's full privileges.
 
-**When you build a combined layer, keep just the hard links between names that are taken from the
-same layer.** Without those it will be larger than it was priced at. Copy the others, even where the
-layers overlap. Players get them as separate files today, and a link would make a write to one
-change both.
+## Layers that are in use
+Reading can update the access times of files and folders, and break a lease that another program,
+such as a file server, holds on a file. That kills a holder which doesn't handle SIGIO, and one that
+keeps its lease can stall the survey for 45 seconds.
 
-The exit code is 0 for a full report, 1 if some files couldn't be read to check for repeats (the
-rest of the report holds), 2 for a wrong option, a history that can't be used, too little
-privilege, a layer that can't be surveyed or is seen to change, or an `--under` that names no
-folder, and 3 if output was lost. A million files in 100 layers took about 9 seconds and 360 MB,
-with a warm cache. A history of 2,000 releases of 100 layers, with 50 percentages in `--behind`,
-adds about 0.2 seconds. The check for repeats reads the holes in sparse files too: two copies of
-50 GB that were all hole took 22 seconds.
-
-## Layers that change during a survey
 When it has read all that it needs, the survey opens each layer by its name again, and walks it a
-second time, which takes about a quarter of the whole. If anything is new, gone or different, it
-exits with 2 and prints no report. So if one file or folder is renamed, moved, removed or replaced
-at any moment, you get that, or else the right report for the layers just before or just after the
-change.
+second time. If anything is new, gone or different, it exits with 2 and prints no report. So if one
+file or folder is renamed, moved, removed or replaced at any moment, you get that, or else the right
+report for the layers just before or just after the change.
 
 The walks compare each entry's path, device, inode number, size, mode, owner and time of last change
 (its ctime), by a 64-bit digest. Making or removing a hard link to a file counts as a change, even
@@ -208,93 +258,70 @@ from outside the layers. **These changes can still go unnoticed:**
 
 A job of many steps, such as a copy that's still running, can be surveyed half done if it pauses.
 
-## Privileges
-Linux hides `trusted.` attributes from ordinary users, from root without CAP_SYS_ADMIN, and from
-root in a user namespace. The survey is then refused, whatever the layers hold, and so it is if it
-can't tell, as where there's no /proc. It also refuses a file that you may not open, since it can't
-read its attributes. `--unprivileged` lifts just those refusals, and the attributes that can be seen
-still count. Symbolic links, devices, pipes and sockets are always taken to have no attributes.
-
-**`--unprivileged` is safe when the layers have no overlayfs attribute that's hidden from you,** as
-with unpacked container images, which mark removals with `.wh.` files. It isn't safe for the folders
-of an overlay that root mounted, such as those that Docker keeps, or for private files that an
-overlay wrote. An unseen `metacopy` or `redirect` gets live data called buried and left out of a
-combined layer, and an unseen `opaque` brings hidden files back. Survey those with root's full
-privileges.
+## Time and memory
+- A million files in 100 layers take about 10 seconds and 400 MB, with a warm cache. The second walk
+  is about a quarter of that time.
+- A history of 2,000 releases of 100 layers, with 50 percentages in `--behind`, adds about 0.2
+  seconds.
+- The check for repeats reads the holes in sparse files too. Two copies of 50 GB that were all hole
+  took 22 seconds.
+- Time grows with the square of the folders' depth. One chain of folders took 2 seconds at 2,000
+  deep and 34 seconds at 8,000, so a runaway one can take many minutes.
 
 ## What's proved, and what's tested
-**Proved.** The proofs start from the layers and the history as the program read them, and use the
-stacking rules in src/layers.stet. The rules below hold for the JSON report, and the text that's
-made from the same figures is only tested. The proofs don't rule out a crash.
+The proofs start from the layers and the history as the program read them, and use the stacking
+rules in src/layers.stet. They hold for the JSON report, and don't rule out a crash.
 
-The totals and findings:
-- Each layer's bytes divide exactly into visible and buried.
-- A layer's buried bytes are just those of its files that the final tree has under no name at all.
-  No buried file or hidden folder that's listed counts data that's visible by another hard link.
-- With `--under`, both of those hold for the files that each layer ships in that folder, and a hard
-  link outside it still keeps a file visible. No file outside it is listed, counted in a hidden
-  folder or compared for a repeat.
+**Proved of the totals and findings:**
+- Each layer's bytes divide exactly into visible and buried, and the buried ones are just those of
+  files that the final tree has under no name. No buried file or hidden folder counts any others.
+- With `--under`, that holds for the files in the folder, and no file outside it is listed, counted
+  or compared.
 - The check for repeats only accepts two copies that are hard links to one file, or that it has
-  compared to the end. If neither changes meanwhile, they have the same bytes. Choosing the copies,
-  and passing the repeats on to the report, are only tested.
+  compared to the end. If neither changes meanwhile, they have the same bytes.
 
-The proposal, which is always for the whole layers, as they are today and at today's sizes:
-- Every run of neighboring layers, chosen or not, is priced at its size once combined, times the
-  chance that a download needs it. With a history, that chance is exact. With `--rebuilt`, it's
-  rounded by at most one 10^18th for each layer: under a byte, for 500 layers and a petabyte.
-- In that size, names count as one file just if they're hard-linked and taken from the same layer.
-- At those prices, no other grouping has a smaller expected download than the one proposed. A tie
-  goes to the smaller package, and then to more layers.
-- With a history, the whole stack's expected download, before and after, is the average of what the
-  players that `--behind` and `--installs` describe would have downloaded, to the nearest byte with
-  halves up. No other grouping would have had them download less. Each release's `before` and
-  `after` are what an update from the release just before it would have taken.
-- The combined layers, with the markers that they keep, give an identical final tree. Each path has
-  the same file, taken from the same layer.
-- Each combined layer is a tree: it has a top folder, and all its other entries and markers are
-  inside its own folders. Its `entries`, `removals` and `opaque_folders` list all of those by their
-  paths, and nothing else.
+**Proved of the plan:**
+- Every run of neighboring layers is priced at its size once combined, times the chance that a
+  download needs it. Names count as one file just if they're hard-linked and from the same layer.
+  With a history, the chance is exact. With `--rebuilt`, it's rounded by at most one 10^18th for
+  each layer, which is under a byte for 500 layers and a petabyte.
+- At those prices, no other grouping has a smaller expected download, and ties go as described.
+- With a history, the whole stack's expected download, before and after, is the average of what its
+  players would have downloaded, to the nearest byte with halves up. No other grouping would have
+  had them download less. Each release's `before` and `after` are exact.
+- The combined layers give an identical final tree, where each path has the same file from the same
+  layer.
+- Each combined layer has a top folder, and all its other entries and markers are inside its own
+  folders. Its `entries`, `removals` and `opaque_folders` list all of those, and nothing else.
 
-The refusals:
-- If listing a layer gives an error, no report is printed. It isn't proved that a listing with no
-  error is complete.
-- No report is printed unless the check for changes has passed, and that check comes after the
-  listing and the check for repeats. What it notices is only tested.
-- Without `--unprivileged`, no report is printed if the check for hidden `trusted.` attributes
-  fails, or if opening a file or folder for its attributes gives an error. That the check gives the
-  right answer, and that every file and folder is opened, are only tested.
+**Proved of the refusals:**
+- If listing a layer gives an error, there's no report.
+- There's no report unless the second walk passes, after the listing and the check for repeats.
+- Without `--unprivileged`, there's no report if the check for hidden `trusted.` attributes fails,
+  or if opening an entry for its attributes gives an error.
 
-**Checked by the compiler.** The program only reads files.
-
-**Checked on every run.** Each layer as it was read is a tree, whose entries name that layer and
-whose folders have no bytes. The proofs rely on that. Each proposed layer's files add up to the size
+**Checked:** The compiler checks that the program only reads files. Every run checks that each layer
+was read as a well-formed tree, which the proofs rely on, and that each proposed layer has the size
 that it was priced at. If either check failed, the program would stop with 101 and no report.
 
-**Only tested.**
-- Reading the options and the disk: markers, sizes, modes, owners, which names are hard links, not
-  following symbolic links, and noticing that something couldn't be read. Tests fail each call to
-  the disk in turn, and expect an error, a warning about a repeat, or the right report.
-- That the second walk notices a change. Tests rename, move, remove and replace each file and folder
-  of two layers before each call to the disk, and test/changes.py changes layers on a real disk.
-- Finding the folder that `--under` names, and refusing a path where there's none. That the proposal
-  is the very same as without the option.
-- Reading a history: its lines, words and comments, and refusing a bad one.
-- That without `--unprivileged`, who runs the survey never changes its totals or its proposal.
-  test/privileges.py takes capabilities away from root, and tries each attribute on files and
-  folders of several modes. No test runs as another user or in a user namespace.
-- Refusing a top folder that has `overlay.opaque`.
-- That the stacking rules are those of real layers. overlayfs's markers are tested on real files,
-  but not against a mounted overlay.
-- That every buried file, hidden folder and repeat is listed, once and in order. So are "Hidden by",
-  each hidden folder's path and size, and a repeat's size, modes and owners.
+**Only tested:**
+- Reading the options, the history and the disk. That includes markers, sizes, modes, owners and
+  hard links, not following symbolic links, refusing bad input, and that a listing with no error is
+  complete.
+- That the second walk notices a change.
+- That the check for hidden attributes is right, that every entry is opened, and so that who runs
+  the survey never changes its totals or its plan without `--unprivileged`. No test runs as another
+  user or in a user namespace.
+- That the stacking rules are those of real layers. No test uses a mounted overlay.
+- Finding the folder that `--under` names, and that the plan is the very same as without it.
+- Choosing which copies to compare, and that every buried file, hidden folder and repeat is listed
+  once and in order. So are "Hidden by", each hidden folder's path and size, and a repeat's details.
 - That needless markers are left out, and that `entries` has each folder before its contents.
 - The other `before` and `after` figures: the bytes in full, each combination's, and all of those
   from `--rebuilt`.
 - The text of the report, including which releases it lists as larger, and writing it out.
 
-test/model.py compares the built program's whole report, as JSON and as text, with a slow model on
-1,000 random stacks that have both kinds of marker, several owners and layers that overlap. It plans
-each from rates and from a random history, tries every grouping with exact fractions, and builds the
-proposed layers from the JSON and unpacks them, to see that no files are joined or parted. It also
-tries `--under` with three random paths. Where it can't make owners, overlayfs's markers or
+The tests fail each call to the disk in turn, and change the layers before each one. test/model.py
+compares the whole report with a slow model on 1,000 random stacks, and builds each proposed layer
+to see that no files are joined or parted. Where it can't make owners, overlayfs's markers or
 `trusted.` attributes, it goes on without them and says so.
